@@ -1,0 +1,93 @@
+// The twenty robots, and what each one has hold of. Whatever moves them, whether it's the player
+// or a fall, has to go through `Chain.new`.
+import ./terrain { Solid }
+import ./vector { Vector }
+
+pub const robot_count = 20
+pub const joint_count = robot_count - 1
+
+// The distance from one robot to the next.
+pub const link_length = 30.0
+
+// How near a robot's center can come to a solid, and how far its feet can stretch to touch one.
+pub const radius = 15.0
+pub const reach = 19.0
+
+pub type Footing = air | standing | clamped
+
+// The head is number 1.
+pub data Robot { number: Int, at: Vector, footing: Footing }
+
+spec fn touches_steel(solids: [Solid], at: Vector) -> Bool {
+  any solid in solids {
+    solid.material == :steel and solid.contact(at).distance <= reach
+  }
+}
+
+pub type Chain {
+  pub readonly solids: List<Solid>,
+  pub readonly robots: List<Robot>,
+  pub readonly is_clamping: Bool,
+}
+  // The robots keep their number and their order.
+  claim @robots.size == robot_count
+  claim every i, robot in @robots { robot.number == i + 1 }
+  // A robot is clamped just when the key is held and it's touching steel.
+  claim every robot in @robots {
+    (robot.footing == :clamped) == (@is_clamping and touches_steel(@solids, robot.at))
+  }
+
+// `places` runs from the head to the tail.
+pub fn Chain.new(solids: [Solid], places: [Vector], is_clamping: Bool = false) -> Chain {
+  require places.size == robot_count
+  claim result.is_clamping == is_clamping
+  claim every i, robot in result.robots { identical(robot.at, places[i]) }
+
+  robots = List.filled_by(robot_count, i => {
+    Robot { number: i + 1, at: places[i], footing: footing_at(solids, places[i], is_clamping) }
+  })
+
+  Chain { solids, robots, is_clamping }
+}
+
+fn footing_at(solids: [Solid], at: Vector, is_clamping: Bool) -> Footing {
+  claim (result == :clamped) == (is_clamping and touches_steel(solids, at))
+
+  if is_clamping and steel_within_reach(solids, at) is not none { return :clamped }
+  if floor_within_reach(solids, at) is not none { :standing } else { :air }
+}
+
+fn steel_within_reach(solids: [Solid], at: Vector) -> Solid? {
+  solids.first_where(solid => solid.material == :steel and solid.contact(at).distance <= reach)
+}
+
+fn floor_within_reach(solids: [Solid], at: Vector) -> Solid? {
+  solids.first_where(solid => {
+    contact = solid.contact(at)
+    contact.distance <= reach and contact.is_underfoot()
+  })
+}
+
+pub fn Chain.moved_to(self, places: [Vector]) -> Chain {
+  require places.size == robot_count
+
+  Chain(@solids, places, is_clamping: @is_clamping)
+}
+
+pub fn Chain.with_clamps(self, is_clamping: Bool) -> Chain {
+  Chain(@solids, @places(), is_clamping: is_clamping)
+}
+
+pub fn Chain.places(self) -> List<Vector> { @robots.map(robot => robot.at) }
+pub fn Chain.head(self) -> Vector { @robots[0].at }
+pub fn Chain.clamp_count(self) -> Int { @robots.count(robot => robot.footing == :clamped) }
+
+// The way that a robot faces, which is along the chain toward the head.
+pub fn Chain.heading(self, index: Int) -> F64 {
+  (@robots[max(index - 1, 0)].at - @robots[min(index + 1, joint_count)].at).angle()
+}
+
+// The point of steel that a robot would clamp to, if it's touching any.
+pub fn Chain.grip(self, robot: Robot) -> Vector? {
+  steel_within_reach(@solids, robot.at).map(steel => steel.contact(robot.at).point)
+}
