@@ -1,0 +1,70 @@
+import ./chain { Footing }
+
+// `count` robots that leave a footing at an upward angle, and curve evenly to the opposite angle.
+fn reaching(count: Int, degrees: F64, root: Footing = :standing) -> List<Mass> {
+  var masses: List<Mass> = [Mass { x: 0, y: 0, weight: 10, footing: root }]
+  var at = xy(0.0, 0.0)
+  for i in 0..count {
+    slope = degrees * (F64(2 * i + 1) / F64(count) - 1.0)
+    at = at + xy(30.0, 0.0).rotated(slope.to_radians())
+    (x, y) = (at.x.round().to_int_clamped(), at.y.round().to_int_clamped())
+    masses.push(Mass { x, y, weight: 10, footing: :air })
+  }
+
+  masses
+}
+
+fn farthest_reach(degrees: F64, root: Footing = :standing) -> Int {
+  shapes = List.filled_by(18, i => reaching(i + 1, degrees, root: root))
+  sound = shapes.filter(masses => first_to_give(survey(masses)) is none)
+  sound.map(masses => masses[masses.size - 1].x).max() else 0
+}
+
+test "a clamp reaches farther than a straight line, and an arch farther still" {
+  expect farthest_reach(0.0) == 150
+  expect farthest_reach(0.0, root: :clamped) == 180
+  expect farthest_reach(60.0) > 270
+  expect farthest_reach(60.0, root: :clamped) > 310
+}
+
+test "a sag is no stronger than a straight line" {
+  expect survey(reaching(8, -60.0))[0].limit == plain_limit
+}
+
+test "an arch is as strong whichever way it points" (count: u8, degrees: u8) {
+  masses = reaching(1 + Int(count) % 18, F64(degrees % 80))
+  expect survey(masses) == survey(masses.map(mass => Mass { ..mass, x: -mass.x }))
+}
+
+test "a span that rises 40 and is clamped at both ends is 2.2 * 1.5 times as strong" {
+  masses = [
+    Mass { x: 0, y: 0, weight: 10, footing: :clamped },
+    Mass { x: 30, y: -40, weight: 10, footing: :air },
+    Mass { x: 60, y: 0, weight: 10, footing: :clamped },
+  ]
+  expect survey(masses).map(joint => joint.limit) == [17160, 17160]
+}
+
+test "the joint that gives way is the furthest over its limit, and not the one with most load" {
+  joints = [
+    Joint { load: 900, limit: 800 },
+    Joint { load: 300, limit: 200 },
+    Joint { load: 100, limit: 200 },
+  ]
+  expect first_to_give(joints) == 1
+}
+
+test "a joint holds at exactly its limit" {
+  expect first_to_give([Joint { load: 200, limit: 200 }]) is none
+  expect Joint { load: 2001, limit: 2000 }.percent() == 101
+}
+
+test "a chain tips once its center is past its last foot, unless it's clamped" {
+  var masses = reaching(4, 0.0)
+  masses[1].footing = :standing
+  expect not is_balanced(masses)
+  masses[2].footing = :standing
+  expect is_balanced(masses)
+  expect is_balanced(reaching(4, 0.0, root: :clamped))
+  expect not is_balanced(reaching(4, 0.0, root: :air))
+}
