@@ -1,0 +1,79 @@
+// The path that the head has taken. Every robot follows it, so a curve that the head draws stays
+// where it is while the body flows through it.
+import ./chain { joint_count, link_length, robot_count }
+import ./steering { Course, Tip }
+import ./terrain { Solid }
+import ./vector { Vector, along, xy }
+
+const steps_per_link = 15
+const body_steps: Int = joint_count * steps_per_link
+
+// The chain remembers this much of its path, which is enough to back across a whole hall.
+const most_points = 1200
+
+// The points are a step apart, and the last is the head's.
+pub type Trail { points: List<Vector> } where points.size > body_steps
+
+// A trail that runs straight from each robot to the next. `places` starts with the head.
+pub fn Trail.through(places: [Vector]) -> Trail {
+  require places.size == robot_count
+
+  points = List.filled_by(body_steps + 1, step => {
+    behind = joint_count - step / steps_per_link
+    share = F64(step % steps_per_link) / F64(steps_per_link)
+    places[behind].mix(places[max(behind - 1, 0)], share)
+  })
+
+  Trail { points }
+}
+
+pub fn Trail.places(self) -> List<Vector> {
+  claim result.size == robot_count
+
+  List.filled_by(robot_count, i => @behind_head(i * steps_per_link))
+}
+
+fn Trail.behind_head(self, steps: Int) -> Vector { @points[@points.size - 1 - steps] }
+
+// The trail after one step toward the target, or none if the chain has arrived or is blocked. If
+// the target is behind the head, the chain backs up the way that it came.
+pub fn Trail.led_toward(self, solids: [Solid], target: Vector) -> Trail? {
+  match @course_to(solids, target) {
+    :onward => {
+      next = @extended_to(try @head().step_toward(solids, target))
+
+      // A step that would be taken straight back would only make the chain shiver.
+      if next.course_to(solids, target) == :backward { none } else { next }
+    }
+    :backward => @backed_up(solids)
+    :stay => none
+  }
+}
+
+fn Trail.course_to(self, solids: [Solid], target: Vector) -> Course {
+  is_on_body = @places().any(at => at.distance_to(target) < link_length)
+  @head().course_to(solids, target, is_on_body)
+}
+
+fn Trail.head(self) -> Tip {
+  tip(@behind_head(0), @behind_head(1), @behind_head(steps_per_link - 1))
+}
+
+fn tip(at: Vector, previous: Vector, neck: Vector) -> Tip {
+  Tip { at, heading: (at - previous).angle(), neck }
+}
+
+fn Trail.extended_to(self, head: Vector) -> Trail {
+  kept = @points[max(@points.size + 1 - most_points, 0)..]
+  Trail { points: kept + [head] }
+}
+
+fn Trail.backed_up(self, solids: [Solid]) -> Trail? {
+  kept = @points[..@points.size - 1]
+  if kept.size > body_steps { return Trail { points: kept } }
+
+  // The tail is at the start of the trail, so it feels its own way: onward and a little down.
+  tail = tip(@points[0], @points[1], @points[steps_per_link - 1])
+  target = tail.at + along(tail.heading) * 60.0 + xy(0.0, 20.0)
+  Trail { points: [try tail.step_toward(solids, target)] + kept }
+}
