@@ -1,0 +1,126 @@
+// The chain as one body, which either holds its shape or is falling. This is where the loads are
+// put to the joints, after every change to the chain or to what it carries.
+import ./chain { Chain, Robot, joint_count, robot_count }
+import ./fall { Fall }
+import ./loads { Mass }
+import ./strength { Joint, first_to_give, is_balanced, most_strained, survey }
+import ./trail { Trail }
+import ./vector { Vector }
+
+pub const robot_weight = 10
+
+// A place on the chain's back, in hundredths of a link from the head.
+pub type Place = Int where 0 <= it <= joint_count * 100
+
+pub data Cargo { weight: u16, place: Place }
+
+pub type Motion = holding(Trail) | falling(Fall)
+
+pub type Body {
+  pub readonly chain: Chain,
+  pub readonly cargo: Cargo?,
+  pub readonly joints: List<Joint>,
+  pub readonly motion: Motion,
+}
+  // The loads are never out of date, and the chain never holds a shape that overloads a joint.
+  claim @joints.size == joint_count and @joints == survey(weigh(@chain, @cargo))
+  claim if @motion is :holding(_) {
+    every joint in @joints { joint.load <= joint.limit }
+  }
+
+pub fn weigh(chain: Chain, cargo: Cargo?) -> List<Mass> {
+  claim result.size == robot_count
+  claim every i, mass in result { mass.footing == chain.robots[i].footing }
+
+  // Every robot is counted, and so is the whole of the cargo, on the robots that are under it.
+  claim result.sum(mass => mass.weight) == robot_count * robot_weight + (cargo?.weight else 0)
+  claim every i, mass in result {
+    is_under_cargo = cargo is some(load) and (i * 100 - load.place).abs() < 100
+    mass.weight == robot_weight or (is_under_cargo and mass.weight > robot_weight)
+  }
+
+  var masses = chain.robots.map(mass_of)
+  load = cargo else return masses
+
+  // Cargo that's between two robots rests on both, and more on the nearer.
+  ahead = min(load.place / 100, joint_count - 1)
+  behind_share = Int(load.weight) * (load.place - ahead * 100) / 100
+  masses[ahead].weight += Int(load.weight) - behind_share
+  masses[ahead + 1].weight += behind_share
+  masses
+}
+
+fn mass_of(robot: Robot) -> Mass {
+  (x, y) = (robot.at.x.round().to_int_clamped(), robot.at.y.round().to_int_clamped())
+  Mass { x, y, weight: robot_weight, footing: robot.footing }
+}
+
+pub fn Body.new(chain: Chain) -> Body { judged(chain, Trail.through(chain.places()), none) }
+
+// The body in this shape if it can hold it, and otherwise as it starts to fall.
+fn judged(chain: Chain, trail: Trail, cargo: Cargo?) -> Body {
+  claim identical(result.chain, chain) and result.cargo == cargo
+  claim result.broken_joint() == first_to_give(result.joints)
+
+  masses = weigh(chain, cargo)
+  joints = survey(masses)
+  broken = first_to_give(joints)
+  can_hold = broken is none and is_balanced(masses)
+  motion = if can_hold { Motion.holding(trail) } else { Motion.falling(Fall(chain, broken)) }
+  Body { chain, cargo, joints, motion }
+}
+
+pub fn Body.is_holding(self) -> Bool { @motion is :holding(_) }
+pub fn Body.worst_joint(self) -> Joint { @joints[most_strained(@joints)] }
+
+pub fn Body.broken_joint(self) -> Size? {
+  if @motion is :falling(fall) { fall.broken } else { none }
+}
+
+pub fn Body.is_limp(self, joint: Int) -> Bool { @motion is :falling(fall) and fall.is_limp(joint) }
+
+// The body after one step toward the target, or none if it has no step to take.
+pub fn Body.led_toward(self, target: Vector) -> Body? {
+  claim if result is some(next) { next.cargo == @cargo }
+
+  :holding(trail) = @motion else return none
+  next = try trail.led_toward(@chain.solids, target)
+  judged(@chain.moved_to(next.places()), next, @cargo)
+}
+
+pub fn Body.with_clamps(self, is_clamping: Bool) -> Body {
+  claim result.cargo == @cargo and result.chain.is_clamping == is_clamping
+
+  @changed(@chain.with_clamps(is_clamping), @cargo)
+}
+
+pub fn Body.carrying(self, cargo: Cargo?) -> Body {
+  claim result.cargo == cargo and identical(result.chain, @chain)
+
+  @changed(@chain, cargo)
+}
+
+fn Body.changed(self, chain: Chain, cargo: Cargo?) -> Body {
+  match @motion {
+    :holding(trail) => judged(chain, trail, cargo)
+    :falling(_) => Body { chain, cargo, joints: survey(weigh(chain, cargo)), motion: @motion }
+  }
+}
+
+// The body after a tick of falling. One that was tipping holds again as soon as it lands, and one
+// that went limp has to come to rest first.
+pub fn Body.fallen_further(self) -> Body {
+  claim result.cargo == @cargo
+
+  :falling(earlier) = @motion else return self
+  var fall = earlier
+  chain = fall.advance(@chain)
+  fresh = judged(chain, Trail.through(chain.places()), @cargo)
+  is_over = if fall.broken is none {
+    fresh.is_holding() or fresh.broken_joint() is not none
+  } else {
+    fresh.is_holding() and fall.has_settled()
+  }
+
+  if is_over { fresh } else { Body { ..fresh, motion: :falling(fall) } }
+}
