@@ -1,0 +1,77 @@
+// Whether the chain is a bridge that the cart could use, and how it would bear the crossing.
+import ./body { Body, Cargo, Place }
+import ./chain { Chain, joint_count, radius }
+import ./hall { Hall }
+import ./terrain { clearance }
+import ./vector { Vector, along, xy }
+
+// The cart has a cog wheel, and can climb any link that gains this much ground: about 76 degrees.
+const least_gain = 7.0
+
+// The room that the cart needs above the robots' backs.
+pub const cart_height = 36.0
+
+pub type Index = Int where 0 <= it <= joint_count
+
+// The cart gets on at one robot on the near bank, and rides toward the head as far as another.
+pub data Deck { entry: Index, exit: Index }
+
+pub type Bridge = missing | too_steep | too_low | ready(Deck)
+
+pub fn bridge_of(hall: Hall, chain: Chain) -> Bridge {
+  claim if result is :ready(deck) {
+    hall.is_on_near_bank(chain.robots[deck.entry]) and hall.is_on_far_bank(chain.robots[deck.exit])
+  }
+
+  robots = chain.robots
+  far = robots.find_last_where(robot => hall.is_on_far_bank(robot)) else return :missing
+  near = robots.find_where(robot => hall.is_on_near_bank(robot)) else return :missing
+  if near < far { return :missing }
+  for link in far..near {
+    if is_steep(chain, link) { return :too_steep }
+    if lacks_headroom(chain, link) { return :too_low }
+  }
+
+  // The cart can't drive through the robots on the banks, so it rides as many of them as it can.
+  var entry = near, exit = far
+  for link in near..joint_count {
+    if is_steep(chain, link) { break }
+    if hall.is_on_near_bank(robots[link + 1]) { entry = link + 1 }
+  }
+
+  for link in reverse 0..far {
+    if is_steep(chain, link) { break }
+    if hall.is_on_far_bank(robots[link]) { exit = link }
+  }
+
+  :ready(Deck { entry, exit })
+}
+
+fn is_steep(chain: Chain, link: Int) -> Bool {
+  chain.robots[link].at.x - chain.robots[link + 1].at.x < least_gain
+}
+
+fn lacks_headroom(chain: Chain, robot: Index) -> Bool {
+  (middle, _) = cart_at(chain, robot * 100)
+  clearance(chain.solids, middle) < cart_height / 2.0
+}
+
+// Where the middle of the cart is when it's at a place on the chain, and the slope there.
+pub fn cart_at(chain: Chain, place: Place) -> (Vector, F64) {
+  ahead = min(place / 100, joint_count - 1)
+  share = F64(place - ahead * 100) / 100.0
+  slope = along(chain.heading(ahead)).mix(along(chain.heading(ahead + 1)), share).angle()
+  center = chain.robots[ahead].at.mix(chain.robots[ahead + 1].at, share)
+  (center + xy(0.0, -radius - cart_height / 2.0).rotated(slope), slope)
+}
+
+// The highest percent of its limit that any joint would reach while a cart of this weight crossed.
+// The load peaks when the cart is right over a robot, so those are the only places to try.
+pub fn forecast(body: Body, deck: Deck, weight: u16) -> Int {
+  var peak = 0
+  for robot in deck.exit..=deck.entry {
+    peak = max(peak, body.carrying(Cargo { weight, place: robot * 100 }).worst_joint().percent())
+  }
+
+  peak
+}

@@ -1,0 +1,43 @@
+import ./chain { robot_count }
+import ./hall { concrete }
+
+pub const test_hall = Hall {
+  name: "Test",
+  brief: "",
+  near_edge: xy(700.0, 500.0),
+  far_edge: xy(850.0, 500.0),
+  fixtures: [],
+  cart_weight: 60,
+}
+
+pub fn level_chain(hall: Hall, head_x: F64) -> Chain {
+  Chain(hall.solids(), List.filled_by(robot_count, i => xy(head_x - 30.0 * F64(i), 485.0)))
+}
+
+test "there's a bridge only while the chain has a foot on each bank" {
+  expect bridge_of(test_hall, level_chain(test_hall, 830.0)) == :missing
+  expect bridge_of(test_hall, level_chain(test_hall, 880.0)) == :ready(Deck { entry: 19, exit: 0 })
+  expect bridge_of(test_hall, level_chain(test_hall, 1300.0)) == :missing
+}
+
+test "the cart won't take a vertical link" {
+  var places = level_chain(test_hall, 880.0).places()
+  places[3] = places[4] + xy(0.0, -30.0)
+  expect bridge_of(test_hall, Chain(test_hall.solids(), places)) == :too_steep
+}
+
+test "the cart needs room overhead" {
+  low = Hall { ..test_hall, fixtures: [concrete(740.0, 0.0, 800.0, 450.0)] }
+  high = Hall { ..test_hall, fixtures: [concrete(740.0, 0.0, 800.0, 430.0)] }
+  expect bridge_of(low, level_chain(low, 880.0)) == :too_low
+  expect bridge_of(high, level_chain(high, 880.0)) is :ready(_)
+}
+
+test "the forecast is the highest strain of any place on the deck" (weight: u8) {
+  body = Body(level_chain(test_hall, 880.0))
+  strains = List.filled_by(96, i => {
+    body.carrying(Cargo { weight, place: i * 20 }).worst_joint().percent()
+  })
+
+  expect forecast(body, Deck { entry: 19, exit: 0 }, weight) == strains.max()
+}
