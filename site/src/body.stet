@@ -58,7 +58,7 @@ fn mass_of(robot: Robot) -> Mass {
 pub fn Body.new(chain: Chain) -> Body { judged(chain, Trail.through(chain.places()), none) }
 
 // The body in this shape if it can hold it, and otherwise as it starts to fall.
-fn judged(chain: Chain, trail: Trail, cargo: Cargo?) -> Body {
+fn judged(take chain: Chain, take trail: Trail, cargo: Cargo?) -> Body {
   claim identical(result.chain, chain) and result.cargo == cargo
   claim result.broken_joint() == first_to_give(result.joints)
 
@@ -90,6 +90,7 @@ pub fn Body.led_toward(self, target: Vector) -> Body? {
 
 pub fn Body.with_clamps(self, is_clamping: Bool) -> Body {
   claim result.cargo == @cargo and result.chain.is_clamping == is_clamping
+  claim every i, robot in result.chain.robots { identical(robot.at, @chain.robots[i].at) }
 
   @changed(@chain.with_clamps(is_clamping), @cargo)
 }
@@ -97,13 +98,13 @@ pub fn Body.with_clamps(self, is_clamping: Bool) -> Body {
 pub fn Body.carrying(self, cargo: Cargo?) -> Body {
   claim result.cargo == cargo and identical(result.chain, @chain)
 
-  @changed(@chain, cargo)
+  @changed(copy @chain, cargo)
 }
 
-fn Body.changed(self, chain: Chain, cargo: Cargo?) -> Body {
+fn Body.changed(self, take chain: Chain, cargo: Cargo?) -> Body {
   match @motion {
-    :holding(trail) => judged(chain, trail, cargo)
-    :falling(_) => Body { chain, cargo, joints: survey(weigh(chain, cargo)), motion: @motion }
+    :holding(trail) => judged(chain, copy trail, cargo)
+    :falling(_) => Body { chain, cargo, joints: survey(weigh(chain, cargo)), motion: copy @motion }
   }
 }
 
@@ -113,7 +114,7 @@ pub fn Body.fallen_further(self) -> Body {
   claim result.cargo == @cargo
 
   :falling(earlier) = @motion else return self
-  var fall = earlier
+  var fall = copy earlier
   chain = fall.advance(@chain)
   fresh = judged(chain, Trail.through(chain.places()), @cargo)
   is_over = if fall.broken is none {

@@ -42,10 +42,13 @@ pub fn Cart.cargo(self) -> Cargo? {
   if @stage is :aboard(place, _) { Cargo { weight: @weight, place } } else { none }
 }
 
+pub fn Cart.is_aboard(self) -> Bool { @stage is :aboard(_, _) }
 pub fn Cart.is_parked(self) -> Bool { @stage is :waiting and @at.x == parking_x }
 
 // Moves the cart on by a tick. `deck` is the bridge, if there's one that's holding still.
 pub fn Cart.advance(edit self, hall: Hall, chain: Chain, deck: Deck?) {
+  claim if old @stage is :thrown(_) { @stage is :thrown(_) }
+
   match @stage {
     :waiting => @approach(hall, chain, deck)
     :aboard(place, exit) => @ride(chain, max(place - riding_speed, exit), exit)
@@ -80,7 +83,7 @@ fn Cart.ride(edit self, chain: Chain, place: Place, exit: Place) {
 }
 
 pub fn Cart.throw_off(edit self) {
-  claim @cargo() is none
+  claim @stage is :thrown(_)
 
   @stage = :thrown(xy(0.3, -2.5))
 }

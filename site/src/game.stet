@@ -1,0 +1,172 @@
+// One attempt at one hall. Time passes in fixed ticks, so the same moves always play the same way.
+import ./body { Body }
+import ./bridge { Bridge, Deck, bridge_of }
+import ./cart { Cart }
+import ./chain { robot_count }
+import ./hall { Hall, height, width }
+import ./vector { Vector, xy }
+
+pub const ticks_per_second = 120
+
+// The cart sets out once the chain has been still for this long.
+const settling_ticks = 60
+
+// The chain hangs back this long from a step that would end badly, to give the player a chance.
+const hesitation_ticks = 100
+
+// A chain that's still falling after this long has got itself wedged.
+const longest_fall = 900
+
+// A target past this line means "leave by the door".
+const door_x: F64 = width - 70.0
+
+// What the player is doing. There's no target while they aren't leading the head anywhere.
+pub data Input { target: Vector? = none, is_clamping: Bool = false }
+
+// Why the chain is hanging back from its next step.
+pub type Danger = overload(joint: Size) | tipping | throwing_cart | stranding_cart
+
+pub type Loss = chain_fell | chain_wedged | cart_thrown | bridge_failed
+pub type Outcome = playing | won | lost(Loss)
+
+pub type Game {
+  pub readonly hall: Hall,
+  pub readonly body: Body,
+  pub readonly cart: Cart,
+  pub readonly outcome: Outcome = :playing,
+  pub readonly danger: Danger? = none,
+  pub readonly collapses: Int = 0,
+  // The highest percent of its limit that any joint has held.
+  pub readonly peak_strain: Int = 0,
+  pub readonly ticks: Int = 0,
+  still_ticks: Int = 0,
+  hesitated_ticks: Int = 0,
+}
+  // Whenever the cart is on the chain, the joints are bearing it, and at no other time.
+  claim @body.cargo == @cart.cargo()
+
+pub fn Game.new(hall: Hall) -> Game {
+  Game { hall, body: Body(hall.arriving_chain()), cart: Cart(hall) }
+}
+
+pub fn Game.bridge(self) -> Bridge {
+  if @body.is_holding() { bridge_of(@hall, @body.chain) } else { :missing }
+}
+
+spec fn is_unmoved(before: Body, after: Body) -> Bool {
+  every i in 0..robot_count {
+    identical(before.chain.robots[i].at, after.chain.robots[i].at)
+  }
+}
+
+// A cart that was aboard is still aboard the same chain, or else has been thrown off.
+spec fn keeps_still_or_throws(before: Game, after: Game) -> Bool {
+  is_thrown = after.cart.stage is :thrown(_)
+  is_kept = after.cart.is_aboard() and is_unmoved(before.body, after.body)
+  (not before.cart.is_aboard() or is_kept or is_thrown)
+    and (before.cart.stage is not :thrown(_) or is_thrown)
+}
+
+pub fn Game.tick(edit self, input: Input) {
+  // The cart only stays aboard a chain that's holding still.
+  claim if old @cart.is_aboard() and @cart.is_aboard() { is_unmoved(old @body, @body) }
+
+  was_broken = @body.broken_joint() is not none
+  @ticks += 1
+  @still_ticks += 1
+  if @outcome == :playing { @obey(input) }
+  if not @body.is_holding() { @fall() }
+  @move_cart()
+
+  if @body.is_holding() {
+    @peak_strain = max(@peak_strain, @body.worst_joint().percent())
+  }
+
+  if @body.broken_joint() is not none and not was_broken { @collapses += 1 }
+  if @outcome == :playing and @has_left() { @outcome = :won }
+}
+
+fn Game.obey(edit self, input: Input) {
+  claim keeps_still_or_throws(old self, self)
+
+  if input.is_clamping != @body.chain.is_clamping { @body = @body.with_clamps(input.is_clamping) }
+
+  // Clamped robots hand the steel from one to the next, which takes one tick in three.
+  if @body.chain.clamp_count() > 0 and @ticks % 3 == 0 { return }
+
+  next = if input.target is some(target) { @body.led_toward(@within_hall(target)) } else { none }
+  @danger = if next is some(body) { @danger_of(body) } else { none }
+  if @danger is none { @hesitated_ticks = 0 }
+  if next is some(body) and @dares_step() { @step_to(body) }
+}
+
+fn Game.within_hall(self, target: Vector) -> Vector {
+  if target.x > door_x and @cart.stage is :across(_) { return xy(width + 400.0, @hall.far_edge.y) }
+  xy(target.x.clamp(0.0, door_x), target.y.clamp(20.0, height - 20.0))
+}
+
+fn Game.danger_of(self, next: Body) -> Danger? {
+  is_on_near_bank = next.chain.robots.any(robot => @hall.is_on_near_bank(robot))
+  was_bridge = @bridge() != :missing
+  if @cart.stage is not :across(_) and was_bridge and not is_on_near_bank { return :stranding_cart }
+  if @cart.is_aboard() { return :throwing_cart }
+  if next.broken_joint() is some(joint) { return :overload(joint) }
+  if next.is_holding() { none } else { :tipping }
+}
+
+// The player can insist on any step, except one that would leave the cart with no way across.
+fn Game.dares_step(edit self) -> Bool {
+  danger = @danger else return true
+  @hesitated_ticks += 1
+  danger != :stranding_cart and @hesitated_ticks > hesitation_ticks
+}
+
+fn Game.step_to(edit self, next: Body) {
+  require next.cargo == @body.cargo
+
+  @body = next
+  @disturb(:cart_thrown)
+}
+
+fn Game.fall(edit self) {
+  claim keeps_still_or_throws(old self, self)
+
+  @disturb(:bridge_failed)
+  @body = @body.fallen_further()
+  if @body.chain.robots.all(robot => robot.at.y > height) { @lose(:chain_fell) }
+  if @body.motion is :falling(fall) and fall.ticks > longest_fall { @lose(:chain_wedged) }
+}
+
+// The chain has moved, and the cart can't stay on a chain that moves.
+fn Game.disturb(edit self, loss: Loss) {
+  @still_ticks = 0
+  @danger = none
+  if not @cart.is_aboard() { return }
+  @cart.throw_off()
+  @body = @body.carrying(none)
+  @lose(loss)
+}
+
+fn Game.lose(edit self, loss: Loss) {
+  if @outcome == :playing { @outcome = :lost(loss) }
+}
+
+fn Game.move_cart(edit self) {
+  claim is_unmoved(old @body, @body)
+  claim if old @cart.stage is :thrown(_) { @cart.stage is :thrown(_) }
+
+  deck = @still_deck()
+  @cart.advance(@hall, @body.chain, deck)
+  if @cart.cargo() != @body.cargo { @body = @body.carrying(@cart.cargo()) }
+}
+
+fn Game.still_deck(self) -> Deck? {
+  if @still_ticks >= settling_ticks and @bridge() is :ready(deck) { deck } else { none }
+}
+
+// The cart is across, the head is at the door, and the tail is clear of the chasm.
+fn Game.has_left(self) -> Bool {
+  chain = @body.chain
+  is_clear = chain.robots.all(robot => robot.at.x > @hall.far_edge.x)
+  @cart.stage is :across(_) and chain.head().x > door_x - 20.0 and is_clear
+}

@@ -1,0 +1,84 @@
+import ./bridge { test_hall }
+import ./hall { plate }
+
+fn Game.run(edit self, seconds: F64, input: Input = Input {}) {
+  for _ in 0..(seconds * F64(ticks_per_second)).to_int_clamped() { @tick(input) }
+}
+
+fn toward(x: F64, is_clamping: Bool = false) -> Input {
+  Input { target: xy(x, 485.0), is_clamping }
+}
+
+const wide_hall = Hall { ..test_hall, far_edge: xy(1100.0, 500.0) }
+
+// A cart that the bridge bears only while it's clamped.
+const heavy_hall = Hall {
+  ..test_hall,
+  cart_weight: 140,
+  fixtures: [plate(600.0, 700.0, 500.0), plate(850.0, 950.0, 500.0)],
+}
+
+fn with_cart_aboard(hall: Hall, is_clamping: Bool = false) -> Game {
+  var game = Game(hall)
+  game.run(2.5, input: toward(940.0, is_clamping: is_clamping))
+  while game.cart.cargo() is none { game.tick(Input { is_clamping }) }
+  game
+}
+
+test "the chain bridges the chasm, the cart crosses, and the chain follows it out" {
+  var game = with_cart_aboard(test_hall)
+  game.run(5.0)
+  expect game.cart.stage is :across(_) and game.outcome == :playing
+  game.run(4.0, input: toward(1590.0))
+  expect game.outcome == :won and game.collapses == 0
+}
+
+test "the chain hesitates at its limit, and gives way if the player insists" {
+  var game = Game(wide_hall)
+  game.run(1.2, input: toward(1200.0))
+  expect game.danger == :overload(5) and game.body.is_holding()
+  game.run(0.7, input: toward(1200.0))
+  expect game.body.broken_joint() == 5 and game.collapses == 1
+}
+
+test "a player who lets go in time comes to no harm" {
+  var game = Game(wide_hall)
+  for _ in 0..5 {
+    game.run(if game.ticks == 0 { 1.2 } else { 0.5 }, input: toward(1200.0))
+    game.run(0.1)
+  }
+
+  expect game.danger is none and game.collapses == 0
+}
+
+test "a chain that's led down the chasm is lost" {
+  var game = Game(wide_hall)
+  game.run(20.0, input: toward(1200.0))
+  expect game.outcome == :lost(:chain_fell)
+}
+
+test "the chain won't leave the cart behind" {
+  var game = Game(test_hall)
+  game.run(4.0, input: toward(1590.0))
+  expect game.danger == :stranding_cart
+  game.run(14.0, input: toward(1590.0))
+  expect game.outcome == :won
+}
+
+test "a twitch is forgiven while the cart is aboard, but a move throws it off" {
+  var game = with_cart_aboard(test_hall)
+  before = game.body.chain
+  game.run(0.5, input: toward(1200.0))
+  expect game.danger == :throwing_cart and game.body.chain == before
+  game.run(0.5, input: toward(1200.0))
+  expect game.outcome == :lost(:cart_thrown) and game.body.cargo is none
+}
+
+test "a heavy cart breaks a bridge that isn't clamped" {
+  var game = with_cart_aboard(heavy_hall, is_clamping: true)
+  var unclamped = copy game
+  game.run(5.0, input: Input { is_clamping: true })
+  expect game.cart.stage is :across(_) and game.collapses == 0
+  unclamped.run(5.0)
+  expect unclamped.outcome == :lost(:bridge_failed) and unclamped.collapses == 1
+}
