@@ -17,7 +17,10 @@ pub const tightest_link = 20.0
 
 // A target this near to a floor or to steel is taken to mean "crawl along it".
 const cling_distance = 42.0
-const look_ahead = 60.0
+const look_ahead = 36.0
+
+// The tip aims this far into such a surface, so that it lands and doesn't hover just above.
+const press_depth = 9.0
 
 // An end of the chain. `neck` is where the next robot will be after this step.
 pub data Tip { at: Vector, heading: F64, neck: Vector }
@@ -26,7 +29,7 @@ pub type Course = onward | backward | stay
 
 // The chain backs up if the target is well behind the tip, or is on the body and not ahead.
 pub fn Tip.course_to(self, solids: [Solid], target: Vector, is_on_body: Bool) -> Course {
-  goal = surface_near(solids, target).map(resting_place) else target
+  goal = surface_near(solids, target).map(pressed_into) else target
   distance = @at.distance_to(goal)
   turn = turn_between(@heading, (goal - @at).angle()).abs()
   if distance < 12.0 { return :stay }
@@ -68,10 +71,11 @@ fn Tip.can_reach(self, solids: [Solid], place: Vector) -> Bool {
 fn Tip.hugging(self, solids: [Solid], target: Vector) -> Vector {
   goal = surface_near(solids, target) else return target
   ahead = surface_near(solids, @at + (target - @at).limited_to(look_ahead))
-  resting_place(if ahead is some(near) and near.normal == goal.normal { near } else { goal })
+  if ahead is some(near) and near.normal == goal.normal { return pressed_into(near) }
+  goal.point + goal.normal * radius
 }
 
-fn resting_place(contact: Contact) -> Vector { contact.point + contact.normal * radius }
+fn pressed_into(face: Contact) -> Vector { face.point + face.normal * (radius - press_depth) }
 
 // The flat face of a floor or of some steel, if there's one close by.
 fn surface_near(solids: [Solid], at: Vector) -> Contact? {

@@ -5,12 +5,16 @@ import ./vector { xy }
 // What a joint bears in a straight, unclamped stretch. That's five robots held straight out.
 const plain_limit = 5200
 
-// An arch adds 3% for each unit that it rises, and tops out at four times the plain limit.
-const percent_per_rise = 3
-const tallest_useful_rise = 100
+// An arch adds 6% for each unit that it rises, and tops out at nearly six times the plain limit.
+const percent_per_rise = 6
+const tallest_useful_rise = 80
 
 // Each end of a stretch that's clamped braces it by a further quarter.
 const percent_per_clamp = 25
+
+// A loose tail is being drawn in, and not pushed out, so it bears half as much again. Without this,
+// an arch that the head could build might be one that the tail couldn't follow.
+const percent_for_towing = 50
 
 pub type Limit = Int where it >= 1
 
@@ -41,13 +45,14 @@ fn rise_of(masses: [Mass], stretch: Stretch) -> F64 {
 }
 
 fn limit_of(masses: [Mass], joint: Size) -> Limit {
-  claim plain_limit <= result <= 6 * plain_limit
+  claim plain_limit <= result <= 12 * plain_limit
 
   stretch = stretch_around(masses, joint)
   rise = rise_of(masses, stretch).to_int_clamped(0, tallest_useful_rise)
   arched = plain_limit * (100 + percent_per_rise * rise) / 100
   bracing = clamp_bonus(masses[stretch.first]) + clamp_bonus(masses[stretch.last])
-  arched * (100 + bracing) / 100
+  towing = if masses[stretch.last].footing == :air { percent_for_towing } else { 0 }
+  arched * (100 + bracing + towing) / 100
 }
 
 fn clamp_bonus(end: Mass) -> Int {

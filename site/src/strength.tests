@@ -11,13 +11,13 @@ fn reaching(count: Int, degrees: F64, root: Footing = :standing) -> List<Mass> {
     masses.push(Mass { x, y, weight: 10, footing: :air })
   }
 
-  masses
+  masses.reversed()
 }
 
 fn farthest_reach(degrees: F64, root: Footing = :standing) -> Int {
   shapes = List.filled_by(18, i => reaching(i + 1, degrees, root: root))
   sound = shapes.filter(masses => first_to_give(survey(masses)) is none)
-  sound.map(masses => masses[masses.size - 1].x).max() else 0
+  sound.map(masses => masses[0].x).max() else 0
 }
 
 test "a clamp reaches farther than a straight line, and an arch farther still" {
@@ -25,6 +25,10 @@ test "a clamp reaches farther than a straight line, and an arch farther still" {
   expect farthest_reach(0.0, root: :clamped) == 180
   expect farthest_reach(60.0) > 270
   expect farthest_reach(60.0, root: :clamped) > 310
+}
+
+test "a loose tail bears half as much again as a loose head" {
+  expect survey(reaching(5, 0.0).reversed())[0].limit == 7800
 }
 
 test "a sag is no stronger than a straight line" {
@@ -36,13 +40,13 @@ test "an arch is as strong whichever way it points" (count: u8, degrees: u8) {
   expect survey(masses) == survey(masses.map(mass => Mass { ..mass, x: -mass.x }))
 }
 
-test "a span that rises 40 and is clamped at both ends is 2.2 * 1.5 times as strong" {
+test "a span that rises 40 and is clamped at both ends is 3.4 * 1.5 times as strong" {
   masses = [
     Mass { x: 0, y: 0, weight: 10, footing: :clamped },
     Mass { x: 30, y: -40, weight: 10, footing: :air },
     Mass { x: 60, y: 0, weight: 10, footing: :clamped },
   ]
-  expect survey(masses).map(joint => joint.limit) == [17160, 17160]
+  expect survey(masses).map(joint => joint.limit) == [26520, 26520]
 }
 
 test "the joint that gives way is the furthest over its limit, and not the one with most load" {
@@ -61,7 +65,7 @@ test "a joint holds at exactly its limit" {
 
 test "a chain tips once its center is past its last foot, unless it's clamped" {
   var masses = reaching(4, 0.0)
-  masses[1].footing = :standing
+  masses[3].footing = :standing
   expect not is_balanced(masses)
   masses[2].footing = :standing
   expect is_balanced(masses)

@@ -1,0 +1,63 @@
+import ./game { Game, Input, ticks_per_second }
+
+// Drags the pointer along a route, just ahead of the head.
+fn follow(edit game: Game, route: [Vector], is_clamping: Bool = true) {
+  for point in route {
+    for _ in 0..4 * ticks_per_second {
+      if game.body.chain.head().distance_to(point) < 32.0 { break }
+      game.tick(Input { target: point, is_clamping })
+    }
+  }
+}
+
+fn wait_for_cart(edit game: Game, is_clamping: Bool = true) {
+  for _ in 0..12 * ticks_per_second {
+    if game.cart.stage is :across(_) { return }
+    game.tick(Input { is_clamping })
+  }
+}
+
+fn leave(edit game: Game) {
+  for _ in 0..15 * ticks_per_second {
+    if game.outcome != :playing { return }
+    game.tick(Input { target: xy(1590.0, game.hall.far_edge.y), is_clamping: true })
+  }
+}
+
+fn played(hall: Hall, route: [Vector], is_clamping: Bool = true) -> Game {
+  var game = Game(hall)
+  follow(edit game, route, is_clamping: is_clamping)
+  wait_for_cart(edit game, is_clamping: is_clamping)
+  leave(edit game)
+  game
+}
+
+fn is_clean_win(game: Game) -> Bool { game.outcome == :won and game.collapses == 0 }
+
+test "every hall is won by following its route" {
+  hall = halls[each(0..7)]
+  expect is_clean_win(played(hall, hall.route))
+}
+
+fn across(hall: Hall, rise: F64) -> List<Vector> {
+  takeoff = hall.near_edge + xy(-25.0, -15.0)
+  landing = hall.far_edge + xy(25.0, -15.0)
+  arch(takeoff, landing, rise) + [landing + xy(65.0, 0.0)]
+}
+
+test "the first hall needs no clamps, and the second does" {
+  expect is_clean_win(played(halls[0], halls[0].route, is_clamping: false))
+  var game = Game(halls[1])
+  follow(edit game, halls[1].route, is_clamping: false)
+  expect game.collapses > 0
+}
+
+test "a straight line breaks over the wide chasms, even when it's clamped" {
+  var game = Game(halls[each(2, 4, 6)])
+  follow(edit game, across(game.hall, 0.0)[..10])
+  expect game.collapses > 0
+}
+
+test "the first arch is forgiving" {
+  expect is_clean_win(played(halls[2], across(halls[2], each(60.0, 120.0, 180.0))))
+}
