@@ -1,0 +1,86 @@
+// What the player's hands are doing: the pointer, the held keys and the clamp switch.
+import ./game { Input }
+import ./hall
+import ./vector { Vector, xy }
+
+// How far ahead of the head the arrow keys point.
+const arrow_reach = 90.0
+
+// Where the pointer is in the hall, and which pointer is pressed, if any.
+pub var pointer: Vector? = none
+var pressed_id: Int? = none
+
+// Keys are known by their codes, so that the two Shift keys count separately.
+var held_keys = Set<Text>()
+
+// The switch keeps the clamps on with no key held, as a touch screen needs.
+var is_switched_on = false
+
+pub live is_leading = @pressed_id is not none
+pub live is_clamping = @is_switched_on or @held_keys.any(code => is_clamp_key(code))
+
+fn is_clamp_key(code: Str) -> Bool { code is "Space" | "ShiftLeft" | "ShiftRight" }
+fn is_arrow_key(code: Str) -> Bool { code.starts_with("Arrow") }
+
+pub fn input(head: Vector) -> Input { Input { target: target(head), is_clamping: @is_clamping } }
+
+fn target(head: Vector) -> Vector? {
+  arrows = xy(held("ArrowRight") - held("ArrowLeft"), held("ArrowDown") - held("ArrowUp"))
+  if arrows != Vector {} { return head + arrows.with_length(arrow_reach) }
+  if @is_leading { @pointer } else { none }
+}
+
+fn held(code: Str) -> F64 {
+  if @held_keys.has(code) { 1.0 } else { 0.0 }
+}
+
+pub fn press(event: PointerEvent) {
+  if event.button != 0 or @is_leading { return }
+  @pressed_id = event.id
+  point(event)
+}
+
+// The event gives pixels on the screen, and the hall may be drawn at any size.
+pub fn point(event: PointerEvent) {
+  if @is_leading and @pressed_id != event.id { return }
+  @pointer = xy(event.x, event.y) * (hall.width / event.width)
+}
+
+pub fn lift(event: PointerEvent) {
+  if @pressed_id == event.id { @pressed_id = none }
+}
+
+pub fn key_down(event: KeyEvent) {
+  is_game_key = is_clamp_key(event.code) or is_arrow_key(event.code)
+
+  // A key that's pressed with Command is never reported as let go.
+  if not is_game_key or event.meta or event.ctrl or event.alt { return }
+  event.prevent_default()
+  @held_keys.add(event.code)
+}
+
+pub fn key_up(event: KeyEvent) {
+  if not @held_keys.has(event.code) { return }
+
+  // Letting go of Space would otherwise click the button that has the focus.
+  event.prevent_default()
+  @held_keys.swap_remove(event.code)
+  if is_clamp_key(event.code) { @is_switched_on = false }
+}
+
+pub fn flip_switch() { @is_switched_on = not @is_switched_on }
+
+// Stops leading, but leaves the clamps as they are, so that an interruption can't drop the chain.
+pub fn hand_off() {
+  @is_switched_on = @is_clamping
+  @held_keys = Set<Text>()
+  @pressed_id = none
+}
+
+// A key that's let go in another window is never reported.
+task hand_off_on_blur {
+  loop {
+    await Window.wait_for(["blur"])
+    hand_off()
+  }
+}
