@@ -3,12 +3,14 @@ import ../controls
 import ../factory { halls }
 import ../hall { height, width }
 import ../session
+import ./backdrop { Backdrop, Embers }
 import ./ground { Ground }
 import ./robots { Lights, Robots }
 import ./wagon { Wagon }
 
 pub view Stage() {
   <svg viewBox="0 0 {width} {height}" aria-hidden="true">
+    <Backdrop hall={halls[session.hall_index]} seed={session.hall_index}/>
     <Ground hall={halls[session.hall_index]}/>
   </svg>
   <svg
@@ -22,6 +24,7 @@ pub view Stage() {
     on.pointercancel={controls.lift(event)}
   >
     <defs><Lights/></defs>
+    <Embers hall={halls[session.hall_index]}/>
     <Robots body={session.game.body} gaze={controls.pointer}/>
     <Wagon cart={session.game.cart}/>
   </svg>
