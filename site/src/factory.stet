@@ -5,11 +5,12 @@ import ./vector { Vector, xy }
 pub const halls: List<Hall> = [
   Hall {
     name: "Loading Bay",
-    brief: "Lead the head across the gap, then keep still while the cart crosses.",
+    brief: "Press and drag to lead the head across the gap.",
     near_edge: xy(740.0, 520.0),
     far_edge: xy(890.0, 520.0),
     fixtures: [plate(620.0, 740.0, 520.0), plate(890.0, 1010.0, 520.0)],
     cart_weight: 60,
+    cell: xy(1190.0, 370.0),
     route: [xy(660.0, 505.0), xy(1000.0, 505.0)],
   },
   Hall {
@@ -23,6 +24,7 @@ pub const halls: List<Hall> = [
       steel(1230.0, -40.0, 1262.0, 400.0),
     ],
     cart_weight: 90,
+    cell: xy(1208.0, 130.0),
     route: [xy(660.0, 505.0), xy(1020.0, 505.0)],
   },
   Hall {
@@ -32,6 +34,7 @@ pub const halls: List<Hall> = [
     far_edge: xy(980.0, 520.0),
     fixtures: [plate(570.0, 710.0, 520.0), plate(980.0, 1120.0, 520.0)],
     cart_weight: 220,
+    cell: xy(850.0, 335.0),
     route: arch(xy(680.0, 505.0), xy(1010.0, 505.0), 105.0) + [xy(1090.0, 505.0)],
   },
   Hall {
@@ -46,6 +49,7 @@ pub const halls: List<Hall> = [
       concrete(640.0, -40.0, 1150.0, 425.0),
     ],
     cart_weight: 160,
+    cell: xy(838.0, 700.0),
     route: arch(xy(680.0, 505.0), xy(870.0, 540.0), 20.0)
       + [xy(900.0, 540.0), xy(930.0, 540.0)]
       + arch(xy(945.0, 535.0), xy(1110.0, 505.0), 20.0)
@@ -62,6 +66,7 @@ pub const halls: List<Hall> = [
       steel(960.0, 490.0, 980.0, 2000.0),
     ],
     cart_weight: 260,
+    cell: xy(940.0, 680.0),
     route: arch(xy(690.0, 565.0), xy(990.0, 455.0), 100.0) + [xy(1070.0, 455.0)],
   },
   Hall {
@@ -74,6 +79,7 @@ pub const halls: List<Hall> = [
       plate(1130.0, 1250.0, 560.0),
     ],
     cart_weight: 200,
+    cell: xy(930.0, 190.0),
     route: arch(xy(685.0, 425.0), xy(910.0, 435.0), 62.0)
       + arch(xy(955.0, 435.0), xy(1150.0, 545.0), 50.0)
       + [xy(1200.0, 545.0)],
@@ -89,6 +95,7 @@ pub const halls: List<Hall> = [
       steel(640.0, 240.0, 1110.0, 264.0),
     ],
     cart_weight: 320,
+    cell: xy(900.0, 286.0),
     route: arch(xy(690.0, 525.0), xy(1060.0, 525.0), 115.0) + [xy(1130.0, 525.0)],
   },
 ]

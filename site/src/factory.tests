@@ -61,3 +61,50 @@ test "a straight line breaks over the wide chasms, even when it's clamped" {
 test "the first arch is forgiving" {
   expect is_clean_win(played(halls[2], across(halls[2], each(60.0, 120.0, 180.0))))
 }
+
+// A way to each hall's cell. Those beyond the chasm are fetched after the cart has crossed.
+fn way_to_cell(index: Int) -> List<Vector> {
+  match index {
+    0 => [xy(1130.0, 505.0), xy(1190.0, 360.0)]
+    1 => [xy(1170.0, 505.0), xy(1215.0, 390.0), xy(1215.0, 120.0)]
+    2 => arch(xy(685.0, 505.0), xy(1005.0, 505.0), 185.0)[..7]
+    3 => halls[3].route[..7] + [xy(840.0, 570.0), xy(843.0, 715.0)]
+    4 => arch(xy(700.0, 565.0), xy(945.0, 620.0), 75.0) + [xy(945.0, 700.0)]
+    5 => halls[5].route[..11] + [xy(960.0, 420.0), xy(950.0, 330.0), xy(930.0, 175.0)]
+    else => [xy(700.0, 490.0), xy(700.0, 330.0), xy(740.0, 279.0), xy(915.0, 279.0)]
+  }
+}
+
+fn back_to_start(edit game: Game) {
+  while game.body.chain.head().x > 650.0 and game.ticks < 60 * ticks_per_second {
+    game.tick(Input { target: game.body.chain.robots[3].at, is_clamping: true })
+  }
+}
+
+test "all three marks can be earned at once in every hall" {
+  index = each(0..7)
+  var game = Game(halls[index])
+  is_cell_first = index >= 2
+  if is_cell_first {
+    follow(edit game, way_to_cell(index))
+    back_to_start(edit game)
+  }
+
+  follow(edit game, game.hall.route)
+  wait_for_cart(edit game)
+  if not is_cell_first {
+    follow(edit game, way_to_cell(index))
+    for _ in 0..4 * ticks_per_second {
+      if game.body.chain.head().y > 500.0 { break }
+      game.tick(Input { target: game.body.chain.robots[3].at, is_clamping: true })
+    }
+  }
+
+  leave(edit game)
+  expect game.marks().all() == [true, true, true]
+}
+
+test "no hall's cell is on its plain route" {
+  hall = halls[each(0..7)]
+  expect played(hall, hall.route).marks().all() == [true, true, false]
+}

@@ -4,6 +4,7 @@ import ./bridge { Bridge, Deck, bridge_of }
 import ./cart { Cart }
 import ./chain { robot_count }
 import ./hall { Hall, height, width }
+import ./progress { Marks }
 import ./vector { Vector, xy }
 
 pub const ticks_per_second = 120
@@ -16,6 +17,9 @@ const hesitation_ticks = 100
 
 // A chain that's still falling after this long has got itself wedged.
 const longest_fall = 900
+
+// How near the head has to come to the power cell.
+const cell_reach = 30.0
 
 // A target past this line means "leave by the door".
 const door_x: F64 = width - 70.0
@@ -35,6 +39,7 @@ pub type Game {
   pub readonly cart: Cart,
   pub readonly outcome: Outcome = :playing,
   pub readonly danger: Danger? = none,
+  pub readonly has_cell: Bool = false,
   pub readonly collapses: Int = 0,
   // The highest percent of its limit that any joint has held.
   pub readonly peak_strain: Int = 0,
@@ -83,7 +88,15 @@ pub fn Game.tick(edit self, input: Input) {
   }
 
   if @body.broken_joint() is not none and not was_broken { @collapses += 1 }
-  if @outcome == :playing and @has_left() { @outcome = :won }
+  if @outcome != :playing { return }
+  if @body.chain.head().distance_to(@hall.cell) < cell_reach { @has_cell = true }
+  if @has_left() { @outcome = :won }
+}
+
+// What this attempt has earned, which is nothing until it's won.
+pub fn Game.marks(self) -> Marks {
+  if @outcome != :won { return Marks {} }
+  Marks { is_crossed: true, is_unbroken: @collapses == 0, has_cell: @has_cell }
 }
 
 fn Game.obey(edit self, input: Input) {

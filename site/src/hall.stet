@@ -16,6 +16,8 @@ pub data Hall {
   // Everything that's solid, apart from the banks.
   fixtures: List<Solid>,
   cart_weight: u16,
+  // A power cell that's off the easy way, for a player who wants more of a stretch.
+  cell: Vector = Vector {},
   // A way across that works, for a player who asks to be shown one.
   route: List<Vector> = [],
 }

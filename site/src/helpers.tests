@@ -27,3 +27,5 @@ pub fn place_of(tab: BrowserTab, selector: Str) -> Vector {
 }
 
 pub fn head_of(tab: BrowserTab) -> Vector { place_of(tab, ".robot:has(.skull)") }
+
+pub fn reading(tab: BrowserTab, selector: Str) -> Text { tab.texts(css(selector)).join(" ") }

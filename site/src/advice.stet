@@ -1,0 +1,66 @@
+// The one sentence that the player most needs right now.
+import ./bridge { Deck, forecast }
+import ./game { Danger, Game }
+
+pub type Tone = plain | good | urgent
+pub data Advice { tone: Tone, text: Text }
+
+pub fn advice_for(game: Game) -> Advice {
+  if game.outcome != :playing { return plain("") }
+  if game.body.broken_joint() is some(joint) {
+    return urgent("The joint behind robot {joint + 1} gave way! Clamp to any steel you can.")
+  }
+
+  if not game.body.is_holding() { return urgent("The chain is tipping over!") }
+  if game.danger is some(danger) { return warning_of(danger) }
+  if game.cart.stage is :across(_) {
+    return good("The cart is across. Follow it out of the door.")
+  }
+
+  match game.bridge() {
+    :ready(deck) => bridge_advice(game, deck)
+    :too_steep => urgent("That's too steep for the cart. Back up and make a gentler curve.")
+    :too_low => urgent("The cart won't fit under there. Back up and keep lower.")
+    :missing => reaching_advice(game)
+  }
+}
+
+fn warning_of(danger: Danger) -> Advice {
+  match danger {
+    :overload(joint) => {
+      urgent(
+        "One more step will break the joint behind robot {joint + 1}. Clamp, curve or back up."
+      )
+    }
+    :tipping => urgent("One more step will tip the chain over. Clamp to steel, or back up.")
+    :throwing_cart => urgent("Keep still, or you'll throw the cart off!")
+    :stranding_cart => plain("The tail won't leave without the cart. Let go, and keep still.")
+  }
+}
+
+fn bridge_advice(game: Game, deck: Deck) -> Advice {
+  if forecast(game.body, deck, game.cart.weight) > 100 {
+    remedy = if game.cart.is_aboard() { "Clamp now!" } else { "Clamp both ends, or arch higher." }
+    return urgent("This bridge won't bear the cart. {remedy}")
+  }
+
+  if game.cart.is_aboard() { return good("Hold still. The cart is crossing.") }
+  good("That's a bridge! Hold still for the cart.")
+}
+
+fn reaching_advice(game: Game) -> Advice {
+  robots = game.body.chain.robots
+  if not robots.any(robot => game.hall.is_on_near_bank(robot)) {
+    return urgent("The cart is stranded. Back up to it, or start the hall again.")
+  }
+
+  if game.body.chain.head().y > max(game.hall.near_edge.y, game.hall.far_edge.y) + 60.0 {
+    return plain("To back out of the chasm, press on the chain behind the head.")
+  }
+
+  plain(game.hall.brief)
+}
+
+fn plain(text: Str) -> Advice { Advice { tone: :plain, text } }
+fn good(text: Str) -> Advice { Advice { tone: :good, text } }
+fn urgent(text: Str) -> Advice { Advice { tone: :urgent, text } }

@@ -1,0 +1,46 @@
+footer {
+  display: grid;
+  grid-template-columns: 1fr auto;
+  gap: 8px 28px;
+  padding: 10px 16px 12px;
+}
+
+.advice {
+  grid-column: 1 / -1;
+  min-height: 1.5em;
+  margin: 0;
+  font-size: 1.15rem;
+  font-weight: 600;
+  text-align: center;
+}
+
+.good { color: #9be69a }
+.urgent, .hot dd { color: #ff8d6b }
+
+dl { display: flex; gap: 32px; align-items: center; margin: 0 }
+dt { color: #9aa7b5; font-size: 0.78rem; font-weight: 500; white-space: nowrap }
+dd { margin: 0; font-size: 1.5rem; line-height: 34px; font-weight: 700; font-variant-numeric: tabular-nums }
+
+.joints { flex: 1 }
+.joints dd { display: flex; gap: 3px; height: 30px; margin-top: 4px }
+.bar { flex: 1; display: flex; align-items: end; border-radius: 3px; overflow: hidden; background: #1a212b }
+.bar span { flex: 1; background: #6d8195 }
+.bar .warm { background: hsl(var(--hue) 100% 58%) }
+.broken { background: #ff3d2e }
+
+.switch {
+  display: flex;
+  justify-content: start;
+  gap: 12px;
+  width: 180px;
+  height: 54px;
+  border: 2px solid #3a86b8;
+  background: #10202c;
+  color: #cdeeff;
+  text-align: start;
+  touch-action: none;
+}
+
+.switch[aria-pressed="true"] { border-color: #b8fbff; background: #5ff0ff; color: #06222b }
+.switch span { display: grid; line-height: 1.2 }
+.switch small { color: inherit }

@@ -1,0 +1,91 @@
+// The bar under the hall: what to do next, how the joints are faring, and the clamp switch.
+import icons { Icon }
+import ../advice { advice_for }
+import ../body { Body }
+import ../bridge { forecast }
+import ../chain { joint_count }
+import ../controls
+import ../game { Game }
+import ../session
+import ./robots { heat, heat_hue }
+
+pub view Dashboard() {
+  live advice = advice_for(session.game)
+  live worst = session.game.body.worst_joint()
+  live is_holding = session.game.body.is_holding()
+  live with_cart = cart_forecast(session.game)
+
+  <footer>
+    <p class="advice {@advice.tone.name}" role="status">{@advice.text}</p>
+    <dl>
+      <div class="joints">
+        <dt>"Joints, tail to head"</dt>
+        <dd><JointBars body={session.game.body}/></dd>
+      </div>
+      <div class="strain" class.hot={@is_holding and @worst.percent() > 80}>
+        <dt>"Worst joint"</dt>
+        <dd>
+          if @is_holding { "{@worst.percent()}%" } else { "–" }
+        </dd>
+      </div>
+      <div class="bracing">
+        <dt>"Its bracing"</dt>
+        <dd>
+          if @is_holding { "×{@worst.bracing().to_fixed(1)}" } else { "–" }
+        </dd>
+      </div>
+      <div class="forecast" class.hot={(@with_cart else 0) > 100}>
+        <dt>"With the cart"</dt>
+        <dd>
+          if @with_cart is some(percent) { "{percent}%" } else { "–" }
+        </dd>
+      </div>
+    </dl>
+    <ClampSwitch count={session.game.body.chain.clamp_count()}/>
+  </footer>
+}
+
+// The strain that the cart will cause at its worst, while there's a bridge that it has yet to
+// cross.
+fn cart_forecast(game: Game) -> Int? {
+  :ready(deck) = game.bridge() else return none
+  if game.cart.stage is :across(_) | :thrown(_) { return none }
+  forecast(game.body, deck, game.cart.weight)
+}
+
+view JointBars(body: Body) {
+  for joint in reverse 0..joint_count {
+    percent = if body.is_limp(joint) { 0 } else { min(body.joints[joint].percent(), 100) }
+    <span class="bar" class.broken={body.broken_joint() == joint}>
+      <span
+        class.warm={heat(percent) > 0.0}
+        style.height="{percent}%"
+        style.--hue={heat_hue(percent)}
+      ></span>
+    </span>
+  }
+}
+
+view ClampSwitch(count: Int) {
+  <button
+    class="switch"
+    aria-label="Clamp"
+    aria-pressed={controls.is_clamping}
+    on.pointerdown={controls.flip_switch()}
+    on.click={if event.click_count == 0 { controls.flip_switch() }}
+  >
+    <Icon name={icons.magnet}/>
+    <span>
+      <strong>"Clamp"</strong>
+      <small>
+        if not controls.is_clamping {
+          "Hold Space"
+        } else if count == 0 {
+          "No steel in reach"
+        } else {
+          "{count} holding"
+        }
+      </small>
+    </span>
+  </button>
+}

@@ -1,0 +1,54 @@
+import test_tabs { css, wait }
+import ../helpers { lead, open_game, reading }
+
+with test_tabs
+
+test "the gauges and the glow show the load of an overhang" {
+  // Four robots are out over the gap, 15, 45, 75 and 105 from the joint behind robot 4. With their
+  // pull that's 2560, of a limit of 5200, or 6500 with a clamp.
+  tab = open_game()
+  lead(tab, 862.0, 505.0, 2s)
+  expect tab.texts(css(".robot.air text"))[..4] == ["2", "3", "4", "20"]  // 20 is on the hump.
+  expect reading(tab, ".strain dd") == "50%" and reading(tab, ".bracing dd") == "×1.0"
+  expect reading(tab, ".forecast dd") == "–"
+  expect tab.attribute(css(".bar:nth-child(16) span"), "style")?.contains("height: 50%") == true
+  expect tab.count(css(".bar .warm")) == 1
+  expect tab.count(css(`.glow:not([opacity="0"])`)) == 1
+
+  // Robots 5 to 9 are on the plate, the last of them by its very corner.
+  tab.key_down("space")
+  wait(300ms)
+  expect reading(tab, ".strain dd") == "40%" and reading(tab, ".switch small") == "5 holding"
+}
+
+test "the page warns of the joint that will break, and that's the one that does" {
+  tab = open_game()
+  tab.key_down("right")
+  tab.key_down("up")
+  wait(1200ms)
+  warning = reading(tab, ".advice")
+  (_, some(rest)) = warning.cut_text("will break the joint behind robot ") else panic("{warning}")
+  wait(800ms)
+  expect reading(tab, ".advice").starts_with("The joint behind robot {rest.cut('.').0} gave way!")
+  expect tab.count(css(".joint.broken")) == 1 and tab.count(css(".bar.broken")) == 1
+}
+
+test "the clamp switch stays on until it's pressed again, by pointer or by keyboard" {
+  tab = open_game()
+  tab.click("Clamp")
+  wait(300ms)
+  expect tab.attribute("Clamp", "aria-pressed") == "true" and tab.count(css(".clamp")) == 2
+  tab.press_in("Clamp", "enter")
+  wait(300ms)
+  expect tab.attribute("Clamp", "aria-pressed") == "false" and tab.count(css(".clamp")) == 0
+}
+
+test "holding Space doesn't also press the button that has the focus" {
+  tab = open_game()
+  tab.focus("Clamp")
+  tab.key_down("space")
+  wait(300ms)
+  tab.key_up("space")
+  wait(300ms)
+  expect tab.attribute("Clamp", "aria-pressed") == "false"
+}
