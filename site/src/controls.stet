@@ -77,6 +77,12 @@ pub fn hand_off() {
   @pressed_id = none
 }
 
+// A pointer that's still down from the last attempt mustn't lead the chain in the next.
+pub fn start_afresh() {
+  @is_switched_on = false
+  @pressed_id = none
+}
+
 // A key that's let go in another window is never reported.
 task hand_off_on_blur {
   loop {

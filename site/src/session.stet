@@ -1,15 +1,32 @@
-// The game that's being played, and the loop that keeps it going.
+// The game that's being played, the loop that keeps it going, and what the player has achieved.
+import storage
 import ./controls
 import ./factory { halls }
 import ./game { Game, ticks_per_second }
+import ./progress { Progress }
 
 const tick_ms: F64 = 1000.0 / F64(ticks_per_second)
 
 // A hidden tab gets no frames, so a longer gap than this isn't made up.
 const longest_frame_ms = 100.0
 
-pub var hall_index = 0
-pub var game = Game(halls[0])
+live saved = storage.slot("progress", Progress {})
+pub live progress = @saved.value
+
+pub var hall_index = first_uncrossed_hall()
+pub var game = Game(halls[@hall_index])
+
+fn first_uncrossed_hall() -> Int {
+  halls.find_where(hall => not @progress.marks(hall.name).is_crossed) else 0
+}
+
+pub fn enter(index: Int) {
+  @hall_index = index
+  @game = Game(halls[index])
+  controls.start_afresh()
+}
+
+pub fn restart() { enter(@hall_index) }
 
 task play {
   var last_frame = await Window.next_frame(), owed_ms = 0.0
@@ -18,8 +35,19 @@ task play {
     owed_ms += min(now - last_frame, longest_frame_ms)
     last_frame = now
     while owed_ms >= tick_ms {
-      @game.tick(controls.input(@game.body.chain.head()))
+      tick()
       owed_ms -= tick_ms
     }
   }
+}
+
+fn tick() {
+  was_playing = @game.outcome == :playing
+  @game.tick(controls.input(@game.body.chain.head()))
+  if was_playing and @game.outcome == :won { save_marks() }
+}
+
+fn save_marks() {
+  (name, marks) = (@game.hall.name, @game.marks())
+  @saved.change(it => it.record(name, marks))
 }

@@ -5,6 +5,7 @@ import ../hall { height, width }
 import ../session
 import ./backdrop { Backdrop, Embers }
 import ./ground { Ground }
+import ./props { Cell, Door }
 import ./robots { Lights, Robots }
 import ./wagon { Wagon }
 
@@ -25,6 +26,8 @@ pub view Stage() {
   >
     <defs><Lights/></defs>
     <Embers hall={halls[session.hall_index]}/>
+    <Door hall={halls[session.hall_index]} is_open={session.game.cart.stage is :across(_)}/>
+    if not session.game.has_cell { <Cell at={session.game.hall.cell}/> }
     <Robots body={session.game.body} gaze={controls.pointer}/>
     <Wagon cart={session.game.cart}/>
   </svg>

@@ -1,0 +1,76 @@
+import test_tabs { BrowserTab, becomes_true, css, wait }
+import ../helpers { head_of, lead, open_game, place_of, point_at, reading }
+
+with test_tabs
+
+fn bridge_the_first_hall(tab: BrowserTab) {
+  lead(tab, 1000.0, 505.0, 2s)
+  expect reading(tab, ".advice") == "That's a bridge! Hold still for the cart."
+}
+
+fn wait_for_advice(tab: BrowserTab, words: Str) {
+  expect becomes_true(12s, () => reading(tab, ".advice").starts_with(words))
+}
+
+test "a crossing earns marks, which are saved, and leads to the next hall" {
+  set_time_limit(2m)
+  tab = open_game()
+  bridge_the_first_hall(tab)
+  expect tab.count(css(".door.open")) == 0
+  wait_for_advice(tab, "The cart is across.")
+  expect place_of(tab, ".cart").x > 980.0 and tab.count(css(".door.open")) == 1
+  lead(tab, 1580.0, 505.0, 3s)
+  expect reading(tab, ".verdict h2") == "Loading Bay crossed"
+  expect tab.texts(css(".verdict .earned")) == ["Cart delivered", "No joint gave way"]
+  expect reading(tab, ".verdict p").ends_with("You have 2 of 21 marks.")
+
+  tab.press("enter")
+  expect reading(tab, "hgroup p") == "Hall 2 · Boiler Walk" and tab.count(css(".verdict")) == 0
+  tab.reload()
+  expect reading(tab, "hgroup p") == "Hall 2 · Boiler Walk"
+  expect tab.is_visible("Loading Bay, 2 of 3 marks") and tab.count(css(".pips .earned")) == 2
+}
+
+test "moving with the cart aboard loses it, and the hall can be tried again" {
+  set_time_limit(2m)
+  tab = open_game()
+  bridge_the_first_hall(tab)
+  wait_for_advice(tab, "Hold still. The cart is crossing.")
+  lead(tab, 1200.0, 505.0, 300ms)
+  expect reading(tab, ".advice") == "Keep still, or you'll throw the cart off!"
+  lead(tab, 1200.0, 505.0, 1500ms)
+  expect reading(tab, ".verdict h2") == "The cart was thrown"
+  tab.click("Try again")
+  expect head_of(tab).x == 645.0 and place_of(tab, ".cart").x == 48.0
+  expect tab.count(css(".pips .earned")) == 0
+}
+
+test "the cell goes when the head reaches it, and is back after a restart" {
+  set_time_limit(2m)
+  tab = open_game()
+  lead(tab, 1130.0, 505.0, 2500ms)
+  expect tab.count(css(".cell")) == 1
+  lead(tab, 1190.0, 360.0, 1s)
+  expect tab.count(css(".cell")) == 0
+  tab.click("Restart")
+  expect tab.count(css(".cell")) == 1
+}
+
+test "a restart in the middle of a drag doesn't carry the drag over" {
+  tab = open_game()
+  point_at(tab, 800.0, 505.0)
+  tab.pointer_down()
+  wait(300ms)
+  tab.press("r")
+  wait(500ms)
+  expect head_of(tab).x == 645.0
+}
+
+test "saved progress that can't be read is no obstacle" {
+  tab = open_game()
+  tab.store(:local, "progress", "nonsense")
+  tab.reload()
+  tab.click("The Furnace, 0 of 3 marks")
+  expect reading(tab, "hgroup p") == "Hall 7 · The Furnace"
+    and reading(tab, ".cart text") == "320 kg"
+}
