@@ -17,4 +17,8 @@ main {
   background: none;
 }
 
+@media (width < 1240px) {
+  .tool span { display: none }
+}
+
 .stage { position: relative; overflow: hidden; background: #141b24 }

@@ -5,14 +5,17 @@ import widgets/tooltips
 import ./controls
 import ./session
 import ./views/dashboard { Dashboard }
+import ./views/help { Help }
 import ./views/stage { Stage }
 import ./views/topbar { TopBar }
 import ./views/verdict { Verdict }
 
-type Action = restart
+type Action = restart | route | help
 
 const commands: List<Command<Action>> = [
   Command { id: Action.restart, label: "Start the hall again", keys: "r" },
+  Command { id: Action.route, label: "Show a way across", keys: "h" },
+  Command { id: Action.help, label: "How to play", keys: "?" },
 ]
 
 var listener = shortcuts.Listener()
@@ -20,6 +23,8 @@ var listener = shortcuts.Listener()
 fn run(action: Action) {
   match action {
     :restart => session.restart()
+    :route => session.toggle_route()
+    :help => session.pause()
   }
 }
 
@@ -30,21 +35,31 @@ fn key_down(event: KeyEvent) {
 view Page() {
   <main class="dark" on.keydown={key_down(event)} on.keyup={controls.key_up(event)}>
     <TopBar>
-      <button
-        class="ghost"
-        data-tip="Start the hall again"
-        data-tip-keys="R"
-        on.click={run(:restart)}
-      >
-        <Icon name={icons.rotate_ccw}/>
-        "Restart"
-      </button>
+      <Tool label="Restart" keys="R" icon={icons.rotate_ccw} on.click={run(:restart)}/>
+      <Tool
+        label="Show a way"
+        keys="H"
+        icon={icons.route}
+        aria-pressed={session.shows_route}
+        on.click={run(:route)}
+      />
+      <Tool label="How to play" keys="?" icon={icons.circle_question_mark} on.click={run(:help)}/>
     </TopBar>
     <div class="stage">
       <Stage/>
       <Verdict/>
     </div>
     <Dashboard/>
+    if session.is_paused {
+      <Help on.close={session.resume()}><shortcuts.Sheet commands={commands}/></Help>
+    }
     <tooltips.Tooltips/>
   </main>
+}
+
+view Tool(label: Str, keys: Str, icon: icons.Drawing, ...button) {
+  <button class="ghost tool" aria-label={label} data-tip={label} data-tip-keys={keys} ...>
+    <Icon name={icon}/>
+    <span>{label}</span>
+  </button>
 }

@@ -1,4 +1,4 @@
-import test_tabs { css, wait }
+import test_tabs { css, role, wait }
 import ./helpers { head_of, lead, open_game, point_at }
 
 with test_tabs
@@ -42,4 +42,53 @@ test "holding Space clamps the robots that are on steel, and no others" {
   tab.key_up("space")
   wait(300ms)
   expect tab.count(css(".clamp")) == 0
+}
+
+test "the route that's shown is the hall's own, and goes with the hall" {
+  tab = open_game()
+  expect tab.count(css(".route")) == 0
+  tab.press("h")
+  expect tab.attribute(css(".route"), "points") == "660.0,505.0 1000.0,505.0"
+  tab.click("Restart")
+  expect tab.count(css(".route")) == 1
+  tab.click("Boiler Walk, 0 of 3 marks")
+  expect tab.count(css(".route")) == 0
+}
+
+test "the help pauses the game, and the clamps stay on until Space is next let go" {
+  tab = open_game()
+  tab.key_down("space")
+  tab.key_down("right")
+  wait(300ms)
+  tab.click("How to play")
+  paused_at = head_of(tab)
+  tab.key_up("space")
+  tab.key_up("right")
+  wait(1s)
+  tab.click("Back to the factory")
+  wait(500ms)
+  expect head_of(tab) == paused_at and tab.count(css(".clamp")) > 0
+  tab.press("space")
+  wait(300ms)
+  expect tab.count(css(".clamp")) == 0
+}
+
+test "a touch that's interrupted stops leading" {
+  tab = open_game()
+  tab.finger_down(role(:img, "The hall"), 1000.0, 505.0)
+  wait(300ms)
+  expect tab.count(css(".leash")) == 1
+  tab.cancel_touch()
+  stopped_at = head_of(tab)
+  wait(500ms)
+  expect stopped_at.x > 660.0 and head_of(tab) == stopped_at and tab.count(css(".leash")) == 0
+}
+
+test "a second finger doesn't take the lead from the first" {
+  tab = open_game()
+  tab.finger_down(role(:img, "The hall"), 730.0, 505.0)
+  tab.finger_down(role(:img, "The hall"), 300.0, 505.0, finger: 2)
+  tab.finger_up(finger: 2)
+  wait(1s)
+  expect head_of(tab).x.is_near(730.0, 12.0)
 }

@@ -82,6 +82,10 @@ pub fn Chain.places(self) -> List<Vector> { @robots.map(robot => robot.at) }
 pub fn Chain.head(self) -> Vector { @robots[0].at }
 pub fn Chain.clamp_count(self) -> Int { @robots.count(robot => robot.footing == :clamped) }
 
+pub fn Chain.joint_at(self, joint: Int) -> Vector {
+  @robots[joint].at.mix(@robots[joint + 1].at, 0.5)
+}
+
 // The way that a robot faces, which is along the chain toward the head.
 pub fn Chain.heading(self, index: Int) -> F64 {
   (@robots[max(index - 1, 0)].at - @robots[min(index + 1, joint_count)].at).angle()

@@ -15,12 +15,15 @@ pub live progress = @saved.value
 
 pub var hall_index = first_uncrossed_hall()
 pub var game = Game(halls[@hall_index])
+pub var shows_route = false
+pub var is_paused = false
 
 fn first_uncrossed_hall() -> Int {
   halls.find_where(hall => not @progress.marks(hall.name).is_crossed) else 0
 }
 
 pub fn enter(index: Int) {
+  if index != @hall_index { @shows_route = false }
   @hall_index = index
   @game = Game(halls[index])
   controls.start_afresh()
@@ -28,7 +31,18 @@ pub fn enter(index: Int) {
 
 pub fn restart() { enter(@hall_index) }
 
+pub fn toggle_route() { @shows_route = not @shows_route }
+
+pub fn pause() {
+  controls.hand_off()
+  @is_paused = true
+}
+
+pub fn resume() { @is_paused = false }
+
 task play {
+  run while not @is_paused
+
   var last_frame = await Window.next_frame(), owed_ms = 0.0
   loop {
     now = await Window.next_frame()

@@ -48,7 +48,7 @@ pub view Robots(body: Body, gaze: Vector?) {
     }
     for joint in 0..joint_count {
       <JointPin
-        at={@chain.robots[joint].at.mix(@chain.robots[joint + 1].at, 0.5)}
+        at={@chain.joint_at(joint)}
         percent={if body.is_limp(joint) { 0 } else { body.joints[joint].percent() }}
         is_broken={body.broken_joint() == joint}
       />

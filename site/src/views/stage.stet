@@ -1,10 +1,12 @@
 // The picture of the hall. What moves has an <svg> of its own, so the rest is painted only once.
 import ../controls
 import ../factory { halls }
+import ../game { Game }
 import ../hall { height, width }
 import ../session
 import ./backdrop { Backdrop, Embers }
 import ./ground { Ground }
+import ./guides { Invitation, Leash, Route, Sparks, Warning }
 import ./props { Cell, Door }
 import ./robots { Lights, Robots }
 import ./wagon { Wagon }
@@ -28,7 +30,22 @@ pub view Stage() {
     <Embers hall={halls[session.hall_index]}/>
     <Door hall={halls[session.hall_index]} is_open={session.game.cart.stage is :across(_)}/>
     if not session.game.has_cell { <Cell at={session.game.hall.cell}/> }
+    if session.shows_route { <Route hall={halls[session.hall_index]}/> }
     <Robots body={session.game.body} gaze={controls.pointer}/>
     <Wagon cart={session.game.cart}/>
+    <Guides game={session.game}/>
   </svg>
+}
+
+view Guides(game: Game) {
+  live chain = game.body.chain
+  live is_untouched = @chain.head() == game.hall.arriving_chain().head()
+
+  if game.body.broken_joint() is some(joint) { <Sparks chain={@chain} joint={joint}/> }
+  if game.danger is some(:overload(joint)) { <Warning chain={@chain} joint={joint}/> }
+  if controls.is_leading and game.outcome == :playing and controls.pointer is some(pointer) {
+    <Leash from={@chain.head()} to={pointer}/>
+  } else if session.hall_index == 0 and @is_untouched {
+    <Invitation head={@chain.head()}/>
+  }
 }

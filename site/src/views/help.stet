@@ -1,0 +1,34 @@
+// How to play. The game is paused while this is open.
+import widgets/dialog
+
+pub view Help(on.close, children: view()) {
+  <dialog.Dialog aria-label="How to play" on.close={on.close()}>
+    <h2>"How to play"</h2>
+    <p>"Twenty robots, one body. Bridge each chasm for the supply cart, then follow it out."</p>
+    <ul>
+      <li>
+        <strong>"Lead."</strong>
+        " Press and drag, or use the arrow keys. The body follows the head's path. Press on the chain behind the head to back up."
+      </li>
+      <li>
+        <strong>"Clamp."</strong>
+        " Hold Space or Shift, and every robot that touches blue steel grips it. Clamps brace the joints, stop the chain from tipping, and let it climb."
+      </li>
+      <li>
+        <strong>"Curve."</strong>
+        " Joints glow as they near their limit. An arch can bear almost six times what a straight line can, and anything that you rest on takes its share."
+      </li>
+      <li>
+        <strong>"Hold still."</strong>
+        " The cart sets out once there's a bridge and it has stopped moving. The joints bear its weight too."
+      </li>
+    </ul>
+    <p>
+      "Each hall has three marks: deliver the cart, let no joint give way, and fetch the green cell."
+    </p>
+    children()
+    <footer>
+      <button class="primary" autofocus on.click={on.close()}>"Back to the factory"</button>
+    </footer>
+  </dialog.Dialog>
+}
