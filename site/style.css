@@ -15,9 +15,16 @@ main {
   flex-direction: column;
   justify-content: center;
   background: none;
+  container-type: inline-size;
 }
 
-@media (width < 1240px) {
+@media (height < 520px) {
+  main { --bars: 94px }
+}
+
+/* The tools keep their words only while there's room. */
+@container (width < 1200px) {
+  .tool { padding-inline: 8px }
   .tool span { display: none }
 }
 

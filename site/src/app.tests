@@ -92,3 +92,15 @@ test "a second finger doesn't take the lead from the first" {
   wait(1s)
   expect head_of(tab).x.is_near(730.0, 12.0)
 }
+
+test "on a phone, either way up, the page fits and the head stays in view" {
+  (across, down) = each((390, 800), (844, 390))
+  tab = open_game()
+  tab.resize(across, down)
+  tab.key_down("right")
+  wait(2s)
+  head = tab.bounding_box(css(".skull"))
+  switch = tab.bounding_box("Clamp")
+  expect not tab.overflows_horizontally(css("html"))
+  expect 0.0 < head.x < F64(across) and switch.y + switch.height <= F64(down)
+}

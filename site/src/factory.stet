@@ -5,7 +5,7 @@ import ./vector { Vector, xy }
 pub const halls: List<Hall> = [
   Hall {
     name: "Loading Bay",
-    brief: "Press and drag to lead the head across the gap.",
+    brief: "Press and drag to lead the head across the gap, and make a bridge for the cart.",
     near_edge: xy(740.0, 520.0),
     far_edge: xy(890.0, 520.0),
     fixtures: [plate(620.0, 740.0, 520.0), plate(890.0, 1010.0, 520.0)],
@@ -34,7 +34,7 @@ pub const halls: List<Hall> = [
     far_edge: xy(980.0, 520.0),
     fixtures: [plate(570.0, 710.0, 520.0), plate(980.0, 1120.0, 520.0)],
     cart_weight: 220,
-    cell: xy(850.0, 335.0),
+    cell: xy(845.0, 310.0),
     route: arch(xy(680.0, 505.0), xy(1010.0, 505.0), 105.0) + [xy(1090.0, 505.0)],
   },
   Hall {

@@ -44,3 +44,20 @@ dd { margin: 0; font-size: 1.5rem; line-height: 34px; font-weight: 700; font-var
 .switch[aria-pressed="true"] { border-color: #b8fbff; background: #5ff0ff; color: #06222b }
 .switch span { display: grid; line-height: 1.2 }
 .switch small { color: inherit }
+
+@media (width < 700px) and (orientation: portrait) {
+  footer { grid-template-columns: 1fr }
+  .advice { min-height: 3em; font-size: 1rem }
+  dl { flex-wrap: wrap; justify-content: space-between; gap: 8px 16px }
+  .joints { flex-basis: 100% }
+  .switch { justify-content: center; width: auto; height: 64px }
+}
+
+@media (height < 520px) {
+  footer { grid-template-columns: 1fr auto auto; align-items: center; gap: 12px; padding: 4px 8px }
+  .advice { grid-column: auto; font-size: 0.85rem; line-height: 1.2; text-align: start }
+  dl { gap: 12px }
+  dd { font-size: 1.1rem; line-height: 1.2 }
+  .joints, .bracing { display: none }
+  .switch { gap: 6px; width: 150px; height: 44px; padding: 0 8px }
+}

@@ -98,7 +98,7 @@ view JointPin(at: Vector, percent: Int, is_broken: Bool) {
   live hue = if is_broken { 0 } else { heat_hue(percent) }
 
   <g class="joint" class.broken={is_broken} transform={placement(at)}>
-    <circle class="glow" r="30" fill="url(#heat)" opacity={@warmth.round_to(2)}/>
+    <circle class="glow" r="30" fill="url(#heat)" opacity={@warmth.sqrt().round_to(2)}/>
     <circle
       class="pin"
       r={4.2 + 1.8 * @warmth}

@@ -31,3 +31,19 @@ nav button[aria-current] { border-color: #ffb238; color: #ffb238 }
 .pips { display: flex; gap: 3px }
 .pips span { width: 6px; height: 6px; border-radius: 50%; background: #354153 }
 .pips .earned { background: #ffb238 }
+
+@media (width < 700px) and (orientation: portrait) {
+  header { gap: 8px 0 }
+  h1 { font-size: 0.9rem; letter-spacing: 0.02em }
+  nav { order: 1; flex-basis: 100% }
+  nav button { flex: 1 }
+  .tools { gap: 0 }
+}
+
+@media (height < 520px) {
+  header { flex-wrap: nowrap; gap: 8px; padding: 2px 8px }
+  h1 { font-size: 0.75rem }
+  p { font-size: 0.75rem }
+  nav, .tools { gap: 2px }
+  nav button { width: 32px; height: 32px }
+}
