@@ -29,7 +29,7 @@ fn warning_of(danger: Danger) -> Advice {
   match danger {
     :overload(joint) => {
       urgent(
-        "One more step will break the joint behind robot {joint + 1}. Clamp, curve or back up."
+        "One more step will break the joint behind robot {joint + 1}. Back up and curve more, or clamp."
       )
     }
     :tipping => urgent("One more step will tip the chain over. Clamp to steel, or back up.")

@@ -1,5 +1,5 @@
 import test_tabs { css, role, wait }
-import ./helpers { head_of, lead, open_game, point_at }
+import ./helpers { head_of, lead, open_game, point_at, reading }
 
 with test_tabs
 
@@ -103,4 +103,23 @@ test "on a phone, either way up, the page fits and the head stays in view" {
   switch = tab.bounding_box("Clamp")
   expect not tab.overflows_horizontally(css("html"))
   expect 0.0 < head.x < F64(across) and switch.y + switch.height <= F64(down)
+}
+
+test "the chain crawls along an arch that's drawn in one quick sweep" {
+  set_time_limit(2m)
+  tab = open_game()
+  tab.click("Casting Floor, 0 of 3 marks")
+  tab.key_down("space")
+  point_at(tab, 650.0, 505.0)
+  tab.pointer_down()
+  for (x, y) in [(700.0, 470.0), (770.0, 410.0), (850.0, 390.0), (930.0, 420.0), (1030.0, 510.0)] {
+    point_at(tab, x, y)
+  }
+
+  wait(3500ms)
+  expect reading(tab, ".advice") == "That's a bridge! Hold still for the cart."
+  tab.pointer_up()
+  tab.key_up("space")
+  wait(200ms)
+  expect reading(tab, ".switch small") == "Hold Space, or tap"
 }

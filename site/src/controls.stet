@@ -1,14 +1,19 @@
 // What the player's hands are doing: the pointer, the held keys and the clamp switch.
-import ./game { Input }
+import ./game { Game, Input }
 import ./hall
+import ./stroke { Stroke }
 import ./vector { Vector, xy }
 
 // How far ahead of the head the arrow keys point.
 const arrow_reach = 90.0
 
-// Where the pointer is in the hall, and which pointer is pressed, if any.
+// The pointer that's pressed, and the line that it's drawing.
+pub data Drag { id: Int, stroke: Stroke }
+
+pub var drag: Drag? = none
+
+// Where the pointer is in the hall, whether or not it's pressed.
 pub var pointer: Vector? = none
-var pressed_id: Int? = none
 
 // Keys are known by their codes, so that the two Shift keys count separately.
 var held_keys = Set<Text>()
@@ -16,18 +21,21 @@ var held_keys = Set<Text>()
 // The switch keeps the clamps on with no key held, as a touch screen needs.
 var is_switched_on = false
 
-pub live is_leading = @pressed_id is not none
 pub live is_clamping = @is_switched_on or @held_keys.any(code => is_clamp_key(code))
 
 fn is_clamp_key(code: Str) -> Bool { code is "Space" | "ShiftLeft" | "ShiftRight" }
 fn is_arrow_key(code: Str) -> Bool { code.starts_with("Arrow") }
 
-pub fn input(head: Vector) -> Input { Input { target: target(head), is_clamping: @is_clamping } }
+// What the player wants of the next tick.
+pub fn next_input(game: Game) -> Input {
+  if edit @drag is some(drag) { drag.stroke.catch_up(game.body.chain, game.is_stalled()) }
+  Input { target: target(game.body.chain.head()), is_clamping: @is_clamping }
+}
 
 fn target(head: Vector) -> Vector? {
   arrows = xy(held("ArrowRight") - held("ArrowLeft"), held("ArrowDown") - held("ArrowUp"))
   if arrows != Vector {} { return head + arrows.with_length(arrow_reach) }
-  if @is_leading { @pointer } else { none }
+  @drag.map(drag => drag.stroke.target())
 }
 
 fn held(code: Str) -> F64 {
@@ -35,19 +43,21 @@ fn held(code: Str) -> F64 {
 }
 
 pub fn press(event: PointerEvent) {
-  if event.button != 0 or @is_leading { return }
-  @pressed_id = event.id
-  point(event)
+  if event.button != 0 or @drag is not none { return }
+  @pointer = place_of(event)
+  @drag = Drag { id: event.id, stroke: Stroke(place_of(event)) }
+}
+
+pub fn point(event: PointerEvent) {
+  @pointer = place_of(event)
+  if edit @drag is some(drag) and drag.id == event.id { drag.stroke.extend(place_of(event)) }
 }
 
 // The event gives pixels on the screen, and the hall may be drawn at any size.
-pub fn point(event: PointerEvent) {
-  if @is_leading and @pressed_id != event.id { return }
-  @pointer = xy(event.x, event.y) * (hall.width / event.width)
-}
+fn place_of(event: PointerEvent) -> Vector { xy(event.x, event.y) * (hall.width / event.width) }
 
 pub fn lift(event: PointerEvent) {
-  if @pressed_id == event.id { @pressed_id = none }
+  if @drag?.id == event.id { @drag = none }
 }
 
 pub fn key_down(event: KeyEvent) {
@@ -74,13 +84,13 @@ pub fn flip_switch() { @is_switched_on = not @is_switched_on }
 pub fn hand_off() {
   @is_switched_on = @is_clamping
   @held_keys = Set<Text>()
-  @pressed_id = none
+  @drag = none
 }
 
 // A pointer that's still down from the last attempt mustn't lead the chain in the next.
 pub fn start_afresh() {
   @is_switched_on = false
-  @pressed_id = none
+  @drag = none
 }
 
 // A key that's let go in another window is never reported.

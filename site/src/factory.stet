@@ -15,7 +15,7 @@ pub const halls: List<Hall> = [
   },
   Hall {
     name: "Boiler Walk",
-    brief: "Too far to reach unaided. Hold Space to clamp to the blue steel, and keep holding.",
+    brief: "Too far to reach unaided. Hold Space, or tap Clamp, to grip the blue steel.",
     near_edge: xy(720.0, 520.0),
     far_edge: xy(915.0, 520.0),
     fixtures: [
@@ -29,7 +29,7 @@ pub const halls: List<Hall> = [
   },
   Hall {
     name: "Casting Floor",
-    brief: "No straight line will reach. Clamp, rear up, and come down in an arch.",
+    brief: "No straight line will reach. Clamp, draw a tall arch, and keep the pointer pressed.",
     near_edge: xy(710.0, 520.0),
     far_edge: xy(980.0, 520.0),
     fixtures: [plate(570.0, 710.0, 520.0), plate(980.0, 1120.0, 520.0)],
@@ -39,14 +39,14 @@ pub const halls: List<Hall> = [
   },
   Hall {
     name: "Pipe Gallery",
-    brief: "There's no room for an arch under that roof. Brace on the column instead.",
+    brief: "There's no room for a tall arch under that slab. Brace on the column instead.",
     near_edge: xy(700.0, 520.0),
     far_edge: xy(1090.0, 520.0),
     fixtures: [
       plate(580.0, 700.0, 520.0),
       plate(1090.0, 1210.0, 520.0),
       steel(858.0, 555.0, 932.0, 2000.0),
-      concrete(640.0, -40.0, 1150.0, 425.0),
+      concrete(660.0, 335.0, 1130.0, 425.0),
     ],
     cart_weight: 160,
     cell: xy(838.0, 700.0),
@@ -73,16 +73,16 @@ pub const halls: List<Hall> = [
     name: "Crane Hall",
     brief: "This bank is bare concrete, with nothing to clamp. Make for the hanging girder.",
     near_edge: xy(700.0, 440.0),
-    far_edge: xy(1130.0, 560.0),
+    far_edge: xy(1095.0, 550.0),
     fixtures: [
-      steel(895.0, 450.0, 965.0, 474.0),
-      plate(1130.0, 1250.0, 560.0),
+      steel(885.0, 450.0, 955.0, 474.0),
+      plate(1095.0, 1215.0, 550.0),
     ],
     cart_weight: 200,
-    cell: xy(930.0, 190.0),
-    route: arch(xy(685.0, 425.0), xy(910.0, 435.0), 62.0)
-      + arch(xy(955.0, 435.0), xy(1150.0, 545.0), 50.0)
-      + [xy(1200.0, 545.0)],
+    cell: xy(920.0, 190.0),
+    route: arch(xy(685.0, 425.0), xy(900.0, 435.0), 58.0)
+      + arch(xy(945.0, 435.0), xy(1115.0, 535.0), 40.0)
+      + [xy(1165.0, 535.0)],
   },
   Hall {
     name: "The Furnace",

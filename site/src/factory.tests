@@ -70,7 +70,7 @@ fn way_to_cell(index: Int) -> List<Vector> {
     2 => arch(xy(685.0, 505.0), xy(1005.0, 505.0), 185.0)[..7]
     3 => halls[3].route[..7] + [xy(840.0, 570.0), xy(843.0, 715.0)]
     4 => arch(xy(700.0, 565.0), xy(945.0, 620.0), 75.0) + [xy(945.0, 700.0)]
-    5 => halls[5].route[..11] + [xy(960.0, 420.0), xy(950.0, 330.0), xy(930.0, 175.0)]
+    5 => halls[5].route[..11] + [xy(950.0, 420.0), xy(940.0, 330.0), xy(920.0, 175.0)]
     else => [xy(700.0, 490.0), xy(700.0, 330.0), xy(740.0, 279.0), xy(915.0, 279.0)]
   }
 }

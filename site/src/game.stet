@@ -58,6 +58,9 @@ pub fn Game.bridge(self) -> Bridge {
   if @body.is_holding() { bridge_of(@hall, @body.chain) } else { :missing }
 }
 
+// Whether the chain has missed a step, beyond the one tick in three that clamps cost it.
+pub fn Game.is_stalled(self) -> Bool { @still_ticks > 1 }
+
 spec fn is_unmoved(before: Body, after: Body) -> Bool {
   every i in 0..robot_count {
     identical(before.chain.robots[i].at, after.chain.robots[i].at)
@@ -77,11 +80,18 @@ pub fn Game.tick(edit self, input: Input) {
   claim if old @cart.is_aboard() and @cart.is_aboard() { is_unmoved(old @body, @body) }
 
   was_broken = @body.broken_joint() is not none
+  was_playing = @outcome == :playing
   @ticks += 1
   @still_ticks += 1
-  if @outcome == :playing { @obey(input) }
+  if was_playing { @obey(input) }
+  if @outcome == :won { @file_out() }
   if not @body.is_holding() { @fall() }
   @move_cart()
+  if was_playing { @keep_score(was_broken) }
+}
+
+fn Game.keep_score(edit self, was_broken: Bool) {
+  claim identical(@body, old @body) and identical(@cart, old @cart)
 
   if @body.is_holding() {
     @peak_strain = max(@peak_strain, @body.worst_joint().percent())
@@ -114,8 +124,17 @@ fn Game.obey(edit self, input: Input) {
 }
 
 fn Game.within_hall(self, target: Vector) -> Vector {
-  if target.x > door_x and @cart.stage is :across(_) { return xy(width + 400.0, @hall.far_edge.y) }
+  if target.x > door_x and @cart.stage is :across(_) { return @beyond_door() }
   xy(target.x.clamp(0.0, door_x), target.y.clamp(20.0, height - 20.0))
+}
+
+fn Game.beyond_door(self) -> Vector { xy(width + 700.0, @hall.far_edge.y) }
+
+// After a win, the chain sees itself out.
+fn Game.file_out(edit self) {
+  claim keeps_still_or_throws(old self, self)
+
+  if @body.led_toward(@beyond_door()) is some(next) and next.is_holding() { @step_to(next) }
 }
 
 fn Game.danger_of(self, next: Body) -> Danger? {

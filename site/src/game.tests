@@ -31,6 +31,8 @@ test "the chain bridges the chasm, the cart crosses, and the chain follows it ou
   expect game.cart.stage is :across(_) and game.outcome == :playing
   game.run(4.0, input: toward(1590.0))
   expect game.outcome == :won and game.collapses == 0
+  game.run(4.0)
+  expect game.body.chain.robots.all(robot => robot.at.x > width)
 }
 
 test "the chain hesitates at its limit, and gives way if the player insists" {

@@ -57,7 +57,8 @@ task play {
 
 fn tick() {
   was_playing = @game.outcome == :playing
-  @game.tick(controls.input(@game.body.chain.head()))
+  input = controls.next_input(@game)
+  @game.tick(input)
   if was_playing and @game.outcome == :won { save_marks() }
 }
 

@@ -32,7 +32,7 @@ dd { margin: 0; font-size: 1.5rem; line-height: 34px; font-weight: 700; font-var
   display: flex;
   justify-content: start;
   gap: 12px;
-  width: 180px;
+  width: 190px;
   height: 54px;
   border: 2px solid #3a86b8;
   background: #10202c;
@@ -59,5 +59,5 @@ dd { margin: 0; font-size: 1.5rem; line-height: 34px; font-weight: 700; font-var
   dl { gap: 12px }
   dd { font-size: 1.1rem; line-height: 1.2 }
   .joints, .bracing { display: none }
-  .switch { gap: 6px; width: 150px; height: 44px; padding: 0 8px }
+  .switch { gap: 6px; width: 164px; height: 44px; padding: 0 8px }
 }

@@ -79,7 +79,7 @@ view ClampSwitch(count: Int) {
       <strong>"Clamp"</strong>
       <small>
         if not controls.is_clamping {
-          "Hold Space"
+          "Hold Space, or tap"
         } else if count == 0 {
           "No steel in reach"
         } else {

@@ -14,12 +14,28 @@ pub view Ground(hall: Hall) {
       <stop offset="1" stop-color="#07090d" stop-opacity="0.85"/>
     </linearGradient>
   </defs>
+  for i, solid in hall.fixtures key i {
+    if is_hanging(hall, solid) { <Cables girder={solid}/> }
+  }
   for i, solid in hall.solids() key i {
     match solid.material {
       :concrete => <Concrete solid={solid}/>
       :steel => <Steel solid={solid}/>
     }
   }
+}
+
+// A piece that's clear of the roof, the melt and both banks has to hang from something.
+fn is_hanging(hall: Hall, solid: Solid) -> Bool {
+  is_over_chasm = solid.left < hall.far_edge.x and solid.right > hall.near_edge.x
+  is_over_chasm and solid.top > 0.0 and solid.bottom < height
+}
+
+view Cables(girder: Solid) {
+  <path
+    class="cables"
+    d="M {girder.left + 10.0} 56 V {girder.top} M {girder.right - 10.0} 56 V {girder.top}"
+  />
 }
 
 fn outline(solid: Solid) -> Text {

@@ -2,12 +2,13 @@
 // break.
 import ../chain { Chain }
 import ../hall { Hall }
+import ../stroke { Stroke }
 import ../vector { Vector }
 import ./robots { line_through, placement }
 
-pub view Leash(from: Vector, to: Vector) {
-  <polyline class="leash" points={line_through([from, to])}/>
-  <circle class="target" r="9" transform={placement(to)}/>
+pub view Leash(from: Vector, stroke: Stroke) {
+  <polyline class="leash" points={line_through([from] + stroke.points + [stroke.pointer])}/>
+  <circle class="target" r="9" transform={placement(stroke.pointer)}/>
 }
 
 pub view Route(hall: Hall) {

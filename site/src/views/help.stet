@@ -8,7 +8,7 @@ pub view Help(on.close, children: view()) {
     <ul>
       <li>
         <strong>"Lead."</strong>
-        " Press and drag, or use the arrow keys. The body follows the head's path. Press on the chain behind the head to back up."
+        " Drag a line, and the chain crawls along it until you let go. The arrow keys work too. Press on the chain behind the head to back up."
       </li>
       <li>
         <strong>"Clamp."</strong>

@@ -12,11 +12,11 @@ svg { display: block; width: 100%; max-width: none }
 .world { position: relative }
 
 @media (orientation: portrait) and (width < 700px) {
-  /* A share of the hall's width is in view, and the head is near the middle of that. */
+  /* A share of the hall's width is in view, and the focus is in the middle of that. */
   .world {
     --share: 0.42;
     width: calc(100% / var(--share));
-    translate: calc(-100% * clamp(0, var(--focus) - 0.55 * var(--share), 1 - var(--share))) 0;
+    translate: calc(-100% * clamp(0, var(--focus) - var(--share) / 2, 1 - var(--share))) 0;
     transition: translate 0.6s ease-out;
   }
 }

@@ -11,7 +11,21 @@ import ./props { Cell, Door }
 import ./robots { Lights, Robots }
 import ./wagon { Wagon }
 
+// A narrow screen shows only part of the hall, and pans by --focus to keep the head in view.
 pub view Stage() {
+  live focus = (focus_of(session.game) / width).round_to(2)
+
+  <div class="world" style.--focus={@focus}><Layers/></div>
+}
+
+// Until the cart is across, the chasm matters as much as the head. After that, the way ahead does.
+fn focus_of(game: Game) -> F64 {
+  head_x = game.body.chain.head().x
+  if game.cart.stage is :across(_) { return head_x + 100.0 }
+  (head_x + game.hall.near_edge.mix(game.hall.far_edge, 0.5).x) / 2.0
+}
+
+view Layers() {
   <svg viewBox="0 0 {width} {height}" aria-hidden="true">
     <Backdrop hall={halls[session.hall_index]} seed={session.hall_index}/>
     <Ground hall={halls[session.hall_index]}/>
@@ -43,8 +57,8 @@ view Guides(game: Game) {
 
   if game.body.broken_joint() is some(joint) { <Sparks chain={@chain} joint={joint}/> }
   if game.danger is some(:overload(joint)) { <Warning chain={@chain} joint={joint}/> }
-  if controls.is_leading and game.outcome == :playing and controls.pointer is some(pointer) {
-    <Leash from={@chain.head()} to={pointer}/>
+  if game.outcome == :playing and controls.drag is some(drag) {
+    <Leash from={@chain.head()} stroke={drag.stroke}/>
   } else if session.hall_index == 0 and @is_untouched {
     <Invitation head={@chain.head()}/>
   }

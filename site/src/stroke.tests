@@ -1,0 +1,36 @@
+import ./factory { halls }
+import ./game { Game, Input }
+import ./vector { xy }
+
+fn drawn(points: [Vector]) -> Stroke {
+  var stroke = Stroke(points[0])
+  for point in points[1..] { stroke.extend(point) }
+  stroke
+}
+
+fn pull(edit game: Game, edit stroke: Stroke, ticks: Int) {
+  for _ in 0..ticks {
+    stroke.catch_up(game.body.chain, game.is_stalled())
+    game.tick(Input { target: stroke.target(), is_clamping: true })
+  }
+}
+
+test "a route that's drawn in an instant still makes a bridge that bears the cart" {
+  var game = Game(halls[each(0..7)]), stroke = drawn(game.hall.route)
+  pull(edit game, edit stroke, 520)
+  for _ in 0..1000 { game.tick(Input { is_clamping: true }) }
+  expect game.cart.stage is :across(_) and game.collapses == 0
+}
+
+test "a line that dips deep into the floor doesn't snag the head" {
+  var game = Game(halls[0])
+  var stroke = drawn([xy(660.0, 505.0), xy(665.0, 620.0), xy(680.0, 700.0), xy(780.0, 505.0)])
+  pull(edit game, edit stroke, 200)
+  expect game.body.chain.head().x > 760.0
+}
+
+test "bringing the pointer back to the chain cancels the line" {
+  var game = Game(halls[2]), stroke = drawn(game.hall.route + [xy(500.0, 505.0)])
+  pull(edit game, edit stroke, 10)
+  expect stroke.points.is_empty() and game.body.chain.head().x < 645.0
+}
