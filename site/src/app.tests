@@ -53,6 +53,8 @@ test "the route that's shown is the hall's own, and goes with the hall" {
   expect tab.count(css(".route")) == 1
   tab.click("Boiler Walk, 0 of 3 marks")
   expect tab.count(css(".route")) == 0
+  tab.click("Casting Floor, 0 of 3 marks")
+  expect tab.count(css(".route")) == 1
 }
 
 test "the help pauses the game, and the clamps stay on until Space is next let go" {

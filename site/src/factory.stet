@@ -36,6 +36,7 @@ pub const halls: List<Hall> = [
     cart_weight: 220,
     cell: xy(845.0, 310.0),
     route: arch(xy(680.0, 505.0), xy(1010.0, 505.0), 105.0) + [xy(1090.0, 505.0)],
+    shows_route: true,
   },
   Hall {
     name: "Pipe Gallery",

@@ -20,6 +20,8 @@ pub data Hall {
   cell: Vector = Vector {},
   // A way across that works, for a player who asks to be shown one.
   route: List<Vector> = [],
+  // The hall that teaches arches shows its route without being asked.
+  shows_route: Bool = false,
 }
 
 // The banks run well past the edges of the picture.

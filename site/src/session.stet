@@ -15,7 +15,7 @@ pub live progress = @saved.value
 
 pub var hall_index = first_uncrossed_hall()
 pub var game = Game(halls[@hall_index])
-pub var shows_route = false
+pub var shows_route = halls[@hall_index].shows_route
 pub var is_paused = false
 
 fn first_uncrossed_hall() -> Int {
@@ -23,7 +23,7 @@ fn first_uncrossed_hall() -> Int {
 }
 
 pub fn enter(index: Int) {
-  if index != @hall_index { @shows_route = false }
+  if index != @hall_index { @shows_route = halls[index].shows_route }
   @hall_index = index
   @game = Game(halls[index])
   controls.start_afresh()
