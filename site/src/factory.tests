@@ -1,4 +1,5 @@
 import ./game { Game, Input, ticks_per_second }
+import ./terrain { clearance }
 
 // Drags the pointer along a route, just ahead of the head.
 fn follow(edit game: Game, route: [Vector], is_clamping: Bool = true) {
@@ -107,4 +108,33 @@ test "all three marks can be earned at once in every hall" {
 test "no hall's cell is on its plain route" {
   hall = halls[each(0..7)]
   expect played(hall, hall.route).marks().all() == [true, true, false]
+}
+
+// A second or so of play: the pointer is held at a place around the chasm, or isn't held at all.
+data Gesture { x: u8, y: u8, is_leading: Bool, is_clamping: Bool }
+
+fn Gesture.input(self) -> Input {
+  place = xy(1100.0 - F64(@x) * 2.5, 250.0 + F64(@y) * 2.0)
+  Input { target: if @is_leading { place } else { none }, is_clamping: @is_clamping }
+}
+
+type HallIndex = Int where 0 <= it < 7
+
+test "however it's played, the chain stays in one piece and out of the walls" (
+  index: HallIndex,
+  gestures: [Gesture; 5],
+) {
+  set_time_limit(2m)
+  var game = Game(halls[index])
+  route = halls[index].route
+  follow(edit game, route[..route.size / 2])
+  for gesture in gestures {
+    for _ in 0..16 {
+      for _ in 0..10 { game.tick(gesture.input()) }
+      if game.outcome != :playing { return }
+      places = game.body.chain.places()
+      expect places.all(at => clearance(game.body.chain.solids, at) > 5.0)
+      for i in 1..places.size { expect 12.0 < places[i].distance_to(places[i - 1]) < 40.0 }
+    }
+  }
 }
