@@ -4,17 +4,19 @@ import widgets/shortcuts { Command }
 import widgets/tooltips
 import ./controls
 import ./session
+import ./sound
 import ./views/dashboard { Dashboard }
 import ./views/help { Help }
 import ./views/stage { Stage }
 import ./views/topbar { TopBar }
 import ./views/verdict { Verdict }
 
-type Action = restart | route | help
+type Action = restart | route | sound | help
 
 const commands: List<Command<Action>> = [
   Command { id: Action.restart, label: "Start the hall again", keys: "r" },
   Command { id: Action.route, label: "Show a way across", keys: "h" },
+  Command { id: Action.sound, label: "Turn the sound on or off", keys: "m" },
   Command { id: Action.help, label: "How to play", keys: "?" },
 ]
 
@@ -24,16 +26,23 @@ fn run(action: Action) {
   match action {
     :restart => session.restart()
     :route => session.toggle_route()
+    :sound => sound.toggle()
     :help => session.pause()
   }
 }
 
 fn key_down(event: KeyEvent) {
+  sound.wake()
   if @listener.press(event, commands) is some(id) { run(id) } else { controls.key_down(event) }
 }
 
 view Page() {
-  <main class="dark" on.keydown={key_down(event)} on.keyup={controls.key_up(event)}>
+  <main
+    class="dark"
+    on.pointerdown={sound.wake()}
+    on.keydown={key_down(event)}
+    on.keyup={controls.key_up(event)}
+  >
     <TopBar>
       <Tool label="Restart" keys="R" icon={icons.rotate_ccw} on.click={run(:restart)}/>
       <Tool
@@ -42,6 +51,12 @@ view Page() {
         icon={icons.route}
         aria-pressed={session.shows_route}
         on.click={run(:route)}
+      />
+      <Tool
+        label={if sound.is_on { "Mute" } else { "Unmute" }}
+        keys="M"
+        icon={if sound.is_on { icons.volume_2 } else { icons.volume_x }}
+        on.click={run(:sound)}
       />
       <Tool label="How to play" keys="?" icon={icons.circle_question_mark} on.click={run(:help)}/>
     </TopBar>

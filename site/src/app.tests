@@ -125,3 +125,19 @@ test "the chain crawls along an arch that's drawn in one quick sweep" {
   wait(200ms)
   expect reading(tab, ".switch small") == "Hold Space, or tap"
 }
+
+test "the sound stays off after a reload" {
+  tab = open_game()
+  tab.click("Mute")
+  tab.reload()
+  expect tab.is_visible("Unmute")
+  tab.press("m")
+  expect tab.is_visible("Mute")
+}
+
+test "random presses don't break the page" {
+  set_time_limit(2m)
+  tab = open_game()
+  tab.run_random_steps(30)
+  expect tab.count(css(".robot")) == 20
+}

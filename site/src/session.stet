@@ -1,9 +1,11 @@
 // The game that's being played, the loop that keeps it going, and what the player has achieved.
 import storage
 import ./controls
+import ./cues { cues_since, levels }
 import ./factory { halls }
 import ./game { Game, ticks_per_second }
 import ./progress { Progress }
+import ./sound
 
 const tick_ms: F64 = 1000.0 / F64(ticks_per_second)
 
@@ -58,7 +60,9 @@ task play {
 fn tick() {
   was_playing = @game.outcome == :playing
   input = controls.next_input(@game)
+  before = levels(@game)
   @game.tick(input)
+  for cue in cues_since(before, @game) { sound.play(cue) }
   if was_playing and @game.outcome == :won { save_marks() }
 }
 

@@ -34,7 +34,7 @@ nav button[aria-current] { border-color: #ffb238; color: #ffb238 }
 
 @media (width < 700px) and (orientation: portrait) {
   header { gap: 8px 0 }
-  h1 { font-size: 0.9rem; letter-spacing: 0.02em }
+  h1 { font-size: 0.85rem; letter-spacing: 0 }
   nav { order: 1; flex-basis: 100% }
   nav button { flex: 1 }
   .tools { gap: 0 }
