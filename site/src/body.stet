@@ -57,10 +57,12 @@ fn mass_of(robot: Robot) -> Mass {
 
 pub fn Body.new(chain: Chain) -> Body { judged(chain, Trail.through(chain.places()), none) }
 
+spec fn breaks_worst_first(body: Body) -> Bool { body.broken_joint() == first_to_give(body.joints) }
+
 // The body in this shape if it can hold it, and otherwise as it starts to fall.
 fn judged(take chain: Chain, take trail: Trail, cargo: Cargo?) -> Body {
   claim identical(result.chain, chain) and result.cargo == cargo
-  claim result.broken_joint() == first_to_give(result.joints)
+  claim breaks_worst_first(result)
 
   masses = weigh(chain, cargo)
   joints = survey(masses)
@@ -81,7 +83,7 @@ pub fn Body.is_limp(self, joint: Int) -> Bool { @motion is :falling(fall) and fa
 
 // The body after one step toward the target, or none if it has no step to take.
 pub fn Body.led_toward(self, target: Vector) -> Body? {
-  claim if result is some(next) { next.cargo == @cargo }
+  claim if result is some(next) { next.cargo == @cargo and breaks_worst_first(next) }
 
   :holding(trail) = @motion else return none
   next = try trail.led_toward(@chain.solids, target)
@@ -90,6 +92,7 @@ pub fn Body.led_toward(self, target: Vector) -> Body? {
 
 pub fn Body.with_clamps(self, is_clamping: Bool) -> Body {
   claim result.cargo == @cargo and result.chain.is_clamping == is_clamping
+  claim if @is_holding() { breaks_worst_first(result) }
   claim every i, robot in result.chain.robots { identical(robot.at, @chain.robots[i].at) }
 
   @changed(@chain.with_clamps(is_clamping), @cargo)
@@ -97,6 +100,7 @@ pub fn Body.with_clamps(self, is_clamping: Bool) -> Body {
 
 pub fn Body.carrying(self, cargo: Cargo?) -> Body {
   claim result.cargo == cargo and identical(result.chain, @chain)
+  claim if @is_holding() { breaks_worst_first(result) }
 
   @changed(copy @chain, cargo)
 }
@@ -112,6 +116,9 @@ fn Body.changed(self, take chain: Chain, cargo: Cargo?) -> Body {
 // that went limp has to come to rest first.
 pub fn Body.fallen_further(self) -> Body {
   claim result.cargo == @cargo
+  claim if @broken_joint() is none and result.broken_joint() is not none {
+    breaks_worst_first(result)
+  }
 
   :falling(earlier) = @motion else return self
   var fall = copy earlier

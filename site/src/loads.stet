@@ -74,8 +74,8 @@ fn leverage(masses: [Mass], stretch: Stretch, joint: Size, robot: Int) -> Int {
   // A span is a beam. The footing across the joint takes a share of the weight, which is larger the
   // nearer the robot is to it, and pushes back up with that much.
   (own, across) = if robot <= joint { (first.x, last.x) } else { (last.x, first.x) }
-  width = (x - own).abs() + (x - across).abs()
-  (x - own).abs() * (joint_x - across).abs() / max(width, 1)
+  width = max((x - own).abs() + (x - across).abs(), 1)
+  ((x - own).abs() * (joint_x - across).abs() + width / 2) / width
 }
 
 spec fn weight_on(masses: [Mass], joint: Int, robots: Size) -> Int {

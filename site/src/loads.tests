@@ -52,7 +52,7 @@ test "a span bends as a textbook beam does" (in_air: Robots, extra: u8, under: u
     load = load_on(masses, joint)
     expect load.weight == 10 * in_air + Int(extra)
 
-    // Each leverage is rounded down, by less than 1.
-    expect F64(load.total - load.weight * pull).is_near(bending, F64(load.weight))
+    // Each leverage is rounded, by no more than a half.
+    expect F64(load.total - load.weight * pull).is_near(bending, F64(load.weight) / 2.0 + 0.001)
   }
 }

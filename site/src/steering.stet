@@ -62,7 +62,7 @@ pub fn Tip.step_toward(self, solids: [Solid], target: Vector) -> Vector? {
 
 fn Tip.can_reach(self, solids: [Solid], place: Vector) -> Bool {
   // A fall can leave the tip pressed into a solid, and it still has to be able to get out.
-  room = min(radius - 0.5, clearance(solids, @at))
+  room = min(radius - 0.3, clearance(solids, @at))
   clearance(solids, place) >= room and place.distance_to(@neck) >= tightest_link
 }
 

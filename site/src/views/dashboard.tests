@@ -1,5 +1,5 @@
-import test_tabs { css, wait }
-import ../helpers { lead, open_game, reading }
+import test_tabs { becomes_true, css, wait }
+import ../helpers { lead, open_game, place_of, reading }
 
 with test_tabs
 
@@ -51,4 +51,16 @@ test "holding Space doesn't also press the button that has the focus" {
   tab.key_up("space")
   wait(300ms)
   expect tab.attribute("Clamp", "aria-pressed") == "false"
+}
+
+test "the forecast is the strain that the cart then causes" {
+  // Four robots hang between footings 150 apart. With the cart on one of the middle two, the joint
+  // between those bends by 900 + 60 * 30, and with the pull of 100 kg that's 3100 of 5200.
+  set_time_limit(2m)
+  tab = open_game()
+  lead(tab, 951.0, 505.0, 2s)
+  expect tab.count(css(".robot.air")) == 4
+  expect reading(tab, ".strain dd") == "21%" and reading(tab, ".forecast dd") == "60%"
+  expect becomes_true(8s, () => reading(tab, ".strain dd") == "60%")
+  expect 780.0 < place_of(tab, ".cart").x < 850.0
 }

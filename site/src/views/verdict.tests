@@ -1,5 +1,7 @@
+import json
 import test_tabs { BrowserTab, becomes_true, css, wait }
 import ../helpers { head_of, lead, open_game, place_of, point_at, reading }
+import ../progress { Marks, Progress }
 
 with test_tabs
 
@@ -73,4 +75,29 @@ test "saved progress that can't be read is no obstacle" {
   tab.click("The Furnace, 0 of 3 marks")
   expect reading(tab, "hgroup p") == "Hall 7 · The Furnace"
     and reading(tab, ".cart text") == "320 kg"
+}
+
+test "crossing the last hall, with all the others behind it, ends the journey" {
+  set_time_limit(3m)
+  tab = open_game()
+  var progress = Progress {}
+  for hall in halls[..6] { progress.record(hall.name, Marks { is_crossed: true }) }
+  tab.store(:local, "progress", json.encode(progress))
+  tab.reload()
+  tab.key_down("space")
+  point_at(tab, 650.0, 525.0)
+  tab.pointer_down()
+  for point in halls[6].route { point_at(tab, point.x, point.y) }
+  wait(4s)
+  tab.pointer_up()
+  wait_for_advice(tab, "The cart is across.")
+  lead(tab, 1580.0, 525.0, 5s)
+  expect reading(tab, ".verdict h2") == "Out of the factory!"
+  expect reading(tab, ".verdict p").ends_with("You have 8 of 21 marks.")
+
+  // Space is still down from the crossing, and letting it go mustn't press the card's button.
+  tab.key_repeat("space")
+  tab.key_up("space")
+  tab.click("Back to the first hall")
+  expect reading(tab, "hgroup p") == "Hall 1 · Loading Bay"
 }

@@ -1,0 +1,40 @@
+import ./factory { halls }
+import ./game { Input }
+import ./hall { Hall }
+import ./stroke { Stroke }
+import ./vector { Vector, xy }
+
+// Drags along a line until there's advice other than the hall's brief.
+fn first_advice(hall: Hall, line: [Vector], is_clamping: Bool = false) -> Text {
+  var game = Game(hall), stroke = Stroke(line[0])
+  for point in line[1..] { stroke.extend(point) }
+  for _ in 0..600 {
+    stroke.catch_up(game.body.chain, game.is_stalled())
+    game.tick(Input { target: stroke.target(), is_clamping })
+    if advice_for(game).text != game.hall.brief { break }
+  }
+
+  advice_for(game).text
+}
+
+test "an arch that isn't clamped is warned before it tips" {
+  expect first_advice(halls[2], halls[2].route)
+    .starts_with("One more step will tip the chain over.")
+}
+
+test "a bridge that's too weak is called out before the cart comes" {
+  heavy = Hall { ..halls[0], cart_weight: 160 }
+  expect first_advice(heavy, heavy.route).starts_with("This bridge won't bear the cart.")
+  expect first_advice(heavy, heavy.route, is_clamping: true).starts_with("That's a bridge!")
+}
+
+test "a bridge that climbs a wall is too steep" {
+  up_the_wall = [xy(700.0, 565.0), xy(780.0, 500.0), xy(860.0, 500.0), xy(945.0, 570.0)]
+  over_the_top = [xy(950.0, 480.0), xy(945.0, 440.0), xy(1010.0, 455.0)]
+  advice = first_advice(halls[4], up_the_wall[..] + over_the_top, is_clamping: true)
+  expect advice.starts_with("That's too steep for the cart.")
+}
+
+test "a head that's down the chasm is told how to get out" {
+  expect first_advice(halls[0], [xy(760.0, 505.0), xy(790.0, 700.0)]).starts_with("To back out")
+}
