@@ -84,3 +84,20 @@ test "a heavy cart breaks a bridge that isn't clamped" {
   unclamped.run(5.0)
   expect unclamped.outcome == :lost(:bridge_failed) and unclamped.collapses == 1
 }
+
+test "the cart waits while the bridge is still moving" {
+  var game = Game(test_hall)
+  game.run(2.0, input: toward(1200.0))
+  expect game.bridge() is :ready(_) and game.cart.is_parked()
+  game.run(1.5)
+  expect not game.cart.is_parked()
+}
+
+test "a joint that gives way costs a mark, even if the chain recovers" {
+  var game = Game(test_hall)
+  while game.collapses == 0 { game.tick(Input { target: xy(900.0, 300.0) }) }
+  game.run(4.0)
+  game.run(2.0, input: toward(500.0))
+  game.run(20.0, input: toward(1590.0))
+  expect game.marks() == Marks { is_crossed: true }
+}

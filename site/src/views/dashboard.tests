@@ -1,5 +1,5 @@
 import test_tabs { becomes_true, css, wait }
-import ../helpers { lead, open_game, place_of, reading }
+import ../helpers { head_of, lead, open_game, place_of, reading }
 
 with test_tabs
 
@@ -14,6 +14,8 @@ test "the gauges and the glow show the load of an overhang" {
   expect tab.attribute(css(".bar:nth-child(16) span"), "style")?.contains("height: 50%") == true
   expect tab.count(css(".bar .warm")) == 1
   expect tab.count(css(`.glow:not([opacity="0"])`)) == 1
+  glowing = place_of(tab, `.joint:has(.glow:not([opacity="0"]))`)
+  expect glowing.x.is_near(head_of(tab).x - 105.0, 1.0)
 
   // Robots 5 to 9 are on the plate, the last of them by its very corner.
   tab.key_down("space")
@@ -28,7 +30,9 @@ test "the page warns of the joint that will break, and that's the one that does"
   wait(1200ms)
   warning = reading(tab, ".advice")
   (_, some(rest)) = warning.cut_text("will break the joint behind robot ") else panic("{warning}")
-  wait(800ms)
+  ringed = place_of(tab, ".warning")
+  expect becomes_true(1s, () => tab.count(css(".joint.broken")) == 1)
+  expect place_of(tab, ".joint.broken").distance_to(ringed) < 12.0
   expect reading(tab, ".advice").starts_with("The joint behind robot {rest.cut('.').0} gave way!")
   expect tab.count(css(".joint.broken")) == 1 and tab.count(css(".bar.broken")) == 1
 }

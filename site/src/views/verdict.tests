@@ -24,7 +24,10 @@ test "a crossing earns marks, which are saved, and leads to the next hall" {
   lead(tab, 1580.0, 505.0, 3s)
   expect reading(tab, ".verdict h2") == "Loading Bay crossed"
   expect tab.texts(css(".verdict .earned")) == ["Cart delivered", "No joint gave way"]
-  expect reading(tab, ".verdict p").ends_with("You have 2 of 21 marks.")
+
+  // The worst was five robots held straight out, which is 3950 of 5200.
+  summary = "The joints held up to 76% of their limit. You have 2 of 21 marks."
+  expect reading(tab, ".verdict p") == summary
 
   tab.press("enter")
   expect reading(tab, "hgroup p") == "Hall 2 · Boiler Walk" and tab.count(css(".verdict")) == 0
