@@ -97,7 +97,7 @@ test "a second finger doesn't take the lead from the first" {
 
 test "on a phone, either way up, the page fits and the head stays in view" {
   set_time_limit(2m)
-  (across, down) = each((390, 800), (844, 390))
+  (across, down) = each((390, 800), (375, 667), (844, 390))
   tab = open_game()
   tab.resize(across, down)
   tab.key_down("right")

@@ -46,11 +46,11 @@ dd { margin: 0; font-size: 1.5rem; line-height: 34px; font-weight: 700; font-var
 .switch small { color: inherit }
 
 @media (width < 700px) and (orientation: portrait) {
-  footer { grid-template-columns: 1fr }
-  .advice { min-height: 3em; font-size: 1rem }
-  dl { flex-wrap: wrap; justify-content: space-between; gap: 8px 16px }
-  .joints { flex-basis: 100% }
-  .switch { justify-content: center; width: auto; height: 64px }
+  footer { gap: 6px 12px; padding: 8px 12px }
+  .advice { min-height: 3em; font-size: 0.95rem }
+  dl { gap: 14px }
+  .joints, .bracing { display: none }
+  .switch { gap: 6px; width: 164px; padding: 0 8px }
 }
 
 @media (height < 520px) {
