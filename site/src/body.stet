@@ -55,12 +55,13 @@ fn mass_of(robot: Robot) -> Mass {
   Mass { x, y, weight: robot_weight, footing: robot.footing }
 }
 
-pub fn Body.new(chain: Chain) -> Body { judged(chain, Trail.through(chain.places()), none) }
+pub fn Body.new(chain: Chain) -> Body { judged(chain, none, none) }
 
 spec fn breaks_worst_first(body: Body) -> Bool { body.broken_joint() == first_to_give(body.joints) }
 
-// The body in this shape if it can hold it, and otherwise as it starts to fall.
-fn judged(take chain: Chain, take trail: Trail, cargo: Cargo?) -> Body {
+// The body in this shape if it can hold it, and otherwise as it starts to fall. A chain that
+// didn't crawl into this shape has no trail, and is given one if it holds.
+fn judged(take chain: Chain, take trail: Trail?, cargo: Cargo?) -> Body {
   claim identical(result.chain, chain) and result.cargo == cargo
   claim breaks_worst_first(result)
 
@@ -68,7 +69,12 @@ fn judged(take chain: Chain, take trail: Trail, cargo: Cargo?) -> Body {
   joints = survey(masses)
   broken = first_to_give(joints)
   can_hold = broken is none and is_balanced(masses)
-  motion = if can_hold { Motion.holding(trail) } else { Motion.falling(Fall(chain, broken)) }
+  motion = if can_hold {
+    Motion.holding(trail else Trail.through(chain.solids, chain.places()))
+  } else {
+    Motion.falling(Fall(chain, broken))
+  }
+
   Body { chain, cargo, joints, motion }
 }
 
@@ -123,7 +129,7 @@ pub fn Body.fallen_further(self) -> Body {
   :falling(earlier) = @motion else return self
   var fall = copy earlier
   chain = fall.advance(@chain)
-  fresh = judged(chain, Trail.through(chain.places()), @cargo)
+  fresh = judged(chain, none, @cargo)
   is_over = if fall.broken is none {
     fresh.is_holding() or fresh.broken_joint() is not none
   } else {

@@ -1,3 +1,5 @@
+import random
+import ./chain { link_length, radius }
 import ./game { Game, Input, ticks_per_second }
 import ./terrain { clearance }
 
@@ -110,8 +112,30 @@ test "no hall's cell is on its plain route" {
   expect played(hall, hall.route).marks().all() == [true, true, false]
 }
 
-// A second or so of play: the pointer is held at a place around the chasm, or isn't held at all.
-data Gesture { x: u8, y: u8, is_leading: Bool, is_clamping: Bool }
+// Plays one input for a while, and checks the chain after every tick until the attempt is over.
+fn play_soundly(edit game: Game, input: Input, ticks: Int) {
+  for _ in 0..ticks {
+    before = game.body.chain.places()
+    game.tick(input)
+    if game.outcome != :playing { return }
+    places = game.body.chain.places()
+    expect places.all(at => clearance(game.body.chain.solids, at) > radius - 1.0)
+    for i in 1..places.size { expect 12.0 < places[i].distance_to(places[i - 1]) < 40.0 }
+
+    // No robot jumps as far as its neighbor's place, so none can change places with another.
+    for i, at in places { expect at.distance_to(before[i]) < link_length }
+  }
+}
+
+test "a minute of falling and crawling over one corner doesn't wear the chain into it" {
+  var game = Game(halls[2])
+  play_soundly(edit game, Input { target: xy(1100.0, 505.0), is_clamping: true }, 7200)
+  expect game.collapses > 3 and game.outcome == :playing
+}
+
+// Up to nine seconds of play: the pointer is held at a place around the chasm, or isn't held at
+// all.
+data Gesture { x: u8, y: u8, is_leading: Bool, is_clamping: Bool, extra_time: u8 }
 
 fn Gesture.input(self) -> Input {
   place = xy(1100.0 - F64(@x) * 2.5, 250.0 + F64(@y) * 2.0)
@@ -129,12 +153,19 @@ test "however it's played, the chain stays in one piece and out of the walls" (
   route = halls[index].route
   follow(edit game, route[..route.size / 2])
   for gesture in gestures {
-    for _ in 0..16 {
-      for _ in 0..10 { game.tick(gesture.input()) }
-      if game.outcome != :playing { return }
-      places = game.body.chain.places()
-      expect places.all(at => clearance(game.body.chain.solids, at) > 5.0)
-      for i in 1..places.size { expect 12.0 < places[i].distance_to(places[i - 1]) < 40.0 }
-    }
+    play_soundly(edit game, gesture.input(), 160 + 3 * Int(gesture.extra_time))
+  }
+}
+
+// Generated gestures are often idle, or lose at once. These keep clamping and leading, so the chain
+// falls and recovers again and again.
+test "through minutes of falls and recoveries, the chain stays in one piece and out of the walls" {
+  set_time_limit(2m)
+  hall = halls[each(0..7)]
+  var rng = random.new(each(0..4)), game = Game(hall)
+  follow(edit game, hall.route[..rng.below(hall.route.size)])
+  for _ in 0..12 {
+    target = xy(500.0 + 800.0 * rng.float(), 760.0 * rng.float())
+    play_soundly(edit game, Input { target, is_clamping: true }, 200 + rng.below(1200))
   }
 }

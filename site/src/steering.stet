@@ -12,6 +12,10 @@ const sharpest_turn: F64 = step_length / link_length
 const swerve_angle = 0.1
 const most_swerves = 17
 
+// A crawling robot keeps this far from any solid. It's a shade under the radius, so that one that's
+// lying on a floor has room to move.
+pub const least_room: F64 = radius - 0.3
+
 // Two neighbors never come nearer than this, which stops the chain from folding on itself.
 pub const tightest_link = 20.0
 
@@ -62,7 +66,7 @@ pub fn Tip.step_toward(self, solids: [Solid], target: Vector) -> Vector? {
 
 fn Tip.can_reach(self, solids: [Solid], place: Vector) -> Bool {
   // A fall can leave the tip pressed into a solid, and it still has to be able to get out.
-  room = min(radius - 0.3, clearance(solids, @at))
+  room = min(least_room, clearance(solids, @at))
   clearance(solids, place) >= room and place.distance_to(@neck) >= tightest_link
 }
 

@@ -1,8 +1,8 @@
 // The path that the head has taken. Every robot follows it, so a curve that the head draws stays
 // where it is while the body flows through it.
 import ./chain { joint_count, link_length, robot_count }
-import ./steering { Course, Tip }
-import ./terrain { Solid }
+import ./steering { Course, Tip, least_room }
+import ./terrain { Solid, pushed_out }
 import ./vector { Vector, along, xy }
 
 const steps_per_link = 15
@@ -11,17 +11,19 @@ const body_steps: Int = joint_count * steps_per_link
 // The chain remembers this much of its path, which is enough to back across a whole hall.
 const most_points = 1200
 
-// The points are a step apart, and the last is the head's.
+// The points are about a step apart, and the last is the head's.
 pub type Trail { points: List<Vector> } where points.size > body_steps
 
-// A trail that runs straight from each robot to the next. `places` starts with the head.
-pub fn Trail.through(places: [Vector]) -> Trail {
+// A trail that runs from each robot to the next. `places` starts with the head. A fall can leave
+// two neighbors on either side of a corner, and the trail has to go around it.
+pub fn Trail.through(solids: [Solid], places: [Vector]) -> Trail {
   require places.size == robot_count
 
   points = List.filled_by(body_steps + 1, step => {
     behind = joint_count - step / steps_per_link
+    if step % steps_per_link == 0 { return places[behind] }
     share = F64(step % steps_per_link) / F64(steps_per_link)
-    places[behind].mix(places[max(behind - 1, 0)], share)
+    pushed_out(solids, places[behind].mix(places[behind - 1], share), least_room)
   })
 
   Trail { points }

@@ -10,7 +10,7 @@ const room: List<Solid> = [
 ]
 
 fn lying() -> Trail {
-  Trail.through(List.filled_by(robot_count, i => xy(600.0 - link_length * F64(i), 485.0)))
+  Trail.through(room, List.filled_by(robot_count, i => xy(600.0 - link_length * F64(i), 485.0)))
 }
 
 fn lead(edit trail: Trail, target: Vector) {
@@ -70,4 +70,20 @@ test "the chain doesn't shiver between going on and backing up" {
   lead(edit trail, xy(755.0, 400.0))
   lead(edit trail, xy(740.0, 326.0))
   expect trail.led_toward(room, xy(740.0, 326.0)) is none
+}
+
+test "a trail goes around a corner that two neighbors straddle" {
+  // Ten robots hang beside the block, and the other ten lie along its top.
+  places = List.filled_by(robot_count, i => {
+    if i < 10 {
+      xy(815.0, 306.0 + 30.0 * F64(9 - i))
+    } else {
+      xy(794.0 - 30.0 * F64(i - 10), 285.0)
+    }
+  })
+
+  block = room[2..]
+  trail = Trail.through(block, places)
+  expect trail.places() == places
+  expect trail.points.all(at => clearance(block, at) > radius - 1.0)
 }
