@@ -147,10 +147,11 @@ fn Game.danger_of(self, next: Body) -> Danger? {
 }
 
 // The player can insist on any step, except one that would leave the cart with no way across.
+// Waiting for the cart is no warning of harm, so it doesn't count as hesitating.
 fn Game.dares_step(edit self) -> Bool {
   danger = @danger else return true
-  @hesitated_ticks += 1
-  danger != :stranding_cart and @hesitated_ticks > hesitation_ticks
+  @hesitated_ticks = if danger == :stranding_cart { 0 } else { @hesitated_ticks + 1 }
+  @hesitated_ticks > hesitation_ticks
 }
 
 fn Game.step_to(edit self, next: Body) {

@@ -101,3 +101,13 @@ test "a joint that gives way costs a mark, even if the chain recovers" {
   game.run(20.0, input: toward(1590.0))
   expect game.marks() == Marks { is_crossed: true }
 }
+
+test "time spent waiting for the cart doesn't use up the warning before a harmful step" {
+  var game = Game(test_hall)
+  while not game.cart.is_aboard() { game.tick(toward(1590.0)) }
+  expect game.danger == :stranding_cart
+  game.run(0.5, input: toward(500.0))
+  expect game.danger == :throwing_cart and game.cart.is_aboard()
+  game.run(0.5, input: toward(500.0))
+  expect game.outcome == :lost(:cart_thrown)
+}
