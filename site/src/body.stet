@@ -90,6 +90,7 @@ pub fn Body.is_limp(self, joint: Int) -> Bool { @motion is :falling(fall) and fa
 // The body after one step toward the target, or none if it has no step to take.
 pub fn Body.led_toward(self, target: Vector) -> Body? {
   claim if result is some(next) { next.cargo == @cargo and breaks_worst_first(next) }
+  claim if result is some(next) { @is_holding() and next.chain.keeps_setting_of(@chain) }
 
   :holding(trail) = @motion else return none
   next = try trail.led_toward(@chain.solids, target)
@@ -98,6 +99,7 @@ pub fn Body.led_toward(self, target: Vector) -> Body? {
 
 pub fn Body.with_clamps(self, is_clamping: Bool) -> Body {
   claim result.cargo == @cargo and result.chain.is_clamping == is_clamping
+  claim identical(result.chain.solids, @chain.solids)
   claim if @is_holding() { breaks_worst_first(result) }
   claim every i, robot in result.chain.robots { identical(robot.at, @chain.robots[i].at) }
 
@@ -122,6 +124,7 @@ fn Body.changed(self, take chain: Chain, cargo: Cargo?) -> Body {
 // that went limp has to come to rest first.
 pub fn Body.fallen_further(self) -> Body {
   claim result.cargo == @cargo
+  claim result.chain.keeps_setting_of(@chain) and result.chain.keeps_clamps_of(@chain)
   claim if @broken_joint() is none and result.broken_joint() is not none {
     breaks_worst_first(result)
   }

@@ -24,6 +24,12 @@ spec fn touches_steel(solids: [Solid], at: Vector) -> Bool {
   }
 }
 
+spec fn touches_floor(solids: [Solid], at: Vector) -> Bool {
+  any solid in solids {
+    solid.contact(at).distance <= reach and solid.contact(at).is_underfoot()
+  }
+}
+
 pub type Chain {
   pub readonly solids: List<Solid>,
   pub readonly robots: List<Robot>,
@@ -36,11 +42,26 @@ pub type Chain {
   claim every robot in @robots {
     (robot.footing == :clamped) == (@is_clamping and touches_steel(@solids, robot.at))
   }
+  // Any other robot stands just when there's a floor under it.
+  claim every robot in @robots {
+    robot.footing == :clamped or (robot.footing == :standing) == touches_floor(@solids, robot.at)
+  }
+
+// Whatever has moved, it's among the same solids, and the clamps are on or off as they were.
+pub spec fn Chain.keeps_setting_of(self, before: Chain) -> Bool {
+  identical(@solids, before.solids) and @is_clamping == before.is_clamping
+}
+
+pub spec fn Chain.keeps_clamps_of(self, before: Chain) -> Bool {
+  every i, robot in before.robots {
+    if robot.footing == :clamped { identical(@robots[i], robot) }
+  }
+}
 
 // `places` runs from the head to the tail.
 pub fn Chain.new(solids: [Solid], places: [Vector], is_clamping: Bool = false) -> Chain {
   require places.size == robot_count
-  claim result.is_clamping == is_clamping
+  claim identical(result.solids[..], solids) and result.is_clamping == is_clamping
   claim every i, robot in result.robots { identical(robot.at, places[i]) }
 
   robots = List.filled_by(robot_count, i => {
@@ -52,6 +73,7 @@ pub fn Chain.new(solids: [Solid], places: [Vector], is_clamping: Bool = false) -
 
 fn footing_at(solids: [Solid], at: Vector, is_clamping: Bool) -> Footing {
   claim (result == :clamped) == (is_clamping and touches_steel(solids, at))
+  claim result == :clamped or (result == :standing) == touches_floor(solids, at)
 
   if is_clamping and steel_within_reach(solids, at) is not none { return :clamped }
   if floor_within_reach(solids, at) is not none { :standing } else { :air }
@@ -70,11 +92,16 @@ fn floor_within_reach(solids: [Solid], at: Vector) -> Solid? {
 
 pub fn Chain.moved_to(self, places: [Vector]) -> Chain {
   require places.size == robot_count
+  claim result.keeps_setting_of(self)
+  claim every i, robot in result.robots { identical(robot.at, places[i]) }
 
   Chain(@solids, places, is_clamping: @is_clamping)
 }
 
 pub fn Chain.with_clamps(self, is_clamping: Bool) -> Chain {
+  claim identical(result.solids, @solids) and result.is_clamping == is_clamping
+  claim every i, robot in result.robots { identical(robot.at, @robots[i].at) }
+
   Chain(@solids, @places(), is_clamping: is_clamping)
 }
 

@@ -37,6 +37,13 @@ fn played(hall: Hall, route: [Vector], is_clamping: Bool = true) -> Game {
 
 fn is_clean_win(game: Game) -> Bool { game.outcome == :won and game.collapses == 0 }
 
+// The claim about the distance to a solid only covers those that are like this.
+test "every solid is the right way round, and of a modest size" {
+  for solid in halls.flat_map(hall => hall.solids()) {
+    expect -1e4 < solid.left < solid.right < 1e4 and -1e4 < solid.top < solid.bottom < 1e4
+  }
+}
+
 test "every hall is won by following its route" {
   hall = halls[each(0..7)]
   expect is_clean_win(played(hall, hall.route))

@@ -49,8 +49,11 @@ fn Fall.stiff_pieces(self) -> List<(Int, Int)> {
   pieces.filter(((from, to)) => to - from > 2)
 }
 
-// Returns the chain one tick later. A robot that's clamped stays where it is.
+// Returns the chain one tick later.
 pub fn Fall.advance(edit self, chain: Chain) -> Chain {
+  // A robot that's clamped stays where it is, and stays clamped.
+  claim result.keeps_setting_of(chain) and result.keeps_clamps_of(chain)
+
   start = chain.places()
   var places = List.filled_by(robot_count, i => {
     start[i] + (start[i] - @previous[i]) * speed_kept + xy(0.0, gravity)

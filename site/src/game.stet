@@ -49,8 +49,12 @@ pub type Game {
 }
   // Whenever the cart is on the chain, the joints are bearing it, and at no other time.
   claim @body.cargo == @cart.cargo()
+  // What the chain stands on and clamps to is this hall's own.
+  claim identical(@body.chain.solids, @hall.solids())
 
 pub fn Game.new(hall: Hall) -> Game {
+  claim identical(result.hall, hall)
+
   Game { hall, body: Body(hall.arriving_chain()), cart: Cart(hall) }
 }
 
@@ -78,6 +82,13 @@ spec fn keeps_still_or_throws(before: Game, after: Game) -> Bool {
 pub fn Game.tick(edit self, input: Input) {
   // The cart only stays aboard a chain that's holding still.
   claim if old @cart.is_aboard() and @cart.is_aboard() { is_unmoved(old @body, @body) }
+
+  // The clamps do as the player says, and in a fall a robot that's kept clamped stays put.
+  claim identical(@hall, old @hall)
+  claim if old @outcome == :playing { @body.chain.is_clamping == input.is_clamping }
+  claim if not old @body.is_holding() and input.is_clamping {
+    @body.chain.keeps_clamps_of(old @body.chain)
+  }
 
   was_broken = @body.broken_joint() is not none
   was_playing = @outcome == :playing
@@ -156,6 +167,7 @@ fn Game.dares_step(edit self) -> Bool {
 
 fn Game.step_to(edit self, next: Body) {
   require next.cargo == @body.cargo
+  proved require identical(next.chain.solids, @body.chain.solids)
 
   @body = next
   @disturb(:cart_thrown)

@@ -26,6 +26,15 @@ pub data Hall {
 
 // The banks run well past the edges of the picture.
 pub fn Hall.solids(self) -> List<Solid> {
+  // Every fixture is solid, and the only steel is a fixture's.
+  claim every fixture in @fixtures {
+    any solid in result { identical(solid, fixture) }
+  }
+
+  claim every solid in result {
+    solid.material == :concrete or any fixture in @fixtures { identical(solid, fixture) }
+  }
+
   banks: List<Solid> = [
     concrete(-400.0, @near_edge.y, @near_edge.x, 2000.0),
     concrete(@far_edge.x, @far_edge.y, width + 800.0, 2000.0),
