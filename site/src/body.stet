@@ -27,6 +27,16 @@ pub type Body {
   claim if @motion is :holding(_) {
     every joint in @joints { joint.load <= joint.limit }
   }
+  // While it holds, the robots lie along the trail in the order of their numbers.
+  claim if @motion is :holding(trail) { lies_along(@chain, trail) }
+
+spec fn lies_along(chain: Chain, trail: Trail) -> Bool {
+  every i, robot in chain.robots { trail.has_robot_at(i, robot.at, 0) }
+}
+
+pub spec fn Body.has_crawled_from(self, before: Body) -> Bool {
+  before.motion is :holding(trail) and trail.is_one_step_from(@chain.places())
+}
 
 pub fn weigh(chain: Chain, cargo: Cargo?) -> List<Mass> {
   claim result.size == robot_count
@@ -55,13 +65,18 @@ fn mass_of(robot: Robot) -> Mass {
   Mass { x, y, weight: robot_weight, footing: robot.footing }
 }
 
-pub fn Body.new(chain: Chain) -> Body { judged(chain, none, none) }
+pub fn Body.new(chain: Chain) -> Body {
+  claim identical(result.chain, chain) and result.cargo is none
+
+  judged(chain, none, none)
+}
 
 spec fn breaks_worst_first(body: Body) -> Bool { body.broken_joint() == first_to_give(body.joints) }
 
 // The body in this shape if it can hold it, and otherwise as it starts to fall. A chain that
 // didn't crawl into this shape has no trail, and is given one if it holds.
 fn judged(take chain: Chain, take trail: Trail?, cargo: Cargo?) -> Body {
+  proved require if trail is some(path) { lies_along(chain, path) }
   claim identical(result.chain, chain) and result.cargo == cargo
   claim breaks_worst_first(result)
 
@@ -90,7 +105,9 @@ pub fn Body.is_limp(self, joint: Int) -> Bool { @motion is :falling(fall) and fa
 // The body after one step toward the target, or none if it has no step to take.
 pub fn Body.led_toward(self, target: Vector) -> Body? {
   claim if result is some(next) { next.cargo == @cargo and breaks_worst_first(next) }
-  claim if result is some(next) { @is_holding() and next.chain.keeps_setting_of(@chain) }
+  claim if result is some(next) {
+    next.has_crawled_from(self) and next.chain.keeps_setting_of(@chain)
+  }
 
   :holding(trail) = @motion else return none
   next = try trail.led_toward(@chain.solids, target)
@@ -114,6 +131,8 @@ pub fn Body.carrying(self, cargo: Cargo?) -> Body {
 }
 
 fn Body.changed(self, take chain: Chain, cargo: Cargo?) -> Body {
+  proved require every i, robot in chain.robots { identical(robot.at, @chain.robots[i].at) }
+
   match @motion {
     :holding(trail) => judged(chain, copy trail, cargo)
     :falling(_) => Body { chain, cargo, joints: survey(weigh(chain, cargo)), motion: copy @motion }
@@ -124,6 +143,7 @@ fn Body.changed(self, take chain: Chain, cargo: Cargo?) -> Body {
 // that went limp has to come to rest first.
 pub fn Body.fallen_further(self) -> Body {
   claim result.cargo == @cargo
+  claim if @is_holding() { identical(result, self) }
   claim result.chain.keeps_setting_of(@chain) and result.chain.keeps_clamps_of(@chain)
   claim if @broken_joint() is none and result.broken_joint() is not none {
     breaks_worst_first(result)

@@ -35,7 +35,8 @@ pub type Chain {
   pub readonly robots: List<Robot>,
   pub readonly is_clamping: Bool,
 }
-  // The robots keep their number and their order.
+  // A robot's number is its place in the list. What keeps it there is that every move takes the
+  // places in the same order, as the claims on `moved_to`, Trail and Body say.
   claim @robots.size == robot_count
   claim every i, robot in @robots { robot.number == i + 1 }
   // A robot is clamped just when the key is held and it's touching steel.
@@ -105,8 +106,19 @@ pub fn Chain.with_clamps(self, is_clamping: Bool) -> Chain {
   Chain(@solids, @places(), is_clamping: is_clamping)
 }
 
-pub fn Chain.places(self) -> List<Vector> { @robots.map(robot => robot.at) }
-pub fn Chain.head(self) -> Vector { @robots[0].at }
+pub fn Chain.places(self) -> List<Vector> {
+  claim result.size == robot_count
+  claim every i, at in result { identical(at, @robots[i].at) }
+
+  @robots.map(robot => robot.at)
+}
+
+pub fn Chain.head(self) -> Vector {
+  claim any robot in @robots { robot.number == 1 and identical(robot.at, result) }
+
+  @robots[0].at
+}
+
 pub fn Chain.clamp_count(self) -> Int { @robots.count(robot => robot.footing == :clamped) }
 
 pub fn Chain.joint_at(self, joint: Int) -> Vector {

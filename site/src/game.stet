@@ -83,6 +83,11 @@ pub fn Game.tick(edit self, input: Input) {
   // The cart only stays aboard a chain that's holding still.
   claim if old @cart.is_aboard() and @cart.is_aboard() { is_unmoved(old @body, @body) }
 
+  // Short of a fall, the robots either stay where they are or take one step in single file.
+  claim if Game.fall never called {
+    is_unmoved(old @body, @body) or @body.has_crawled_from(old @body)
+  }
+
   // The clamps do as the player says, and in a fall a robot that's kept clamped stays put.
   claim identical(@hall, old @hall)
   claim if old @outcome == :playing { @body.chain.is_clamping == input.is_clamping }

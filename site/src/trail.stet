@@ -14,10 +14,26 @@ const most_points = 1200
 // The points are about a step apart, and the last is the head's.
 pub type Trail { points: List<Vector> } where points.size > body_steps
 
+// Robot `i` is always `i` links back along the trail from the head. `steps` looks that much further
+// back from each.
+pub spec fn Trail.has_robot_at(self, i: Int, at: Vector, steps: Int) -> Bool {
+  index = @points.size - 1 - i * steps_per_link - steps
+  0 <= index < @points.size and identical(@points[index], at)
+}
+
+// Each robot has moved one point along the trail that it was on, and all in the same direction. So
+// none has passed another. Only the robot at the leading end may have broken new ground.
+pub spec fn Trail.is_one_step_from(self, places: [Vector]) -> Bool {
+  is_onward = every i, at in places { i == 0 or @has_robot_at(i, at, -1) }
+  is_backward = every i, at in places { i == joint_count or @has_robot_at(i, at, 1) }
+  is_onward or is_backward
+}
+
 // A trail that runs from each robot to the next. `places` starts with the head. A fall can leave
 // two neighbors on either side of a corner, and the trail has to go around it.
 pub fn Trail.through(solids: [Solid], places: [Vector]) -> Trail {
   require places.size == robot_count
+  claim every i, at in places { result.has_robot_at(i, at, 0) }
 
   points = List.filled_by(body_steps + 1, step => {
     behind = joint_count - step / steps_per_link
@@ -31,6 +47,7 @@ pub fn Trail.through(solids: [Solid], places: [Vector]) -> Trail {
 
 pub fn Trail.places(self) -> List<Vector> {
   claim result.size == robot_count
+  claim every i, at in result { @has_robot_at(i, at, 0) }
 
   List.filled_by(robot_count, i => @behind_head(i * steps_per_link))
 }
@@ -40,6 +57,8 @@ fn Trail.behind_head(self, steps: Int) -> Vector { @points[@points.size - 1 - st
 // The trail after one step toward the target, or none if the chain has arrived or is blocked. If
 // the target is behind the head, the chain backs up the way that it came.
 pub fn Trail.led_toward(self, solids: [Solid], target: Vector) -> Trail? {
+  claim if result is some(next) { @is_one_step_from(next.places()) }
+
   match @course_to(solids, target) {
     :onward => {
       next = @extended_to(try @head().step_toward(solids, target))
