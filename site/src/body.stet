@@ -4,6 +4,7 @@ import ./chain { Chain, Robot, joint_count, robot_count }
 import ./fall { Fall }
 import ./loads { Mass }
 import ./strength { Joint, first_to_give, is_balanced, most_strained, survey }
+import ./terrain { is_modest }
 import ./trail { Trail }
 import ./vector { Vector }
 
@@ -42,11 +43,22 @@ pub fn weigh(chain: Chain, cargo: Cargo?) -> List<Mass> {
   claim result.size == robot_count
   claim every i, mass in result { mass.footing == chain.robots[i].footing }
 
+  // Each robot's weight is where the robot is, to the nearest unit.
+  claim every i, mass in result { is_at(mass, chain.robots[i].at) }
+
   // Every robot is counted, and so is the whole of the cargo, on the robots that are under it.
   claim result.sum(mass => mass.weight) == robot_count * robot_weight + (cargo?.weight else 0)
   claim every i, mass in result {
     is_under_cargo = cargo is some(load) and (i * 100 - load.place).abs() < 100
     mass.weight == robot_weight or (is_under_cargo and mass.weight > robot_weight)
+  }
+
+  // Each of those takes a share by how near it is, to within a kilogram.
+  claim if cargo is some(load) {
+    every i, mass in result {
+      nearness = max(100 - (i * 100 - load.place).abs(), 0)
+      ((mass.weight - robot_weight) * 100 - load.weight * nearness).abs() < 100
+    }
   }
 
   var masses = chain.robots.map(mass_of)
@@ -60,7 +72,13 @@ pub fn weigh(chain: Chain, cargo: Cargo?) -> List<Mass> {
   masses
 }
 
+spec fn is_at(mass: Mass, at: Vector) -> Bool {
+  not is_modest(at) or ((F64(mass.x) - at.x).abs() <= 0.501 and (F64(mass.y) - at.y).abs() <= 0.501)
+}
+
 fn mass_of(robot: Robot) -> Mass {
+  claim is_at(result, robot.at)
+
   (x, y) = (robot.at.x.round().to_int_clamped(), robot.at.y.round().to_int_clamped())
   Mass { x, y, weight: robot_weight, footing: robot.footing }
 }

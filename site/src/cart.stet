@@ -32,13 +32,18 @@ pub type Cart {
 }
 
 pub fn Cart.new(hall: Hall) -> Cart {
-  claim result.cargo() is none
+  claim result.stage is :waiting and result.weight == hall.cart_weight
 
   Cart { weight: hall.cart_weight, at: xy(parking_x, hall.near_edge.y - half_height) }
 }
 
 // What the cart puts on the chain.
 pub fn Cart.cargo(self) -> Cargo? {
+  claim (result is none) == (@stage is not :aboard(_, _))
+  claim if result is some(cargo) and @stage is :aboard(place, _) {
+    cargo.weight == @weight and cargo.place == place
+  }
+
   if @stage is :aboard(place, _) { Cargo { weight: @weight, place } } else { none }
 }
 
@@ -47,6 +52,7 @@ pub fn Cart.is_parked(self) -> Bool { @stage is :waiting and @at.x == parking_x 
 
 // Moves the cart on by a tick. `deck` is the bridge, if there's one that's holding still.
 pub fn Cart.advance(edit self, hall: Hall, chain: Chain, deck: Deck?) {
+  claim @weight == old @weight
   claim if old @stage is :thrown(_) { @stage is :thrown(_) }
 
   match @stage {

@@ -1,4 +1,5 @@
 import random
+import ./body { robot_weight, weigh }
 import ./chain { link_length, radius }
 import ./game { Game, Input, ticks_per_second }
 import ./terrain { clearance }
@@ -47,6 +48,27 @@ test "every solid is the right way round, and of a modest size" {
 test "every hall is won by following its route" {
   hall = halls[each(0..7)]
   expect is_clean_win(played(hall, hall.route))
+}
+
+test "the cart is shown on the backs of the robots that bear it, all the way over" {
+  hall = halls[each(0..7)]
+  var game = Game(hall), ticks_aboard = 0
+  follow(edit game, hall.route)
+  for _ in 0..12 * ticks_per_second {
+    game.tick(Input { is_clamping: true })
+    if game.body.cargo is none { continue }
+    ticks_aboard += 1
+    var moment = Vector {}
+    for mass in weigh(game.body.chain, game.body.cargo) {
+      moment = moment + xy(F64(mass.x), F64(mass.y)) * F64(mass.weight - robot_weight)
+    }
+
+    // The cart's middle is 33 above a robot's, which may itself be 4 off the floor as it boards.
+    offset = game.cart.at - moment / F64(hall.cart_weight)
+    expect offset.length().is_near(33.0, 4.0) and offset.y < 0.0
+  }
+
+  expect ticks_aboard > 200 and game.cart.stage is :across(_)
 }
 
 fn across(hall: Hall, rise: F64) -> List<Vector> {

@@ -1,9 +1,10 @@
 // One attempt at one hall. Time passes in fixed ticks, so the same moves always play the same way.
-import ./body { Body }
+import ./body { Body, robot_weight, weigh }
 import ./bridge { Bridge, Deck, bridge_of }
 import ./cart { Cart }
 import ./chain { robot_count }
 import ./hall { Hall, height, width }
+import ./loads { load_on }
 import ./progress { Marks }
 import ./vector { Vector, xy }
 
@@ -49,8 +50,17 @@ pub type Game {
 }
   // Whenever the cart is on the chain, the joints are bearing it, and at no other time.
   claim @body.cargo == @cart.cargo()
+  claim @cart.weight == @hall.cart_weight
   // What the chain stands on and clamps to is this hall's own.
   claim identical(@body.chain.solids, @hall.solids())
+
+// The joints' loads come from twenty robots, and from all that the hall says its cart weighs.
+pub proof fn bears_the_whole_cart(game: Game) {
+  spec masses = weigh(game.body.chain, game.body.cargo)
+  spec cart_weight = if game.cart.stage is :aboard(_, _) { game.hall.cart_weight } else { 0 }
+  claim masses.sum(mass => mass.weight) == robot_count * robot_weight + cart_weight
+  claim every i, joint in game.body.joints { joint.load == load_on(masses, i).total }
+}
 
 pub fn Game.new(hall: Hall) -> Game {
   claim identical(result.hall, hall)

@@ -62,8 +62,30 @@ fn supported_by(masses: [Mass], joint: Size) -> (Size, Size) {
   }
 }
 
+// On a beam that rests at `start` and `end`, a weight at one of `near` and `far` bends the other
+// by the textbook's a * b / width. This allows for rounding, and leaves out a span that doubles
+// back.
+spec fn is_beam_arm(arm: Int, start: Int, near: Int, far: Int, end: Int) -> Bool {
+  runs_one_way = start <= near <= far <= end or start >= near >= far >= end
+  width = (end - start).abs()
+  not runs_one_way or (arm * width - (near - start).abs() * (end - far).abs()).abs() * 2 <= width
+}
+
 // How far out a robot's weight acts on a joint.
 fn leverage(masses: [Mass], stretch: Stretch, joint: Size, robot: Int) -> Int {
+  require stretch.first <= joint < stretch.last < masses.size, 0 <= robot < masses.size
+
+  spec start = masses[stretch.first]
+  spec end = masses[stretch.last]
+  spec middle = (masses[joint].x + masses[joint + 1].x) / 2
+  claim if start.footing == :air or end.footing == :air {
+    result == masses[robot].x - middle
+  } else if robot <= joint {
+    result >= 0 and is_beam_arm(result, start.x, masses[robot].x, middle, end.x)
+  } else {
+    result >= 0 and is_beam_arm(result, start.x, middle, masses[robot].x, end.x)
+  }
+
   (first, last) = (masses[stretch.first], masses[stretch.last])
   x = masses[robot].x
   joint_x = (masses[joint].x + masses[joint + 1].x) / 2
