@@ -142,3 +142,41 @@ pub fn load_on(masses: [Mass], joint: Size) -> Load {
 
   Load { weight, total: weight * pull + bending.abs() }
 }
+
+pub proof fn same_stretch(a: [Mass], b: [Mass], joint: Size) {
+  require joint + 1 < a.size, b.size == a.size
+  require every i, mass in a { (b[i].footing == :air) == (mass.footing == :air) }
+  claim stretch_around(a, joint) == stretch_around(b, joint)
+
+  spec (x, y) = (stretch_around(a, joint), stretch_around(b, joint))
+  prove (a[x.first].footing == :air) == (b[x.first].footing == :air)
+  prove (a[y.first].footing == :air) == (b[y.first].footing == :air)
+  prove (a[x.last].footing == :air) == (b[x.last].footing == :air)
+  prove (a[y.last].footing == :air) == (b[y.last].footing == :air)
+}
+
+// A load doesn't depend on how high the robots are, or on whether their footings are clamped.
+pub proof fn same_load(a: [Mass], b: [Mass], joint: Size) {
+  require joint + 1 < a.size, b.size == a.size
+  require every i, mass in a {
+    b[i].x == mass.x
+      and b[i].weight == mass.weight
+      and (b[i].footing == :air) == (mass.footing == :air)
+  }
+
+  claim load_on(a, joint) == load_on(b, joint)
+
+  same_stretch(a, b, joint)
+  prove every from in 0..=a.size {
+    every to in 0..=a.size { are_in_air(a, from, to) == are_in_air(b, from, to) }
+  }
+
+  prove every i in 0..a.size { supports(a, joint, i) == supports(b, joint, i) }
+  spec stretch = stretch_around(a, joint)
+  prove every i in 0..a.size {
+    leverage(a, stretch, joint, i) == leverage(b, stretch, joint, i)
+  }
+
+  prove weight_on(a, joint, a.size) == weight_on(b, joint, a.size)
+  prove bending_of(a, joint, a.size) == bending_of(b, joint, a.size)
+}

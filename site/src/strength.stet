@@ -1,13 +1,12 @@
 // What each joint can bear, which one gives way when they can't, and whether the chain tips over.
-import ./loads { Mass, Stretch, load_on, stretch_around }
-import ./vector { xy }
+import ./loads { Mass, Stretch, load_on, same_load, same_stretch, stretch_around }
+import ./rise { rise_of, rises_no_less }
 
 // What a joint bears in a straight, unclamped stretch. That's five robots held straight out.
 const plain_limit = 5200
 
 // An arch adds 6% for each unit that it rises, and tops out at nearly six times the plain limit.
 const percent_per_rise = 6
-const tallest_useful_rise = 80
 
 // Each end of a stretch that's clamped braces it by a further quarter.
 const percent_per_clamp = 25
@@ -32,24 +31,28 @@ pub fn Joint.percent(self) -> Int {
 // How many times stronger the joint is for its stretch's arch and clamps.
 pub fn Joint.bracing(self) -> F64 { F64(@limit) / F64(plain_limit) }
 
-// How far a stretch bows above the straight line between its ends.
-fn rise_of(masses: [Mass], stretch: Stretch) -> F64 {
-  (first, last) = (masses[stretch.first], masses[stretch.last])
-  chord = xy(F64(last.x - first.x), F64(last.y - first.y)).with_length(1.0)
-  rightward = if chord.x < 0.0 { chord * -1.0 } else { chord }
-  heights = masses[stretch.first..stretch.last].map(mass => {
-    xy(F64(mass.x - first.x), F64(mass.y - first.y)).cross(rightward)
-  })
+spec fn rise_at(masses: [Mass], joint: Size) -> Int {
+  require joint + 1 < masses.size
 
-  heights.max() else 0.0
+  rise_of(masses, stretch_around(masses, joint))
+}
+
+// Each clamped end of the joint's stretch adds a quarter, and a loose tail adds two.
+spec fn quarters_at(masses: [Mass], joint: Size) -> Int {
+  require joint + 1 < masses.size
+
+  Stretch { first, last } = stretch_around(masses, joint)
+  (ahead, behind) = (masses[first].footing, masses[last].footing)
+  4 + Int(ahead == :clamped) + Int(behind == :clamped) + 2 * Int(behind == :air)
 }
 
 fn limit_of(masses: [Mass], joint: Size) -> Limit {
+  require joint + 1 < masses.size
   claim plain_limit <= result <= 12 * plain_limit
+  claim result * 400 == 5200 * (100 + 6 * rise_at(masses, joint)) * quarters_at(masses, joint)
 
   stretch = stretch_around(masses, joint)
-  rise = rise_of(masses, stretch).to_int_clamped(0, tallest_useful_rise)
-  arched = plain_limit * (100 + percent_per_rise * rise) / 100
+  arched = plain_limit * (100 + percent_per_rise * rise_of(masses, stretch)) / 100
   bracing = clamp_bonus(masses[stretch.first]) + clamp_bonus(masses[stretch.last])
   towing = if masses[stretch.last].footing == :air { percent_for_towing } else { 0 }
   arched * (100 + bracing + towing) / 100
@@ -63,10 +66,58 @@ pub fn survey(masses: [Mass]) -> List<Joint> {
   require masses.size >= 1
   claim result.size == masses.size - 1
   claim every i, joint in result { joint.load == load_on(masses, i).total }
+  claim every i, joint in result { joint.limit == limit_of(masses, i) }
 
   List.filled_by(masses.size - 1, i => {
     Joint { load: load_on(masses, i).total, limit: limit_of(masses, i) }
   })
+}
+
+// Of any two joints, one that has more arch or more bracing, and no less of the other, bears more.
+pub proof fn arches_and_clamps_bear_more(plain: [Mass], i: Size, braced: [Mass], j: Size) {
+  require i + 1 < plain.size, j + 1 < braced.size
+
+  spec more_rise = rise_at(braced, j) - rise_at(plain, i)
+  spec more_bracing = quarters_at(braced, j) - quarters_at(plain, i)
+  claim if more_rise >= 0 and more_bracing >= 0 and more_rise + more_bracing > 0 {
+    limit_of(braced, j) > limit_of(plain, i)
+  }
+}
+
+// Lifting any of the robots between a stretch's ends never lowers its limit.
+pub proof fn lifting_never_weakens(low: [Mass], high: [Mass], joint: Size) {
+  require joint + 1 < low.size, high.size == low.size
+  require every i, mass in low {
+    high[i] == Mass { ..mass, y: high[i].y } and high[i].y <= mass.y
+  }
+
+  spec stretch = stretch_around(low, joint)
+  claim if high[stretch.first] == low[stretch.first] and high[stretch.last] == low[stretch.last] {
+    limit_of(high, joint) >= limit_of(low, joint)
+  }
+
+  same_stretch(low, high, joint)
+  if high[stretch.first] == low[stretch.first] and high[stretch.last] == low[stretch.last] {
+    rises_no_less(low, high, stretch)
+    arches_and_clamps_bear_more(low, joint, high, joint)
+  }
+}
+
+// Clamping robots that were standing adds to no load, and lowers no limit.
+pub proof fn clamping_never_weakens(loose: [Mass], clamped: [Mass], joint: Size) {
+  require joint + 1 < loose.size, clamped.size == loose.size
+  require every i, mass in loose {
+    clamped[i] == mass
+      or (mass.footing == :standing and clamped[i] == Mass { ..mass, footing: :clamped })
+  }
+
+  claim limit_of(clamped, joint) >= limit_of(loose, joint)
+  claim load_on(clamped, joint) == load_on(loose, joint)
+
+  same_load(loose, clamped, joint)
+  same_stretch(loose, clamped, joint)
+  rises_no_less(loose, clamped, stretch_around(loose, joint))
+  arches_and_clamps_bear_more(loose, joint, clamped, joint)
 }
 
 // The joint with the highest load for its limit. A tie goes to the one nearest the head.

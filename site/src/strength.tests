@@ -1,4 +1,5 @@
 import ./chain { Footing }
+import ./vector { xy }
 
 // `count` robots that leave a footing at an upward angle, and curve evenly to the opposite angle.
 fn reaching(count: Int, degrees: F64, root: Footing = :standing) -> List<Mass> {
@@ -47,6 +48,18 @@ test "a span that rises 40 and is clamped at both ends is 3.4 * 1.5 times as str
     Mass { x: 60, y: 0, weight: 10, footing: :clamped },
   ]
   expect survey(masses).map(joint => joint.limit) == [26520, 26520]
+}
+
+// README.md has this as an open question. It's why the proof about clamps is for robots that stand.
+test "a clamp at the crown of an arch makes two flatter stretches, which have lower limits" {
+  var masses = [(0, 0), (25, -20), (50, -30), (75, -20), (100, 0)].map(((x, y)) => {
+    Mass { x, y, weight: 10, footing: if y == 0 { :clamped } else { :air } }
+  })
+
+  // The whole arch rises 30, and each half only 4. The leverages are 16, 19 and 9, and then 7.
+  expect survey(masses)[1] == Joint { load: 560, limit: 5200 * 280 * 150 / 10000 }
+  masses[2].footing = :clamped
+  expect survey(masses)[1] == Joint { load: 110, limit: 5200 * 124 * 150 / 10000 }
 }
 
 test "the joint that gives way is the furthest over its limit, and not the one with most load" {
