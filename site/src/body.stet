@@ -28,6 +28,8 @@ pub type Body {
   claim if @motion is :holding(_) {
     every joint in @joints { joint.load <= joint.limit }
   }
+  // Nor does it hold one that would tip, or hang in the air with no footing.
+  claim if @motion is :holding(_) { is_balanced(weigh(@chain, @cargo)) }
   // While it holds, the robots lie along the trail in the order of their numbers.
   claim if @motion is :holding(trail) { lies_along(@chain, trail) }
 
@@ -85,11 +87,16 @@ fn mass_of(robot: Robot) -> Mass {
 
 pub fn Body.new(chain: Chain) -> Body {
   claim identical(result.chain, chain) and result.cargo is none
+  claim breaks_worst_first(result)
 
   judged(chain, none, none)
 }
 
-spec fn breaks_worst_first(body: Body) -> Bool { body.broken_joint() == first_to_give(body.joints) }
+// The body falls only if it has to, and if a joint gives way it's the most overloaded.
+spec fn breaks_worst_first(body: Body) -> Bool {
+  is_sound = first_to_give(body.joints) is none and is_balanced(weigh(body.chain, body.cargo))
+  body.broken_joint() == first_to_give(body.joints) and body.is_holding() == is_sound
+}
 
 // The body in this shape if it can hold it, and otherwise as it starts to fall. A chain that
 // didn't crawl into this shape has no trail, and is given one if it holds.
@@ -162,6 +169,12 @@ fn Body.changed(self, take chain: Chain, cargo: Cargo?) -> Body {
 pub fn Body.fallen_further(self) -> Body {
   claim result.cargo == @cargo
   claim if @is_holding() { identical(result, self) }
+
+  // No other joint gives way until the chain has come to rest, and holds again.
+  claim if @broken_joint() is not none {
+    result.is_holding() or result.broken_joint() == @broken_joint()
+  }
+
   claim result.chain.keeps_setting_of(@chain) and result.chain.keeps_clamps_of(@chain)
   claim if @broken_joint() is none and result.broken_joint() is not none {
     breaks_worst_first(result)

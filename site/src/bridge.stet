@@ -23,6 +23,8 @@ pub fn bridge_of(hall: Hall, chain: Chain) -> Bridge {
     hall.is_on_near_bank(chain.robots[deck.entry]) and hall.is_on_far_bank(chain.robots[deck.exit])
   }
 
+  claim if result is :ready(deck) { deck.exit <= deck.entry }
+
   robots = chain.robots
   far = robots.find_last_where(robot => hall.is_on_far_bank(robot)) else return :missing
   near = robots.find_where(robot => hall.is_on_near_bank(robot)) else return :missing

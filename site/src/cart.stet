@@ -53,7 +53,26 @@ pub fn Cart.is_parked(self) -> Bool { @stage is :waiting and @at.x == parking_x 
 // Moves the cart on by a tick. `deck` is the bridge, if there's one that's holding still.
 pub fn Cart.advance(edit self, hall: Hall, chain: Chain, deck: Deck?) {
   claim @weight == old @weight
-  claim if old @stage is :thrown(_) { @stage is :thrown(_) }
+
+  // The cart gets on only at the start of a deck, and gets across only by riding to its end.
+  claim match old @stage {
+    :waiting => {
+      @stage is :waiting
+        or (deck is some(way)
+          and @stage is :aboard(place, exit)
+          and place == way.entry * 100
+          and exit == way.exit * 100)
+    }
+    :aboard(place, exit) => {
+      if place - riding_speed <= exit {
+        @stage is :across(_)
+      } else {
+        @stage == :aboard(place - riding_speed, exit)
+      }
+    }
+    :across(_) => @stage is :across(_)
+    :thrown(_) => @stage is :thrown(_)
+  }
 
   match @stage {
     :waiting => @approach(hall, chain, deck)

@@ -28,7 +28,7 @@ pub type Fall {
 }
 
 pub fn Fall.new(chain: Chain, broken: Size?) -> Fall {
-  claim result.broken == broken
+  claim result.broken == broken and result.ticks == 0
 
   Fall { broken, shape: chain.places(), previous: chain.places() }
 }
@@ -39,6 +39,10 @@ pub fn Fall.has_settled(self) -> Bool { @calm_ticks >= 20 }
 fn Fall.spread(self) -> Int { max(@ticks - ticks_alone, 0) / ticks_per_neighbor }
 
 pub fn Fall.is_limp(self, joint: Int) -> Bool {
+  // The joint that gave way goes first, and a chain that's only tipping stays stiff.
+  claim if @broken == joint { result }
+  claim if @broken is none or @ticks == 0 { result == (@broken == joint) }
+
   @broken is some(broken) and (joint - broken).abs() <= @spread()
 }
 
@@ -53,6 +57,7 @@ fn Fall.stiff_pieces(self) -> List<(Int, Int)> {
 pub fn Fall.advance(edit self, chain: Chain) -> Chain {
   // A robot that's clamped stays where it is, and stays clamped.
   claim result.keeps_setting_of(chain) and result.keeps_clamps_of(chain)
+  claim @broken == old @broken and @ticks == old @ticks + 1
 
   start = chain.places()
   var places = List.filled_by(robot_count, i => {

@@ -51,6 +51,9 @@ pub type Game {
   // Whenever the cart is on the chain, the joints are bearing it, and at no other time.
   claim @body.cargo == @cart.cargo()
   claim @cart.weight == @hall.cart_weight
+  // A hall is never won without its cart, and a cart that's thrown loses it.
+  claim if @outcome == :won { @cart.stage is :across(_) }
+  claim if @cart.stage is :thrown(_) { @outcome is :lost(_) }
   // What the chain stands on and clamps to is this hall's own.
   claim identical(@body.chain.solids, @hall.solids())
 
@@ -64,6 +67,8 @@ pub proof fn bears_the_whole_cart(game: Game) {
 
 pub fn Game.new(hall: Hall) -> Game {
   claim identical(result.hall, hall)
+    and result.outcome == :playing
+    and result.cart.stage is :waiting
 
   Game { hall, body: Body(hall.arriving_chain()), cart: Cart(hall) }
 }
@@ -89,6 +94,12 @@ spec fn keeps_still_or_throws(before: Game, after: Game) -> Bool {
     and (before.cart.stage is not :thrown(_) or is_thrown)
 }
 
+spec fn is_out(game: Game) -> Bool {
+  game.cart.stage is :across(_)
+    and game.body.chain.robots[0].at.x > width - 90.0
+    and every robot in game.body.chain.robots { robot.at.x > game.hall.far_edge.x }
+}
+
 pub fn Game.tick(edit self, input: Input) {
   // The cart only stays aboard a chain that's holding still.
   claim if old @cart.is_aboard() and @cart.is_aboard() { is_unmoved(old @body, @body) }
@@ -103,6 +114,25 @@ pub fn Game.tick(edit self, input: Input) {
   claim if old @outcome == :playing { @body.chain.is_clamping == input.is_clamping }
   claim if not old @body.is_holding() and input.is_clamping {
     @body.chain.keeps_clamps_of(old @body.chain)
+  }
+
+  // The cart boards only a bridge that has been still for half a second. It's thrown off one that
+  // has failed, and so can't get across it.
+  claim if old @cart.stage is :waiting and @cart.stage is not :waiting {
+    @cart.is_aboard() and @still_ticks >= 60 and bridge_of(@hall, @body.chain) is :ready(_)
+  }
+
+  claim if @still_ticks > 0 {
+    @still_ticks == old @still_ticks + 1 and is_unmoved(old @body, @body)
+  }
+
+  claim if old @cart.is_aboard() and not old @body.is_holding() { @cart.stage is :thrown(_) }
+  claim if @cart.stage is :across(_) { old @cart.stage is :across(_) | :aboard(_, _) }
+
+  // An attempt is won just when the cart is across and the chain is out, and is decided only once.
+  claim if old @outcome != :playing { @outcome == old @outcome }
+  claim if old @outcome == :playing and @outcome is not :lost(_) {
+    (@outcome == :won) == is_out(self)
   }
 
   was_broken = @body.broken_joint() is not none
@@ -131,6 +161,10 @@ fn Game.keep_score(edit self, was_broken: Bool) {
 
 // What this attempt has earned, which is nothing until it's won.
 pub fn Game.marks(self) -> Marks {
+  claim result.is_crossed == (@outcome == :won)
+  claim result.is_unbroken == (@outcome == :won and @collapses == 0)
+  claim result.has_cell == (@outcome == :won and @has_cell)
+
   if @outcome != :won { return Marks {} }
   Marks { is_crossed: true, is_unbroken: @collapses == 0, has_cell: @has_cell }
 }
@@ -202,9 +236,9 @@ fn Game.disturb(edit self, loss: Loss) {
   @still_ticks = 0
   @danger = none
   if not @cart.is_aboard() { return }
+  @lose(loss)
   @cart.throw_off()
   @body = @body.carrying(none)
-  @lose(loss)
 }
 
 fn Game.lose(edit self, loss: Loss) {

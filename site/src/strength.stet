@@ -155,6 +155,13 @@ pub fn first_to_give(joints: [Joint]) -> Size? {
 
 // One clamp holds the chain up. With none, its center of weight has to be between its feet.
 pub fn is_balanced(masses: [Mass]) -> Bool {
+  spec is_clamped = any mass in masses { mass.footing == :clamped }
+  spec total = masses.sum(mass => mass.weight)
+  spec lean = masses.sum(mass => mass.weight * mass.x)
+  spec has_foot_behind = any foot in masses { foot.footing == :standing and foot.x * total <= lean }
+  spec has_foot_ahead = any foot in masses { foot.footing == :standing and foot.x * total >= lean }
+  claim result == (is_clamped or (has_foot_behind and has_foot_ahead))
+
   if masses.any(mass => mass.footing == :clamped) { return true }
   weight = masses.sum(mass => mass.weight)
   moment = masses.sum(mass => mass.weight * mass.x)
