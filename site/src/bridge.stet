@@ -24,6 +24,9 @@ pub fn bridge_of(hall: Hall, chain: Chain) -> Bridge {
   }
 
   claim if result is :ready(deck) { deck.exit <= deck.entry }
+  claim if result != :missing {
+    any robot in chain.robots { hall.is_on_near_bank(robot) }
+  }
 
   robots = chain.robots
   far = robots.find_last_where(robot => hall.is_on_far_bank(robot)) else return :missing

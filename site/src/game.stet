@@ -69,6 +69,8 @@ pub fn Game.new(hall: Hall) -> Game {
   claim identical(result.hall, hall)
     and result.outcome == :playing
     and result.cart.stage is :waiting
+  claim result.still_ticks == 0 and result.hesitated_ticks == 0
+  claim result.collapses == 0 and not result.has_cell
 
   Game { hall, body: Body(hall.arriving_chain()), cart: Cart(hall) }
 }
@@ -135,6 +137,16 @@ pub fn Game.tick(edit self, input: Input) {
     (@outcome == :won) == is_out(self)
   }
 
+  // Every joint that gives way is counted, and the cell is only had by reaching it.
+  claim if old @outcome == :playing {
+    has_given_way = old @body.broken_joint() is none and @body.broken_joint() is not none
+    @collapses == old @collapses + Int(has_given_way)
+  }
+
+  claim if @has_cell != old @has_cell {
+    @has_cell and @body.chain.head().distance_to(@hall.cell) < 30.0
+  }
+
   was_broken = @body.broken_joint() is not none
   was_playing = @outcome == :playing
   @ticks += 1
@@ -171,6 +183,22 @@ pub fn Game.marks(self) -> Marks {
 
 fn Game.obey(edit self, input: Input) {
   claim keeps_still_or_throws(old self, self)
+
+  // A step breaks the chain, tips it or throws the cart only after 100 ticks of warning of harm.
+  spec keeps_clamps = input.is_clamping == old @body.chain.is_clamping
+  claim if keeps_clamps and old @hesitated_ticks < 100 {
+    @body.is_holding() == old @body.is_holding() and @cart.is_aboard() == old @cart.is_aboard()
+  }
+
+  claim if @hesitated_ticks != 0 and @hesitated_ticks != old @hesitated_ticks {
+    @hesitated_ticks == old @hesitated_ticks + 1
+      and (@hesitated_ticks > 100 or @danger is some(:overload(_) | :tipping | :throwing_cart))
+  }
+
+  // No step takes a bridge off the near bank before the cart has crossed.
+  claim if keeps_clamps and (old self).bridge() != :missing and @cart.stage is not :across(_) {
+    any robot in @body.chain.robots { @hall.is_on_near_bank(robot) }
+  }
 
   if input.is_clamping != @body.chain.is_clamping { @body = @body.with_clamps(input.is_clamping) }
 

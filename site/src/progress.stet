@@ -15,6 +15,13 @@ Progress is Json
 pub fn Progress.marks(self, hall: Str) -> Marks { @halls.get(hall) else Marks {} }
 
 pub fn Progress.record(edit self, hall: Str, earned: Marks) {
+  // The hall has the marks that it had and those just earned, and no other hall's change.
+  spec had = (old self).marks(hall)
+  claim @marks(hall).is_crossed == (had.is_crossed or earned.is_crossed)
+  claim @marks(hall).is_unbroken == (had.is_unbroken or earned.is_unbroken)
+  claim @marks(hall).has_cell == (had.has_cell or earned.has_cell)
+  claim every other: Text { other == hall or @marks(other) == (old self).marks(other) }
+
   before = @marks(hall)
   @halls[hall] = Marks {
     is_crossed: before.is_crossed or earned.is_crossed,
