@@ -94,8 +94,11 @@ pub fn Body.new(chain: Chain) -> Body {
 
 // The body falls only if it has to, and if a joint gives way it's the most overloaded.
 spec fn breaks_worst_first(body: Body) -> Bool {
-  is_sound = first_to_give(body.joints) is none and is_balanced(weigh(body.chain, body.cargo))
-  body.broken_joint() == first_to_give(body.joints) and body.is_holding() == is_sound
+  body.broken_joint() == first_to_give(body.joints) and body.is_holding() == is_sound(body)
+}
+
+spec fn is_sound(body: Body) -> Bool {
+  first_to_give(body.joints) is none and is_balanced(weigh(body.chain, body.cargo))
 }
 
 // The body in this shape if it can hold it, and otherwise as it starts to fall. A chain that
@@ -174,6 +177,9 @@ pub fn Body.fallen_further(self) -> Body {
   claim if @broken_joint() is not none {
     result.is_holding() or result.broken_joint() == @broken_joint()
   }
+
+  // A chain that has come to rest stays limp only in a shape that it couldn't hold.
+  claim if result.motion is :falling(later) and later.has_settled() { not is_sound(result) }
 
   claim result.chain.keeps_setting_of(@chain) and result.chain.keeps_clamps_of(@chain)
   claim if @broken_joint() is none and result.broken_joint() is not none {

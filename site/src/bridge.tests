@@ -26,6 +26,21 @@ test "the cart won't take a vertical link" {
   expect bridge_of(test_hall, Chain(test_hall.solids(), places)) == :too_steep
 }
 
+test "the cart climbs a link that gains 7, and no steeper one, anywhere over the chasm" {
+  // The robots at 850 and 700 are the last on each bank, so links 1 to 5 are over the chasm.
+  link = each(1..=5)
+  (gain, is_steep) = each((7.0, false), (6.9, true))
+  var places = level_chain(test_hall, 880.0).places()
+  if link < 5 {
+    places[link + 1] = places[link] + xy(-gain, -29.0)
+  } else {
+    places[link] = places[link + 1] + xy(gain, -31.0)
+  }
+
+  bridge = bridge_of(test_hall, Chain(test_hall.solids(), places))
+  expect if is_steep { bridge == :too_steep } else { bridge is :ready(_) }
+}
+
 test "the cart needs room overhead" {
   low = Hall { ..test_hall, fixtures: [concrete(740.0, 0.0, 800.0, 450.0)] }
   high = Hall { ..test_hall, fixtures: [concrete(740.0, 0.0, 800.0, 430.0)] }

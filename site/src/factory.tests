@@ -162,6 +162,26 @@ test "a minute of falling and crawling over one corner doesn't wear the chain in
   expect game.collapses > 3 and game.outcome == :playing
 }
 
+test "a chain that tips and lodges against a wall is wedged, unless it's clamped in time" {
+  var game = Game(halls[1])
+  while game.body.is_holding() or game.body.broken_joint() is not none {
+    game.tick(Input { target: xy(1000.0, 700.0) })
+  }
+
+  for _ in 0..7 * ticks_per_second { game.tick(Input {}) }
+  expect game.outcome == :playing and game.body.motion is :falling(fall) and fall.has_settled()
+  expect game.body.chain.robots[19].footing == :standing
+
+  var clamped = copy game
+  for _ in 0..ticks_per_second {
+    game.tick(Input {})
+    clamped.tick(Input { is_clamping: true })
+  }
+
+  expect game.outcome == :lost(:chain_wedged)
+  expect clamped.outcome == :playing and clamped.body.is_holding()
+}
+
 // Up to nine seconds of play: the pointer is held at a place around the chasm, or isn't held at
 // all.
 data Gesture { x: u8, y: u8, is_leading: Bool, is_clamping: Bool, extra_time: u8 }

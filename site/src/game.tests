@@ -111,3 +111,16 @@ test "time spent waiting for the cart doesn't use up the warning before a harmfu
   game.run(0.5, input: toward(500.0))
   expect game.outcome == :lost(:cart_thrown)
 }
+
+test "clamps slow the crawl by a third, but only while they have hold of steel" {
+  plated = Hall { ..test_hall, fixtures: [plate(400.0, 700.0, 500.0)] }
+  (hall, is_clamping, steps) = each((plated, false, 36), (plated, true, 24), (test_hall, true, 36))
+  var game = Game(hall), steps_taken = 0
+  for _ in 0..36 {
+    before = game.body.chain.head()
+    game.tick(toward(1200.0, is_clamping: is_clamping))
+    if game.body.chain.head() != before { steps_taken += 1 }
+  }
+
+  expect steps_taken == steps
+}

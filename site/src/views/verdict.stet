@@ -14,7 +14,7 @@ table title_of(loss: Loss) -> Str {
 
 table lesson_of(loss: Loss) -> Str {
   :chain_fell    => "Keep some robots clamped to steel, and a fall can't drag the rest in."
-  :chain_wedged  => "The chain came to rest where it has no footing."
+  :chain_wedged  => "The chain came to rest in a shape that it can't hold."
   :cart_thrown   => "Don't lead the head while the cart is aboard."
   :bridge_failed => "Keep both ends clamped and arch higher, until “With the cart” is under 100%."
 }
