@@ -75,6 +75,20 @@ test "the help pauses the game, and the clamps stay on until Space is next let g
   expect tab.count(css(".clamp")) == 0
 }
 
+test "leaving the window stops the chain, and leaves the clamps as they were" {
+  is_clamping = each(true, false)
+  tab = open_game()
+  if is_clamping { tab.key_down("space") }
+  tab.key_down("right")
+  wait(200ms)
+  tab.hide()
+  left_at = head_of(tab)
+  tab.show()
+  wait(500ms)
+  expect left_at.x > 645.0 and head_of(tab) == left_at
+  expect (tab.count(css(".clamp")) > 0) == is_clamping
+}
+
 test "a touch that's interrupted stops leading" {
   tab = open_game()
   tab.finger_down(role(:img, "The hall"), 1000.0, 505.0)

@@ -20,6 +20,9 @@ pub var game = Game(halls[@hall_index])
 pub var shows_route = halls[@hall_index].shows_route
 pub var is_paused = false
 
+// The picture is drawn from the index, and the chain moves in the game's hall.
+tested claim @game.hall == halls[@hall_index]
+
 fn first_uncrossed_hall() -> Int {
   halls.find_where(hall => not @progress.marks(hall.name).is_crossed) else 0
 }
