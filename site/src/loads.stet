@@ -147,12 +147,6 @@ pub proof fn same_stretch(a: [Mass], b: [Mass], joint: Size) {
   require joint + 1 < a.size, b.size == a.size
   require every i, mass in a { (b[i].footing == :air) == (mass.footing == :air) }
   claim stretch_around(a, joint) == stretch_around(b, joint)
-
-  spec (x, y) = (stretch_around(a, joint), stretch_around(b, joint))
-  prove (a[x.first].footing == :air) == (b[x.first].footing == :air)
-  prove (a[y.first].footing == :air) == (b[y.first].footing == :air)
-  prove (a[x.last].footing == :air) == (b[x.last].footing == :air)
-  prove (a[y.last].footing == :air) == (b[y.last].footing == :air)
 }
 
 // A load doesn't depend on how high the robots are, or on whether their footings are clamped.

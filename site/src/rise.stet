@@ -44,24 +44,19 @@ pub fn rise_of(masses: [Mass], stretch: Stretch) -> Int {
   var bow = 0
   for i in stretch.first..stretch.last {
     invariant every done in stretch.first..i { above(masses[done], first, last) <= bow }
-    invariant bow >= 0
     invariant bow == 0 or any done in stretch.first..i { above(masses[done], first, last) == bow }
 
     cross = (masses[i].x - first.x) * down - (masses[i].y - first.y) * across
     upward = if across < 0 { -cross } else { cross }
-    prove upward == above(masses[i], first, last)
     bow = max(bow, upward)
   }
 
   if bow == 0 { return 0 }
   square = across * across + down * down
-  prove square == square_between(first, last)
   rise = height_of(bow, square)
   proof reaches_more(bow, bow, square, rise, min(rise, 80))
   prove every i in stretch.first..stretch.last {
     not reaches(above(masses[i], first, last), square, rise + 1)
-  } by {
-    reaches_more(above(masses[i], first, last), bow, square, rise + 1, rise + 1)
   }
 
   min(rise, tallest_useful_rise)
@@ -90,14 +85,12 @@ pub proof fn rises_no_less(low: [Mass], high: [Mass], stretch: Stretch) {
   spec (high_first, high_last) = (high[stretch.first], high[stretch.last])
   spec (before, after) = (rise_of(low, stretch), rise_of(high, stretch))
   spec square = square_between(first, last)
-  prove square_between(high_first, high_last) == square
   prove every i in stretch.first..stretch.last {
     if after < before and reaches(above(low[i], first, last), square, before) {
       reaches(above(high[i], high_first, high_last), square, after + 1)
     }
   } by {
     spec (bow, higher_bow) = (above(low[i], first, last), above(high[i], high_first, high_last))
-    prove higher_bow == above(high[i], first, last)
     lifting_adds(low[i], high[i], first, last)
     reaches_more(bow, higher_bow, square, before, after + 1)
   }
@@ -107,7 +100,7 @@ proof fn lifting_adds(mass: Mass, lifted: Mass, first: Mass, last: Mass) {
   require lifted.x == mass.x, lifted.y <= mass.y
   claim above(lifted, first, last) >= above(mass, first, last)
 
+  // It gains the lift times the width of the stretch.
   spec gain = (mass.y - lifted.y) * (last.x - first.x).abs()
   prove above(lifted, first, last) == above(mass, first, last) + gain by { cases first.x <= last.x }
-  prove gain >= 0
 }

@@ -96,6 +96,7 @@ pub proof fn lifting_never_weakens(low: [Mass], high: [Mass], joint: Size) {
     limit_of(high, joint) >= limit_of(low, joint)
   }
 
+  // It's the same stretch, it rises no less, and more rise bears more.
   same_stretch(low, high, joint)
   if high[stretch.first] == low[stretch.first] and high[stretch.last] == low[stretch.last] {
     rises_no_less(low, high, stretch)
@@ -114,6 +115,7 @@ pub proof fn clamping_never_weakens(loose: [Mass], clamped: [Mass], joint: Size)
   claim limit_of(clamped, joint) >= limit_of(loose, joint)
   claim load_on(clamped, joint) == load_on(loose, joint)
 
+  // The stretch, its load and its rise are as they were, and more bracing bears more.
   same_load(loose, clamped, joint)
   same_stretch(loose, clamped, joint)
   rises_no_less(loose, clamped, stretch_around(loose, joint))
