@@ -162,6 +162,21 @@ test "a minute of falling and crawling over one corner doesn't wear the chain in
   expect game.collapses > 3 and game.outcome == :playing
 }
 
+test "a chain that tips and lands at once is warned again before its next harmful step" {
+  var game = Game(halls[5]), falls = 0
+  follow(edit game, halls[5].route[..11], is_clamping: false)
+  for _ in 0..6 * ticks_per_second {
+    (was_holding, warning) = (game.body.is_holding(), game.danger)
+    game.tick(Input { target: xy(950.0, 400.0) })
+    if was_holding and not game.body.is_holding() {
+      expect warning is not none
+      falls += 1
+    }
+  }
+
+  expect falls > 0
+}
+
 test "a chain that tips and lodges against a wall is wedged, unless it's clamped in time" {
   var game = Game(halls[1])
   while game.body.is_holding() or game.body.broken_joint() is not none {

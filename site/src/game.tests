@@ -112,6 +112,22 @@ test "time spent waiting for the cart doesn't use up the warning before a harmfu
   expect game.outcome == :lost(:cart_thrown)
 }
 
+test "a warning about a joint doesn't use up the warning about throwing the cart" {
+  var game = Game(test_hall)
+  game.run(2.0, input: toward(900.0))
+  upward = Input { target: xy(1200.0, 380.0) }
+  while game.danger is none { game.tick(upward) }
+  expect game.danger is some(:overload(_))
+
+  // The player lets go, and presses again 80 ticks before the cart boards.
+  while game.cart.at.x < game.body.chain.robots[19].at.x - 160.0 { game.tick(Input {}) }
+  while not game.cart.is_aboard() { game.tick(upward) }
+  game.run(0.5, input: upward)
+  expect game.danger == :throwing_cart and game.cart.is_aboard()
+  game.run(0.5, input: upward)
+  expect game.outcome == :lost(:cart_thrown)
+}
+
 test "clamps slow the crawl by a third, but only while they have hold of steel" {
   plated = Hall { ..test_hall, fixtures: [plate(400.0, 700.0, 500.0)] }
   (hall, is_clamping, steps) = each((plated, false, 36), (plated, true, 24), (test_hall, true, 36))
