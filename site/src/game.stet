@@ -102,6 +102,23 @@ spec fn is_out(game: Game) -> Bool {
     and every robot in game.body.chain.robots { robot.at.x > game.hall.far_edge.x }
 }
 
+type Harm = broken | tipped | thrown
+
+spec fn harm_done(before: Game, after: Game) -> Harm? {
+  if before.cart.is_aboard() and not after.cart.is_aboard() { return :thrown }
+  if after.body.broken_joint() is not none { return :broken }
+  if after.body.is_holding() { none } else { :tipped }
+}
+
+spec fn harm_foretold(danger: Danger?) -> Harm? {
+  match danger {
+    some(:overload(_)) => :broken
+    some(:tipping) => :tipped
+    some(:throwing_cart) => :thrown
+    else => none
+  }
+}
+
 pub fn Game.tick(edit self, input: Input) {
   // The cart only stays aboard a chain that's holding still.
   claim if old @cart.is_aboard() and @cart.is_aboard() { is_unmoved(old @body, @body) }
@@ -116,6 +133,12 @@ pub fn Game.tick(edit self, input: Input) {
   claim if old @outcome == :playing { @body.chain.is_clamping == input.is_clamping }
   claim if not old @body.is_holding() and input.is_clamping {
     @body.chain.keeps_clamps_of(old @body.chain)
+  }
+
+  // Hesitating only counts the ticks for which the present warning has been showing.
+  claim if harm_foretold(@danger) is some(harm) {
+    @hesitated_ticks
+      <= 1 + if harm == harm_foretold(old @danger) { old @hesitated_ticks } else { 0 }
   }
 
   // The cart boards only a bridge that has been still for half a second. It's thrown off one that
@@ -184,10 +207,16 @@ pub fn Game.marks(self) -> Marks {
 fn Game.obey(edit self, input: Input) {
   claim keeps_still_or_throws(old self, self)
 
-  // A step breaks the chain, tips it or throws the cart only after 100 ticks of warning of harm.
+  // A step breaks the chain, tips it or throws the cart only after 100 ticks of warning of that
+  // very harm.
   spec keeps_clamps = input.is_clamping == old @body.chain.is_clamping
   claim if keeps_clamps and old @hesitated_ticks < 100 {
     @body.is_holding() == old @body.is_holding() and @cart.is_aboard() == old @cart.is_aboard()
+  }
+
+  claim if keeps_clamps and old @body.is_holding() {
+    harm = harm_done(old self, self)
+    harm is none or harm == harm_foretold(old @danger)
   }
 
   claim if @hesitated_ticks != 0 and @hesitated_ticks != old @hesitated_ticks {
