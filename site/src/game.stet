@@ -220,7 +220,7 @@ fn Game.obey(edit self, input: Input) {
   }
 
   claim if @hesitated_ticks != 0 and @hesitated_ticks != old @hesitated_ticks {
-    @hesitated_ticks == old @hesitated_ticks + 1
+    (@hesitated_ticks == 1 or @hesitated_ticks == old @hesitated_ticks + 1)
       and (@hesitated_ticks > 100 or @danger is some(:overload(_) | :tipping | :throwing_cart))
   }
 
@@ -235,8 +235,9 @@ fn Game.obey(edit self, input: Input) {
   if @body.chain.clamp_count() > 0 and @ticks % 3 == 0 { return }
 
   next = if input.target is some(target) { @body.led_toward(@within_hall(target)) } else { none }
-  @danger = if next is some(body) { @danger_of(body) } else { none }
-  if @danger is none { @hesitated_ticks = 0 }
+  danger = if next is some(body) { @danger_of(body) } else { none }
+  if not is_same_warning(@danger, danger) { @hesitated_ticks = 0 }
+  @danger = danger
   if next is some(body) and @dares_step() { @step_to(body) }
 }
 
@@ -261,6 +262,15 @@ fn Game.danger_of(self, next: Body) -> Danger? {
   if @cart.is_aboard() { return :throwing_cart }
   if next.broken_joint() is some(joint) { return :overload(joint) }
   if next.is_holding() { none } else { :tipping }
+}
+
+// Which joint would break can change as the pointer wavers, and that isn't a new warning.
+fn is_same_warning(before: Danger?, now: Danger?) -> Bool {
+  match before {
+    some(:overload(_)) => now is some(:overload(_))
+    some(danger) => now == danger
+    none => false
+  }
 }
 
 // The player can insist on any step, except one that would leave the cart with no way across.
