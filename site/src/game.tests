@@ -1,4 +1,6 @@
 import ./bridge { test_hall }
+import ./chain { Chain }
+import ./factory { halls }
 import ./hall { plate }
 
 fn Game.run(edit self, seconds: F64, input: Input = Input {}) {
@@ -139,4 +141,18 @@ test "clamps slow the crawl by a third, but only while they have hold of steel" 
   }
 
   expect steps_taken == steps
+}
+
+test "a limp chain that's still swinging from its clamps when time is up isn't lost" {
+  // Four robots are clamped along the girder, and the other sixteen stick out over the near bank.
+  hall = halls[5]
+  places = List.filled_by(robot_count, i => {
+    xy(890.0, 435.0) + xy(-30.0, 0.0).rotated(if i > 3 { 0.3 } else { 0.0 }) * F64(i - 3)
+  })
+
+  var game = Game { ..Game(hall), body: Body(Chain(hall.solids(), places, is_clamping: true)) }
+  game.run(7.4, input: Input { is_clamping: true })
+  expect game.body.broken_joint() is not none
+  game.run(0.2, input: Input { is_clamping: true })
+  expect game.outcome == :playing and game.body.is_holding()
 }
