@@ -97,7 +97,7 @@ spec fn breaks_worst_first(body: Body) -> Bool {
   body.broken_joint() == first_to_give(body.joints) and body.is_holding() == is_sound(body)
 }
 
-spec fn is_sound(body: Body) -> Bool {
+pub spec fn is_sound(body: Body) -> Bool {
   first_to_give(body.joints) is none and is_balanced(weigh(body.chain, body.cargo))
 }
 

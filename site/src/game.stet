@@ -1,5 +1,5 @@
 // One attempt at one hall. Time passes in fixed ticks, so the same moves always play the same way.
-import ./body { Body, robot_weight, weigh }
+import ./body { Body, is_sound, robot_weight, weigh }
 import ./bridge { Bridge, Deck, bridge_of }
 import ./cart { Cart }
 import ./chain { robot_count }
@@ -102,6 +102,17 @@ spec fn is_out(game: Game) -> Bool {
     and every robot in game.body.chain.robots { robot.at.x > game.hall.far_edge.x }
 }
 
+// What has to be so for each way of losing. A chain that could hold its shape is never wedged.
+spec fn deserves(game: Game, loss: Loss) -> Bool {
+  match loss {
+    :chain_fell => every robot in game.body.chain.robots { robot.at.y > height }
+    :chain_wedged => {
+      game.body.motion is :falling(fall) and fall.ticks > 900 and not is_sound(game.body)
+    }
+    :cart_thrown | :bridge_failed => game.cart.stage is :thrown(_)
+  }
+}
+
 type Harm = broken | tipped | thrown
 
 spec fn harm_done(before: Game, after: Game) -> Harm? {
@@ -159,6 +170,8 @@ pub fn Game.tick(edit self, input: Input) {
   claim if old @outcome == :playing and @outcome is not :lost(_) {
     (@outcome == :won) == is_out(self)
   }
+
+  claim if old @outcome == :playing and @outcome is :lost(loss) { deserves(self, loss) }
 
   // Every joint that gives way is counted, and the cell is only had by reaching it.
   claim if old @outcome == :playing {
