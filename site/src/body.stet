@@ -168,7 +168,7 @@ fn Body.changed(self, take chain: Chain, cargo: Cargo?) -> Body {
 }
 
 // The body after a tick of falling. One that was tipping holds again as soon as it lands, and one
-// that went limp has to come to rest first.
+// that went limp has to come to rest first, or run out of time to.
 pub fn Body.fallen_further(self) -> Body {
   claim result.cargo == @cargo
   claim if @is_holding() { identical(result, self) }
@@ -178,8 +178,10 @@ pub fn Body.fallen_further(self) -> Body {
     result.is_holding() or result.broken_joint() == @broken_joint()
   }
 
-  // A chain that has come to rest stays limp only in a shape that it couldn't hold.
-  claim if result.motion is :falling(later) and later.has_settled() { not is_sound(result) }
+  // A chain that's at rest or out of time stays limp only in a shape that it couldn't hold.
+  claim if result.motion is :falling(later) and (later.has_settled() or later.is_overdue()) {
+    not is_sound(result)
+  }
 
   claim result.chain.keeps_setting_of(@chain) and result.chain.keeps_clamps_of(@chain)
   claim if @broken_joint() is none and result.broken_joint() is not none {
@@ -193,7 +195,7 @@ pub fn Body.fallen_further(self) -> Body {
   is_over = if fall.broken is none {
     fresh.is_holding() or fresh.broken_joint() is not none
   } else {
-    fresh.is_holding() and fall.has_settled()
+    fresh.is_holding() and (fall.has_settled() or fall.is_overdue())
   }
 
   if is_over { fresh } else { Body { ..fresh, motion: :falling(fall) } }

@@ -18,6 +18,9 @@ const ticks_per_neighbor = 4
 // A limp chain still can't fold tighter than this across two links.
 const tightest_bend = 46.0
 
+// After this many ticks, a chain either holds the shape that it's in or has got itself wedged.
+const longest_fall = 900
+
 pub type Fall {
   // The joint that gave way. If there's none, the chain is tipping over in one piece.
   pub readonly broken: Size?,
@@ -34,6 +37,7 @@ pub fn Fall.new(chain: Chain, broken: Size?) -> Fall {
 }
 
 pub fn Fall.has_settled(self) -> Bool { @calm_ticks >= 20 }
+pub fn Fall.is_overdue(self) -> Bool { @ticks > longest_fall }
 
 // How many joints have let go on each side of the broken one.
 fn Fall.spread(self) -> Int { max(@ticks - ticks_alone, 0) / ticks_per_neighbor }

@@ -16,9 +16,6 @@ const settling_ticks = 60
 // The chain hangs back this long from a step that would end badly, to give the player a chance.
 const hesitation_ticks = 100
 
-// A chain that's still falling after this long has got itself wedged.
-const longest_fall = 900
-
 // How near the head has to come to the power cell.
 const cell_reach = 30.0
 
@@ -304,11 +301,12 @@ fn Game.step_to(edit self, next: Body) {
 
 fn Game.fall(edit self) {
   claim keeps_still_or_throws(old self, self)
+  claim if old @outcome == :playing and @outcome is :lost(loss) { deserves(self, loss) }
 
   @disturb(:bridge_failed)
   @body = @body.fallen_further()
   if @body.chain.robots.all(robot => robot.at.y > height) { @lose(:chain_fell) }
-  if @body.motion is :falling(fall) and fall.ticks > longest_fall { @lose(:chain_wedged) }
+  if @body.motion is :falling(fall) and fall.is_overdue() { @lose(:chain_wedged) }
 }
 
 // The chain has moved, and the cart can't stay on a chain that moves.
@@ -327,6 +325,7 @@ fn Game.lose(edit self, loss: Loss) {
 
 fn Game.move_cart(edit self) {
   claim is_unmoved(old @body, @body)
+  claim if not old @body.is_holding() and not old @cart.is_aboard() { identical(@body, old @body) }
   claim if old @cart.stage is :thrown(_) { @cart.stage is :thrown(_) }
 
   deck = @still_deck()
