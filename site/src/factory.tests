@@ -177,6 +177,15 @@ test "a chain that tips and lands at once is warned again before its next harmfu
   expect falls > 0
 }
 
+test "a chain that tips with nothing in its way lands, and doesn't hang there" {
+  var game = Game(halls[5])
+  follow(edit game, halls[5].route[..11], is_clamping: false)
+  while game.body.is_holding() { game.tick(Input { target: xy(800.0, 425.0) }) }
+  expect game.body.broken_joint() is none
+  for _ in 0..8 * ticks_per_second { game.tick(Input {}) }
+  expect game.outcome == :playing and game.body.is_holding()
+}
+
 test "a chain that tips and lodges against a wall is wedged, unless it's clamped in time" {
   var game = Game(halls[1])
   while game.body.is_holding() or game.body.broken_joint() is not none {
