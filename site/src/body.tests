@@ -1,3 +1,4 @@
+import random
 import ./chain { link_length }
 import ./terrain { Solid }
 import ./vector { xy }
@@ -53,4 +54,35 @@ test "a chain that drops flat onto the floor holds again, with no joint broken" 
   }
 
   expect body.is_holding()
+}
+
+// Leads the head about at random, taking no step that breaks a joint, until a step tips the chain.
+fn tipped_on_open_floor(seed: Int) -> Body {
+  floor = Solid { material: :concrete, left: -9e4, top: 500.0, right: 9e4, bottom: 2000.0 }
+  var body = Body(Chain([floor], overhanging(0).chain.places())), rng = random.new(seed)
+  loop {
+    target = body.chain.head() + xy(300.0 * rng.float() - 150.0, 300.0 * rng.float() - 200.0)
+    for _ in 0..40 {
+      next = body.led_toward(target) else break
+      if next.broken_joint() is not none { break }
+      if not next.is_holding() { return next }
+      body = next
+    }
+  }
+}
+
+test "whatever its shape, a chain that tips on an open floor lands in that shape" {
+  start = tipped_on_open_floor(each(0..40))
+  var body = copy start
+  while body.motion is :falling(fall) and fall.broken is none {
+    expect not fall.is_overdue()
+    body = body.fallen_further()
+  }
+
+  (before, after) = (start.chain.places(), body.chain.places())
+  for i in 0..robot_count {
+    for j in 0..i {
+      expect after[i].distance_to(after[j]).is_near(before[i].distance_to(before[j]), 2.0)
+    }
+  }
 }
