@@ -70,7 +70,10 @@ pub fn Fall.advance(edit self, chain: Chain) -> Chain {
 
   for _ in 0..passes {
     for (from, to) in @stiff_pieces() { keep_shape(edit places[from..to], @shape[from..to]) }
-    keep_links(edit places)
+
+    // A tipping chain is all one stiff piece. Pulling its links to another length would fight with
+    // its shape, hard enough to hold it up.
+    if @broken is not none { keep_links(edit places) }
     for i, robot in chain.robots {
       is_pinned = robot.footing == :clamped
       places[i] = if is_pinned { robot.at } else { slid(chain.solids, robot.at, places[i]) }
