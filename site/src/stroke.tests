@@ -34,3 +34,16 @@ test "bringing the pointer back to the chain cancels the line" {
   pull(edit game, edit stroke, 10)
   expect stroke.points.is_empty() and game.body.chain.head().x < 645.0
 }
+
+test "a line that's drawn past the chasm is still followed after the wait for the cart" {
+  // The line crosses, and has a hump that's too far on to reach before the cart is over.
+  line = [xy(660.0, 505.0), xy(1020.0, 505.0), xy(1400.0, 505.0)]
+  hump = [xy(1430.0, 450.0), xy(1470.0, 450.0), xy(1500.0, 505.0)]
+  var game = Game(halls[0]), stroke = drawn(line[..] + hump), highest = 505.0
+  for _ in 0..1800 {
+    pull(edit game, edit stroke, 1)
+    highest = min(highest, game.body.chain.head().y)
+  }
+
+  expect game.cart.stage is :across(_) and highest < 470.0
+}
