@@ -47,3 +47,23 @@ test "a line that's drawn past the chasm is still followed after the wait for th
 
   expect game.cart.stage is :across(_) and highest < 470.0
 }
+
+test "in any hall, no part of the line is lost while the chain hangs back" {
+  var game = Game(halls[each(0..7)]), ticks_warned = 0
+  (is_clamping, lift) = (each(true, false), each(0.0, 60.0))
+  way_out = List.filled_by(8, i => xy(1290.0 + 30.0 * F64(i), game.hall.far_edge.y))
+  var stroke = drawn((game.hall.route + way_out).map(at => at - xy(0.0, lift)))
+  while ticks_warned < 50 and game.outcome == :playing {
+    (is_warned, before) = (game.danger is not none, copy stroke)
+    stroke.catch_up(game.body.chain, game.is_stalled())
+    if is_warned {
+      expect stroke == before
+      ticks_warned += 1
+    }
+
+    game.tick(Input { target: stroke.target(), is_clamping })
+    expect game.ticks < 2000
+  }
+
+  expect ticks_warned == 50
+}
