@@ -76,8 +76,9 @@ pub fn Game.bridge(self) -> Bridge {
   if @body.is_holding() { bridge_of(@hall, @body.chain) } else { :missing }
 }
 
-// Whether the chain has missed a step, beyond the one tick in three that clamps cost it.
-pub fn Game.is_stalled(self) -> Bool { @still_ticks > 1 }
+// Whether the chain has missed a step, beyond the one tick in three that clamps cost it. One that's
+// hanging back has a step to take, and isn't stalled.
+pub fn Game.is_stalled(self) -> Bool { @still_ticks > 1 and @danger is none }
 
 spec fn is_unmoved(before: Body, after: Body) -> Bool {
   every i in 0..robot_count {
