@@ -38,3 +38,41 @@ test "a bridge that climbs a wall is too steep" {
 test "a head that's down the chasm is told how to get out" {
   expect first_advice(halls[0], [xy(760.0, 505.0), xy(790.0, 700.0)]).starts_with("To back out")
 }
+
+// A cart that the first hall's straight bridge bears only while it's clamped.
+const heavy_hall = Hall { ..halls[0], cart_weight: 130 }
+
+test "a weak bridge is called out even while the head is still being led on" {
+  var game = Game(heavy_hall)
+  while game.danger is none { game.tick(Input { target: xy(1500.0, 505.0) }) }
+  expect game.danger == :stranding_cart
+  expect advice_for(game).text.starts_with("This bridge won't bear the cart.")
+}
+
+test "a bridge isn't called weak once the cart is past the worst of it" {
+  var game = Game(heavy_hall)
+  for _ in 0..300 {
+    game.tick(Input { target: xy(1000.0, 505.0), is_clamping: true })
+  }
+
+  while game.cart.at.x < 900.0 { game.tick(Input { is_clamping: true }) }
+  game.tick(Input {})
+  expect advice_for(game).text == "Hold still. The cart is crossing."
+}
+
+test "a player who lets go of the far bank with the cart aboard is told to clamp" {
+  // The head is too far down the far bank's corner to stand there, but can clamp to it.
+  var game = Game(halls[0])
+  for _ in 0..120 {
+    game.tick(Input { target: xy(840.0, 550.0), is_clamping: true })
+  }
+
+  while game.bridge() == :missing {
+    game.tick(Input { target: xy(1000.0, 505.0), is_clamping: true })
+  }
+
+  while not game.cart.is_aboard() { game.tick(Input { is_clamping: true }) }
+  game.tick(Input {})
+  expect game.bridge() == :missing and game.body.is_holding()
+  expect advice_for(game).text == "This bridge won't bear the cart. Clamp now!"
+}
