@@ -76,3 +76,41 @@ test "a player who lets go of the far bank with the cart aboard is told to clamp
   expect game.bridge() == :missing and game.body.is_holding()
   expect advice_for(game).text == "This bridge won't bear the cart. Clamp now!"
 }
+
+// Whether the cart gets across if the player lets go of the head, and leaves the clamps alone.
+fn is_delivered(take game: Game) -> Bool {
+  input = Input { is_clamping: game.body.chain.is_clamping }
+  for _ in 0..1000 {
+    game.tick(input)
+    if game.cart.stage is :across(_) | :thrown(_) { break }
+  }
+
+  game.cart.stage is :across(_)
+}
+
+test "at every point of a crossing, a bridge is called too weak just if it then fails" {
+  set_time_limit(2m)
+  hall = Hall { ..halls[each(0, 2, 5)], cart_weight: each(60, 130, 400, 900) }
+  target = if each(false, true) { some(xy(1500.0, hall.far_edge.y)) } else { none }
+  var game = Game(hall), stroke = Stroke(hall.route[0]), checks = 0
+  for point in hall.route[1..] { stroke.extend(point) }
+  while game.bridge() is not :ready(_) {
+    stroke.catch_up(game.body.chain, game.is_stalled())
+    game.tick(Input { target: stroke.target(), is_clamping: true })
+  }
+
+  while game.cart.stage is :waiting | :aboard(_, _) {
+    game.tick(Input { target, is_clamping: true })
+    if game.ticks % 50 != 1 { continue }
+    for is_clamping in [true, false] {
+      var trial = copy game
+      trial.tick(Input { target, is_clamping })
+      if not trial.body.is_holding() or trial.cart.stage is :across(_) | :thrown(_) { continue }
+      if trial.danger is some(danger) and danger != :stranding_cart { continue }
+      expect advice_for(trial).text.contains("won't bear") == not is_delivered(trial)
+      checks += 1
+    }
+  }
+
+  expect checks > 3
+}
