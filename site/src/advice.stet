@@ -1,5 +1,4 @@
 // The one sentence that the player most needs right now.
-import ./bridge { Deck, forecast }
 import ./game { Danger, Game }
 
 pub type Tone = plain | good | urgent
@@ -12,16 +11,23 @@ pub fn advice_for(game: Game) -> Advice {
   }
 
   if not game.body.is_holding() { return urgent("The chain is tipping over!") }
-  if game.danger is some(danger) { return warning_of(danger) }
+  advice = crossing_advice(game)
+  danger = game.danger else return advice
+
+  // Waiting for the cart is no use if the bridge won't do for it.
+  if danger == :stranding_cart and advice.tone == :urgent { advice } else { warning_of(danger) }
+}
+
+fn crossing_advice(game: Game) -> Advice {
   if game.cart.stage is :across(_) {
     return good("The cart is across. Follow it out of the door.")
   }
 
+  if game.cart_forecast() is some(percent) { return bridge_advice(game, percent) }
   match game.bridge() {
-    :ready(deck) => bridge_advice(game, deck)
     :too_steep => urgent("That's too steep for the cart. Back up and make a gentler curve.")
     :too_low => urgent("The cart won't fit under there. Back up and keep lower.")
-    :missing => reaching_advice(game)
+    else => reaching_advice(game)
   }
 }
 
@@ -38,8 +44,8 @@ fn warning_of(danger: Danger) -> Advice {
   }
 }
 
-fn bridge_advice(game: Game, deck: Deck) -> Advice {
-  if forecast(game.body, deck, game.cart.weight) > 100 {
+fn bridge_advice(game: Game, forecast: Int) -> Advice {
+  if forecast > 100 {
     remedy = if game.cart.is_aboard() { "Clamp now!" } else { "Clamp both ends, or arch higher." }
     return urgent("This bridge won't bear the cart. {remedy}")
   }

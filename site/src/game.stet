@@ -1,6 +1,6 @@
 // One attempt at one hall. Time passes in fixed ticks, so the same moves always play the same way.
 import ./body { Body, is_sound, robot_weight, weigh }
-import ./bridge { Bridge, Deck, bridge_of }
+import ./bridge { Bridge, Deck, bridge_of, forecast }
 import ./cart { Cart }
 import ./chain { robot_count }
 import ./hall { Hall, height, width }
@@ -74,6 +74,19 @@ pub fn Game.new(hall: Hall) -> Game {
 
 pub fn Game.bridge(self) -> Bridge {
   if @body.is_holding() { bridge_of(@hall, @body.chain) } else { :missing }
+}
+
+// The highest percent of its limit that a joint will reach in what's left of the cart's crossing,
+// if there's a crossing to come.
+pub fn Game.cart_forecast(self) -> Int? {
+  if not @body.is_holding() { return none }
+  ahead = match @cart.stage {
+    :waiting => if @bridge() is :ready(deck) { deck } else { return none }
+    :aboard(place, exit) => Deck { entry: place / 100, exit: exit / 100 }
+    else => return none
+  }
+
+  max(@body.worst_joint().percent(), forecast(@body, ahead, @cart.weight))
 }
 
 // Whether the chain has missed a step, beyond the one tick in three that clamps cost it. One that's

@@ -2,10 +2,8 @@
 import icons { Icon }
 import ../advice { advice_for }
 import ../body { Body }
-import ../bridge { forecast }
 import ../chain { joint_count }
 import ../controls
-import ../game { Game }
 import ../session
 import ./robots { heat, heat_hue }
 
@@ -13,7 +11,7 @@ pub view Dashboard() {
   live advice = advice_for(session.game)
   live worst = session.game.body.worst_joint()
   live is_holding = session.game.body.is_holding()
-  live with_cart = cart_forecast(session.game)
+  live with_cart = session.game.cart_forecast()
 
   <footer>
     <p class="advice {@advice.tone.name}" role="status">{@advice.text}</p>
@@ -43,14 +41,6 @@ pub view Dashboard() {
     </dl>
     <ClampSwitch count={session.game.body.chain.clamp_count()}/>
   </footer>
-}
-
-// The strain that the cart will cause at its worst, while there's a bridge that it has yet to
-// cross.
-fn cart_forecast(game: Game) -> Int? {
-  :ready(deck) = game.bridge() else return none
-  if game.cart.stage is :across(_) | :thrown(_) { return none }
-  forecast(game.body, deck, game.cart.weight)
 }
 
 view JointBars(body: Body) {
