@@ -48,6 +48,14 @@ test "the cart needs room overhead" {
   expect bridge_of(high, level_chain(high, 880.0)) is :ready(_)
 }
 
+test "the cart isn't sent over a hump on the bank that leaves it no room" {
+  // Robots 9 and 10 make a hump 30 high, and the roof is 55 above the robots that stand.
+  hall = Hall { ..test_hall, fixtures: [concrete(560.0, 0.0, 630.0, 430.0)] }
+  var places = level_chain(hall, 880.0).places()
+  for i in 9..=10 { places[i].y -= 30.0 }
+  expect bridge_of(hall, Chain(hall.solids(), places)) == :ready(Deck { entry: 8, exit: 0 })
+}
+
 test "the forecast is the highest strain of any place on the deck" (weight: u8) {
   body = Body(level_chain(test_hall, 880.0))
   strains = List.filled_by(96, i => {
