@@ -24,6 +24,16 @@ pub fn bridge_of(hall: Hall, chain: Chain) -> Bridge {
   }
 
   claim if result is :ready(deck) { deck.exit <= deck.entry }
+
+  // From end to end of a deck, the cart can climb every link and has room over every robot.
+  claim if result is :ready(deck) {
+    every link in deck.exit..deck.entry { not is_steep(chain, link) }
+  }
+
+  claim if result is :ready(deck) {
+    every robot in deck.exit..=deck.entry { not lacks_headroom(chain, robot) }
+  }
+
   claim if result != :missing {
     any robot in chain.robots { hall.is_on_near_bank(robot) }
   }
