@@ -42,20 +42,20 @@ pub fn bridge_of(hall: Hall, chain: Chain) -> Bridge {
   far = robots.find_last_where(robot => hall.is_on_far_bank(robot)) else return :missing
   near = robots.find_where(robot => hall.is_on_near_bank(robot)) else return :missing
   if near < far { return :missing }
-  for link in far..near {
-    if is_steep(chain, link) { return :too_steep }
-    if lacks_headroom(chain, link) { return :too_low }
+  for robot in far..=near {
+    if robot < near and is_steep(chain, robot) { return :too_steep }
+    if lacks_headroom(chain, robot) { return :too_low }
   }
 
   // The cart can't drive through the robots on the banks, so it rides as many of them as it can.
   var entry = near, exit = far
   for link in near..joint_count {
-    if is_steep(chain, link) { break }
+    if is_steep(chain, link) or lacks_headroom(chain, link + 1) { break }
     if hall.is_on_near_bank(robots[link + 1]) { entry = link + 1 }
   }
 
   for link in reverse 0..far {
-    if is_steep(chain, link) { break }
+    if is_steep(chain, link) or lacks_headroom(chain, link) { break }
     if hall.is_on_far_bank(robots[link]) { exit = link }
   }
 
