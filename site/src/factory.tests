@@ -1,6 +1,6 @@
 import random
 import ./body { robot_weight, weigh }
-import ./chain { link_length, radius }
+import ./chain { Chain, Footing, link_length, radius, robot_count }
 import ./game { Game, Input, ticks_per_second }
 import ./terrain { clearance }
 
@@ -43,6 +43,14 @@ test "every solid is the right way round, and of a modest size" {
   for solid in halls.flat_map(hall => hall.solids()) {
     expect -1e4 < solid.left < solid.right < 1e4 and -1e4 < solid.top < solid.bottom < 1e4
   }
+}
+
+fn footing_in(hall: Hall, at: Vector) -> Footing {
+  Chain(hall.solids(), List.filled(robot_count, at)).robots[0].footing
+}
+
+test "a robot can't stand on the sheer wall of the Broken Stair" {
+  expect footing_in(halls[4], xy(945.0, 478.5)) == :air
 }
 
 test "every hall is won by following its route" {
