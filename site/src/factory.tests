@@ -1,7 +1,8 @@
 import random
 import ./body { robot_weight, weigh }
-import ./chain { Chain, Footing, link_length, radius, robot_count }
+import ./chain { Chain, Footing, link_length, radius, reach, robot_count }
 import ./game { Game, Input, ticks_per_second }
+import ./steering { least_room }
 import ./terrain { clearance }
 
 // Drags the pointer along a route, just ahead of the head.
@@ -51,6 +52,23 @@ fn footing_in(hall: Hall, at: Vector) -> Footing {
 
 test "a robot can't stand on the sheer wall of the Broken Stair" {
   expect footing_in(halls[4], xy(945.0, 478.5)) == :air
+}
+
+// Footing is judged one solid at a time, so a hall mustn't bury a ledge in the face of a wall.
+test "in every hall, a robot only stands on a surface that's open to the air" {
+  hall = halls[each(0..7)]
+  solids = hall.solids()
+  corners = solids.flat_map(solid => [xy(solid.left, solid.top), xy(solid.right, solid.top)])
+
+  // The near bank's other corner is behind the entrance wall, where no robot can go.
+  for corner in corners.filter(corner => corner.x > -400.0) {
+    for degrees in -90..=90 {
+      at = corner + xy(0.0, -18.9).rotated(F64(degrees).to_radians())
+      if clearance(solids, at) < least_room or footing_in(hall, at) == :air { continue }
+      floors = solids.map(solid => solid.contact(at)).filter(floor => floor.distance <= reach)
+      expect floors.any(floor => clearance(solids, floor.point - xy(0.0, 1.0)) > 0.5)
+    }
+  }
 }
 
 test "every hall is won by following its route" {
