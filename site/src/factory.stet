@@ -63,8 +63,8 @@ pub const halls: List<Hall> = [
     far_edge: xy(960.0, 470.0),
     fixtures: [
       plate(570.0, 710.0, 580.0),
-      plate(960.0, 1100.0, 470.0),
-      steel(960.0, 490.0, 980.0, 2000.0),
+      plate(980.0, 1100.0, 470.0),
+      steel(960.0, 470.0, 980.0, 2000.0),
     ],
     cart_weight: 260,
     cell: xy(940.0, 680.0),
