@@ -150,6 +150,14 @@ test "the sound stays off after a reload" {
   expect tab.is_visible("Mute")
 }
 
+test "a player who clamps with Shift can still ask to be shown a way" {
+  tab = open_game()
+  tab.key_down("shift")
+  tab.press("h")
+  wait(300ms)
+  expect tab.count(css(".route")) == 1 and tab.count(css(".clamp")) == 2
+}
+
 test "random presses don't break the page" {
   set_time_limit(2m)
   tab = open_game()
