@@ -1,4 +1,4 @@
-import test_tabs { css, role, wait }
+import test_tabs { BrowserTab, css, role, wait }
 import ./helpers { head_of, lead, open_game, point_at, reading }
 
 with test_tabs
@@ -156,6 +156,28 @@ test "a player who clamps with Shift can still ask to be shown a way" {
   tab.press("h")
   wait(300ms)
   expect tab.count(css(".route")) == 1 and tab.count(css(".clamp")) == 2
+}
+
+// What each shortcut changes: the head's place, the route, the sound and the help.
+fn shortcut_effects(tab: BrowserTab) -> List<Bool> {
+  [
+    head_of(tab).x == 645.0,
+    tab.count(css(".route")) == 1,
+    tab.is_visible("Unmute"),
+    tab.is_visible("Back to the factory"),
+  ]
+}
+
+const shortcut_keys = ["r", "h", "m", "?"]
+
+test "each shortcut does its own job, whichever key is holding the clamps" {
+  set_time_limit(2m)
+  (clamp_key, shortcut) = (each("space", "shift"), shortcut_keys[each(0..4)])
+  tab = open_game()
+  lead(tab, 720.0, 505.0, 300ms)
+  tab.key_down(clamp_key)
+  tab.press(shortcut)
+  expect shortcut_effects(tab) == shortcut_keys.map(other => other == shortcut)
 }
 
 test "random presses don't break the page" {
