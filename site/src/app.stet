@@ -33,7 +33,10 @@ fn run(action: Action) {
 
 fn key_down(event: KeyEvent) {
   sound.wake()
-  if @listener.press(event, commands) is some(id) { run(id) } else { controls.key_down(event) }
+
+  // Shift holds the clamps, so it doesn't make a different shortcut.
+  command = @listener.press(KeyEvent { ..event, shift: false }, commands)
+  if command is some(id) { run(id) } else { controls.key_down(event) }
 }
 
 view Page() {
