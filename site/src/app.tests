@@ -180,6 +180,25 @@ test "each shortcut does its own job, whichever key is holding the clamps" {
   expect shortcut_effects(tab) == shortcut_keys.map(other => other == shortcut)
 }
 
+test "letting go of Space doesn't close the help that was opened while it was held" {
+  tab = open_game()
+  tab.key_down("space")
+  tab.click("How to play")
+  tab.key_repeat("space")
+  tab.key_up("space")
+  expect tab.is_visible("Back to the factory")
+  tab.press("space")
+  expect not tab.is_visible("Back to the factory")
+}
+
+test "holding M down mutes the sound once" {
+  tab = open_game()
+  tab.key_down("m")
+  tab.key_repeat("m")
+  tab.key_up("m")
+  expect tab.is_visible("Unmute")
+}
+
 test "random presses don't break the page" {
   set_time_limit(2m)
   tab = open_game()
