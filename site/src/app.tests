@@ -199,6 +199,19 @@ test "holding M down mutes the sound once" {
   expect tab.is_visible("Unmute")
 }
 
+test "a key that repeats does no more than it did when it was pressed" {
+  set_time_limit(2m)
+  tab = open_game()
+  tab.focus("How to play")
+  for pressed in shortcut_keys[..3] + ["space", "enter"] {
+    tab.key_down(pressed)
+    effects = shortcut_effects(tab)
+    tab.key_repeat(pressed)
+    tab.key_up(pressed)
+    expect (pressed, shortcut_effects(tab)) == (pressed, effects)
+  }
+}
+
 test "random presses don't break the page" {
   set_time_limit(2m)
   tab = open_game()
