@@ -36,7 +36,8 @@ fn key_down(event: KeyEvent) {
 
   // Shift holds the clamps, so it doesn't make a different shortcut.
   command = @listener.press(KeyEvent { ..event, shift: false }, commands)
-  if command is some(id) { run(id) } else { controls.key_down(event) }
+  id = command else return controls.key_down(event)
+  if not event.repeat { run(id) }
 }
 
 view Page() {

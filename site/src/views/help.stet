@@ -28,7 +28,15 @@ pub view Help(on.close, children: view()) {
     </p>
     children()
     <footer>
-      <button class="primary" autofocus on.click={on.close()}>"Back to the factory"</button>
+      // A key that's still down from before the help opened mustn't press this.
+      <button
+        class="primary"
+        autofocus
+        on.keydown={if event.repeat and event.key is " " | "Enter" { event.prevent_default() }}
+        on.click={on.close()}
+      >
+        "Back to the factory"
+      </button>
     </footer>
   </dialog.Dialog>
 }
