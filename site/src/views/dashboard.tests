@@ -47,6 +47,13 @@ test "the clamp switch stays on until it's pressed again, by pointer or by keybo
   expect tab.attribute("Clamp", "aria-pressed") == "false" and tab.count(css(".clamp")) == 0
 }
 
+test "a right click on the clamp switch doesn't drop the clamps" {
+  tab = open_game()
+  tab.click("Clamp")
+  tab.right_click("Clamp")
+  expect tab.attribute("Clamp", "aria-pressed") == "true"
+}
+
 test "holding Space doesn't also press the button that has the focus" {
   tab = open_game()
   tab.focus("Clamp")
