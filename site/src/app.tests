@@ -212,6 +212,20 @@ test "a key that repeats does no more than it did when it was pressed" {
   }
 }
 
+test "a right click on any control, or on the hall, changes nothing" {
+  set_time_limit(2m)
+  tab = open_game()
+  before = tab.screen()
+  for target in ["Boiler Walk, 0 of 3 marks", "Show a way", "Mute", "How to play", "Clamp"] {
+    tab.right_click(target)
+    expect tab.screen() == before
+  }
+
+  tab.right_click(role(:img, "The hall"))
+  wait(300ms)
+  expect head_of(tab).x == 645.0 and tab.screen() == before
+}
+
 test "random presses don't break the page" {
   set_time_limit(2m)
   tab = open_game()
