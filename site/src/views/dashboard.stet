@@ -61,7 +61,7 @@ view ClampSwitch(count: Int) {
     class="switch"
     aria-label="Clamp"
     aria-pressed={controls.is_clamping}
-    on.pointerdown={controls.flip_switch()}
+    on.pointerdown={if event.button == 0 { controls.flip_switch() }}
     on.click={if event.click_count == 0 { controls.flip_switch() }}
   >
     <Icon name={icons.magnet}/>
