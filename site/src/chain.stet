@@ -20,13 +20,13 @@ pub data Robot { number: Int, at: Vector, footing: Footing }
 
 spec fn touches_steel(solids: [Solid], at: Vector) -> Bool {
   any solid in solids {
-    solid.material == :steel and solid.contact(at).distance <= reach
+    solid.material == :steel and solid.contact(at).distance <= 19.0
   }
 }
 
 spec fn touches_floor(solids: [Solid], at: Vector) -> Bool {
   any solid in solids {
-    solid.contact(at).distance <= reach and solid.contact(at).is_underfoot()
+    solid.contact(at).distance <= 19.0 and solid.contact(at).is_underfoot()
   }
 }
 
@@ -37,7 +37,7 @@ pub type Chain {
 }
   // A robot's number is its place in the list. What keeps it there is that every move takes the
   // places in the same order, as the claims on `moved_to`, Trail and Body say.
-  claim @robots.size == robot_count
+  claim @robots.size == 20
   claim every i, robot in @robots { robot.number == i + 1 }
   // A robot is clamped just when the key is held and it's touching steel.
   claim every robot in @robots {
