@@ -36,6 +36,15 @@ test "a robot that leans back offsets one that leans out" {
   expect load_on(masses, 0).total == 120
 }
 
+// The claim about leverage leaves this case out.
+test "a span that doubles back still bears the robots that are beyond its footings" {
+  // The two robots at 60 have leverages of 5, 15, 20 and 10, and the one at 30 has 0, 15, 30
+  // and 15.
+  var masses = row("#---#")
+  (masses[3].x, masses[4].x) = (60, 30)
+  expect totals(masses) == [220, 570, 820, 470]
+}
+
 test "a falling chain bears nothing" { expect totals(row("----")) == [0, 0, 0] }
 
 type Robots = Int where 1 <= it <= 18

@@ -62,6 +62,19 @@ test "a clamp at the crown of an arch makes two flatter stretches, which have lo
   expect survey(masses)[1] == Joint { load: 110, limit: 5200 * 124 * 150 / 10000 }
 }
 
+// This is the worst of that open question, and can be reached under the Furnace's girder.
+test "a clamp in midair can overload a chain that was holding" {
+  // Eight robots rise from the floor, and seven more reach straight out from the top.
+  var masses = List.filled_by(16, i => {
+    (x, y) = if i < 7 { (30 * (7 - i), -240) } else { (0, 30 * (i - 15)) }
+    Mass { x, y, weight: 10, footing: if y == 0 { :clamped } else { :air } }
+  })
+
+  expect first_to_give(survey(masses)) is none
+  masses[7].footing = :clamped
+  expect first_to_give(survey(masses)) == 6
+}
+
 test "the joint that gives way is the furthest over its limit, and not the one with most load" {
   joints = [
     Joint { load: 900, limit: 800 },
