@@ -34,7 +34,7 @@ fn run(action: Action) {
 fn key_down(event: KeyEvent) {
   sound.wake()
 
-  // Shift holds the clamps, so it doesn't make a different shortcut.
+  // Shift doesn't make a different shortcut.
   command = @listener.press(KeyEvent { ..event, shift: false }, commands)
   id = command else return controls.key_down(event)
   if not event.repeat { run(id) }

@@ -150,12 +150,28 @@ test "the sound stays off after a reload" {
   expect tab.is_visible("Mute")
 }
 
-test "a player who clamps with Shift can still ask to be shown a way" {
+test "Shift doesn't clamp, whether it's held or used to ask for the help" {
   tab = open_game()
   tab.key_down("shift")
   tab.press("h")
   wait(300ms)
-  expect tab.count(css(".route")) == 1 and tab.count(css(".clamp")) == 2
+  expect tab.count(css(".route")) == 1 and tab.count(css(".clamp")) == 0
+  tab.press("?")
+  expect reading(tab, "dialog").contains("Hold Space, or tap Clamp, and")
+  tab.key_up("shift")
+  tab.click("Back to the factory")
+  wait(300ms)
+  expect tab.attribute("Clamp", "aria-pressed") == "false" and tab.count(css(".clamp")) == 0
+}
+
+test "Shift+Tab leaves the clamp switch on" {
+  tab = open_game()
+  tab.click("Clamp")
+  tab.key_down("shift")
+  tab.press("tab")
+  tab.key_up("shift")
+  wait(300ms)
+  expect tab.attribute("Clamp", "aria-pressed") == "true" and tab.count(css(".clamp")) == 2
 }
 
 // What each shortcut changes: the head's place, the route, the sound and the help.
@@ -170,12 +186,12 @@ fn shortcut_effects(tab: BrowserTab) -> List<Bool> {
 
 const shortcut_keys = ["r", "h", "m", "?"]
 
-test "each shortcut does its own job, whichever key is holding the clamps" {
+test "each shortcut does its own job, with Space or Shift held down" {
   set_time_limit(2m)
-  (clamp_key, shortcut) = (each("space", "shift"), shortcut_keys[each(0..4)])
+  (held_key, shortcut) = (each("space", "shift"), shortcut_keys[each(0..4)])
   tab = open_game()
   lead(tab, 720.0, 505.0, 300ms)
-  tab.key_down(clamp_key)
+  tab.key_down(held_key)
   tab.press(shortcut)
   expect shortcut_effects(tab) == shortcut_keys.map(other => other == shortcut)
 }

@@ -15,15 +15,16 @@ pub var drag: Drag? = none
 // Where the pointer is in the hall, whether or not it's pressed.
 pub var pointer: Vector? = none
 
-// Keys are known by their codes, so that the two Shift keys count separately.
+// Keys are known by their codes.
+const clamp_key = "Space"
+
 var held_keys = Set<Text>()
 
 // The switch keeps the clamps on with no key held, as a touch screen needs.
 var is_switched_on = false
 
-pub live is_clamping = @is_switched_on or @held_keys.any(code => is_clamp_key(code))
+pub live is_clamping = @is_switched_on or @held_keys.has(clamp_key)
 
-fn is_clamp_key(code: Str) -> Bool { code is "Space" | "ShiftLeft" | "ShiftRight" }
 fn is_arrow_key(code: Str) -> Bool { code.starts_with("Arrow") }
 
 // What the player wants of the next tick.
@@ -61,7 +62,7 @@ pub fn lift(event: PointerEvent) {
 }
 
 pub fn key_down(event: KeyEvent) {
-  is_game_key = is_clamp_key(event.code) or is_arrow_key(event.code)
+  is_game_key = event.code == clamp_key or is_arrow_key(event.code)
 
   // A key that's pressed with Command is never reported as let go.
   if not is_game_key or event.meta or event.ctrl or event.alt { return }
@@ -75,7 +76,7 @@ pub fn key_up(event: KeyEvent) {
   // Letting go of Space would otherwise click the button that has the focus.
   event.prevent_default()
   @held_keys.swap_remove(event.code)
-  if is_clamp_key(event.code) { @is_switched_on = false }
+  if event.code == clamp_key { @is_switched_on = false }
 }
 
 pub fn flip_switch() { @is_switched_on = not @is_switched_on }

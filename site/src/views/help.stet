@@ -12,7 +12,7 @@ pub view Help(on.close, children: view()) {
       </li>
       <li>
         <strong>"Clamp."</strong>
-        " Hold Space or Shift, and every robot that touches blue steel grips it. Clamps brace the joints, stop the chain from tipping, and let it climb."
+        " Hold Space, or tap Clamp, and every robot that touches blue steel grips it. Clamps brace the joints, stop the chain from tipping, and let it climb."
       </li>
       <li>
         <strong>"Curve."</strong>
