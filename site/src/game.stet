@@ -176,6 +176,11 @@ pub fn Game.tick(edit self, input: Input) {
   claim if old @cart.is_aboard() and not old @body.is_holding() { @cart.stage is :thrown(_) }
   claim if @cart.stage is :across(_) { old @cart.stage is :across(_) | :aboard(_, _) }
 
+  // Nothing but a step or a fall throws it, so it rides on if the bridge only loses a foot.
+  claim if old @cart.is_aboard() and Game.step_to never called and Game.fall never called {
+    @cart.stage is :aboard(_, _) | :across(_)
+  }
+
   // An attempt is won just when the cart is across and the chain is out, and is decided only once.
   claim if old @outcome != :playing { @outcome == old @outcome }
   claim if old @outcome == :playing and @outcome is not :lost(_) {

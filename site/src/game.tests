@@ -87,6 +87,23 @@ test "a heavy cart breaks a bridge that isn't clamped" {
   expect unclamped.outcome == :lost(:bridge_failed) and unclamped.collapses == 1
 }
 
+test "the cart rides on over a bridge that has lost a foot, for as long as the chain holds" {
+  // The head is too far down the far bank's corner to stand there, but can clamp to it.
+  (cart_weight, is_borne) = each((u16(5), true), (u16(60), false))
+  var game = Game(Hall { ..halls[0], cart_weight })
+  game.run(1.0, input: Input { target: xy(840.0, 550.0), is_clamping: true })
+  while game.bridge() == :missing {
+    game.tick(Input { target: xy(1000.0, 505.0), is_clamping: true })
+  }
+
+  while not game.cart.is_aboard() { game.tick(Input { is_clamping: true }) }
+  game.run(1.0)
+  expect game.bridge() == :missing and game.cart.is_aboard()
+  game.run(5.0)
+  expect (game.cart.stage is :across(_)) == is_borne
+  expect game.outcome == if is_borne { :playing } else { :lost(:bridge_failed) }
+}
+
 test "the cart waits while the bridge is still moving" {
   var game = Game(test_hall)
   game.run(2.0, input: toward(1200.0))
