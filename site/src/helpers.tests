@@ -8,6 +8,12 @@ pub fn open_game() -> BrowserTab {
   tab
 }
 
+pub fn open_hall(name: Str) -> BrowserTab {
+  tab = open_game()
+  tab.click("{name}, 0 of 3 marks")
+  tab
+}
+
 pub fn point_at(tab: BrowserTab, x: F64, y: F64) { tab.point_at(role(:img, "The hall"), x, y) }
 
 // Holds the pointer down at a place for a while, and lets go.

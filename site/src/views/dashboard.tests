@@ -1,5 +1,5 @@
 import test_tabs { becomes_true, css, wait }
-import ../helpers { head_of, lead, open_game, place_of, reading }
+import ../helpers { head_of, lead, open_game, open_hall, place_of, reading }
 
 with test_tabs
 
@@ -74,4 +74,16 @@ test "the forecast is the strain that the cart then causes" {
   expect reading(tab, ".strain dd") == "21%" and reading(tab, ".forecast dd") == "60%"
   expect becomes_true(8s, () => reading(tab, ".strain dd") == "60%")
   expect 780.0 < place_of(tab, ".cart").x < 850.0
+}
+
+test "clamping to the Furnace's girder doesn't add to the strain" {
+  set_time_limit(2m)
+  tab = open_hall("The Furnace")
+  lead(tab, 650.0, 250.0, 2s)
+  lead(tab, 500.0, 100.0, 2s)
+  expect reading(tab, ".strain dd") == "32%"
+  tab.key_down("space")
+  wait(300ms)
+  expect reading(tab, ".switch small") == "3 holding"
+  expect reading(tab, ".strain dd").cut('%').0.to_int() is some(0..=32)
 }
