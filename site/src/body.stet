@@ -148,6 +148,11 @@ pub fn Body.with_clamps(self, is_clamping: Bool) -> Body {
   claim if @is_holding() { breaks_worst_first(result) }
   claim every i, robot in result.chain.robots { identical(robot.at, @chain.robots[i].at) }
 
+  // Turning the clamps on never lowers any joint's limit.
+  claim if is_clamping and not @chain.is_clamping {
+    every i, joint in result.joints { joint.limit >= @joints[i].limit }
+  }
+
   @changed(@chain.with_clamps(is_clamping), @cargo)
 }
 
