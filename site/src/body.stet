@@ -3,7 +3,9 @@
 import ./chain { Chain, Robot, joint_count, robot_count }
 import ./fall { Fall }
 import ./loads { Mass }
-import ./strength { Joint, first_to_give, is_balanced, most_strained, survey }
+import ./strength {
+  Joint, clamps_lower_no_limit, first_to_give, is_balanced, most_strained, survey,
+}
 import ./terrain { is_modest }
 import ./trail { Trail }
 import ./vector { Vector }
@@ -44,6 +46,9 @@ pub spec fn Body.has_crawled_from(self, before: Body) -> Bool {
 pub fn weigh(chain: Chain, cargo: Cargo?) -> List<Mass> {
   claim result.size == robot_count
   claim every i, mass in result { mass.footing == chain.robots[i].footing }
+  claim every i, mass in result {
+    mass == Mass { ..mass_of(chain.robots[i]), weight: mass.weight }
+  }
 
   // Each robot's weight is where the robot is, to the nearest unit.
   claim every i, mass in result { is_at(mass, chain.robots[i].at) }
@@ -82,7 +87,7 @@ fn mass_of(robot: Robot) -> Mass {
   claim is_at(result, robot.at)
 
   (x, y) = (robot.at.x.round().to_int_clamped(), robot.at.y.round().to_int_clamped())
-  Mass { x, y, weight: robot_weight, footing: robot.footing }
+  Mass { x, y, weight: robot_weight, footing: robot.footing, is_hanging: robot.is_hanging }
 }
 
 pub fn Body.new(chain: Chain) -> Body {
@@ -153,7 +158,12 @@ pub fn Body.with_clamps(self, is_clamping: Bool) -> Body {
     every i, joint in result.joints { joint.limit >= @joints[i].limit }
   }
 
-  @changed(@chain.with_clamps(is_clamping), @cargo)
+  chain = @chain.with_clamps(is_clamping)
+  proof if is_clamping and not @chain.is_clamping {
+    clamps_lower_no_limit(weigh(@chain, @cargo), weigh(chain, @cargo))
+  }
+
+  @changed(chain, @cargo)
 }
 
 pub fn Body.carrying(self, cargo: Cargo?) -> Body {

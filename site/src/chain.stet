@@ -15,8 +15,8 @@ pub const reach = 19.0
 
 pub type Footing = air | standing | clamped
 
-// The head is number 1.
-pub data Robot { number: Int, at: Vector, footing: Footing }
+// The head is number 1. A robot hangs if it's clamped where it couldn't stand.
+pub data Robot { number: Int, at: Vector, footing: Footing, is_hanging: Bool }
 
 spec fn touches_steel(solids: [Solid], at: Vector) -> Bool {
   any solid in solids {
@@ -47,6 +47,9 @@ pub type Chain {
   claim every robot in @robots {
     robot.footing == :clamped or (robot.footing == :standing) == touches_floor(@solids, robot.at)
   }
+  claim every robot in @robots {
+    robot.is_hanging == (robot.footing == :clamped and not touches_floor(@solids, robot.at))
+  }
 
 // Whatever has moved, it's among the same solids, and the clamps are on or off as they were.
 pub spec fn Chain.keeps_setting_of(self, before: Chain) -> Bool {
@@ -66,7 +69,9 @@ pub fn Chain.new(solids: [Solid], places: [Vector], is_clamping: Bool = false) -
   claim every i, robot in result.robots { identical(robot.at, places[i]) }
 
   robots = List.filled_by(robot_count, i => {
-    Robot { number: i + 1, at: places[i], footing: footing_at(solids, places[i], is_clamping) }
+    footing = footing_at(solids, places[i], is_clamping)
+    is_hanging = footing == :clamped and floor_within_reach(solids, places[i]) is none
+    Robot { number: i + 1, at: places[i], footing, is_hanging }
   })
 
   Chain { solids, robots, is_clamping }

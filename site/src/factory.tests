@@ -111,8 +111,8 @@ test "the first hall needs no clamps, and the second does" {
 }
 
 test "a straight line breaks over the wide chasms, even when it's clamped" {
-  var game = Game(halls[each(2, 4, 6)])
-  follow(edit game, across(game.hall, 0.0)[..10])
+  var game = Game(halls[each(2..7)])
+  follow(edit game, across(game.hall, 0.0)[..10], is_clamping: each(false, true))
   expect game.collapses > 0
 }
 

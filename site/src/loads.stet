@@ -5,7 +5,7 @@
 import ./chain { Footing }
 
 // A robot as the joints feel it. Its weight is in kilograms, and includes its share of the cart.
-pub data Mass { x: Int, y: Int, weight: Size, footing: Footing }
+pub data Mass { x: Int, y: Int, weight: Size, footing: Footing, is_hanging: Bool = false }
 
 // A weight pulls on a joint even if it hangs straight down, as hard as it would from this far out.
 const pull = 4

@@ -46,6 +46,7 @@ spec fn quarters_at(masses: [Mass], joint: Size) -> Int {
   4 + Int(ahead == :clamped) + Int(behind == :clamped) + 2 * Int(behind == :air)
 }
 
+// What the joint's stretch can bear, by its own arch and clamps.
 fn limit_of(masses: [Mass], joint: Size) -> Limit {
   require joint + 1 < masses.size
   claim plain_limit <= result <= 12 * plain_limit
@@ -62,18 +63,30 @@ fn clamp_bonus(end: Mass) -> Int {
   if end.footing == :clamped { percent_per_clamp } else { 0 }
 }
 
+// The robot as it would be in the same place with the clamps off.
+fn unclamped(mass: Mass) -> Mass {
+  if mass.footing != :clamped { return mass }
+  Mass { ..mass, footing: if mass.is_hanging { :air } else { :standing }, is_hanging: false }
+}
+
+// A clamp in midair splits an arch into flatter stretches, so a joint keeps the limit that it
+// would have with the clamps off, if that's higher.
 pub fn survey(masses: [Mass]) -> List<Joint> {
   require masses.size >= 1
   claim result.size == masses.size - 1
   claim every i, joint in result { joint.load == load_on(masses, i).total }
-  claim every i, joint in result { joint.limit == limit_of(masses, i) }
+  claim every i, joint in result {
+    joint.limit == max(limit_of(masses, i), limit_of(masses.map(unclamped), i))
+  }
 
+  loose = masses.map(unclamped)
   List.filled_by(masses.size - 1, i => {
-    Joint { load: load_on(masses, i).total, limit: limit_of(masses, i) }
+    Joint { load: load_on(masses, i).total, limit: max(limit_of(masses, i), limit_of(loose, i)) }
   })
 }
 
-// Of any two joints, one that has more arch or more bracing, and no less of the other, bears more.
+// Of any two stretches, one that has more arch or more bracing, and no less of the other, bears
+// more.
 pub proof fn arches_and_clamps_bear_more(plain: [Mass], i: Size, braced: [Mass], j: Size) {
   require i + 1 < plain.size, j + 1 < braced.size
 
@@ -104,6 +117,21 @@ pub proof fn lifting_never_weakens(low: [Mass], high: [Mass], joint: Size) {
   }
 }
 
+// Nor does it lower what a joint keeps from the longer stretch that it's in with the clamps off.
+pub proof fn lifting_weakens_no_joint(low: [Mass], high: [Mass], joint: Size) {
+  require joint + 1 < low.size, high.size == low.size
+  require every i, mass in low {
+    is_between = stretch_around(low, joint).first < i < stretch_around(low, joint).last
+    high[i] == mass
+      or (is_between and high[i] == Mass { ..mass, y: high[i].y } and high[i].y < mass.y)
+  }
+
+  claim survey(high)[joint].limit >= survey(low)[joint].limit
+
+  lifting_never_weakens(low, high, joint)
+  lifting_never_weakens(low.map(unclamped), high.map(unclamped), joint)
+}
+
 // Clamping robots that were standing adds to no load, and lowers no limit.
 pub proof fn clamping_never_weakens(loose: [Mass], clamped: [Mass], joint: Size) {
   require joint + 1 < loose.size, clamped.size == loose.size
@@ -113,6 +141,10 @@ pub proof fn clamping_never_weakens(loose: [Mass], clamped: [Mass], joint: Size)
   }
 
   claim limit_of(clamped, joint) >= limit_of(loose, joint)
+  claim if every mass in loose { mass.footing == :clamped or not mass.is_hanging } {
+    survey(clamped)[joint].limit >= survey(loose)[joint].limit
+  }
+
   claim load_on(clamped, joint) == load_on(loose, joint)
 
   // The stretch, its load and its rise are as they were, and more bracing bears more.
@@ -120,6 +152,34 @@ pub proof fn clamping_never_weakens(loose: [Mass], clamped: [Mass], joint: Size)
   same_stretch(loose, clamped, joint)
   rises_no_less(loose, clamped, stretch_around(loose, joint))
   arches_and_clamps_bear_more(loose, joint, clamped, joint)
+  if every mass in loose { mass.footing == :clamped or not mass.is_hanging } {
+    same_limit(loose.map(unclamped), clamped.map(unclamped), joint)
+  }
+}
+
+// Wherever robots clamp, and whatever they weigh, every joint keeps the limit that it had.
+pub proof fn clamps_lower_no_limit(loose: [Mass], clamped: [Mass]) {
+  require loose.size >= 1, clamped.size == loose.size
+  require every i, mass in loose {
+    mass == Mass { ..unclamped(clamped[i]), weight: mass.weight }
+  }
+
+  claim every i, joint in survey(clamped) { joint.limit >= survey(loose)[i].limit }
+
+  prove every i in 0..loose.size - 1 { survey(clamped)[i].limit >= survey(loose)[i].limit } by {
+    same_limit(loose, clamped.map(unclamped), i)
+    same_limit(loose, loose.map(unclamped), i)
+  }
+}
+
+proof fn same_limit(a: [Mass], b: [Mass], joint: Size) {
+  require joint + 1 < a.size, b.size == a.size
+  require every i, mass in a { b[i] == Mass { ..mass, weight: b[i].weight } }
+  claim limit_of(a, joint) == limit_of(b, joint)
+
+  same_stretch(a, b, joint)
+  rises_no_less(a, b, stretch_around(a, joint))
+  rises_no_less(b, a, stretch_around(a, joint))
 }
 
 // The joint with the highest load for its limit. A tie goes to the one nearest the head.

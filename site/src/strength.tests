@@ -50,29 +50,52 @@ test "a span that rises 40 and is clamped at both ends is 3.4 * 1.5 times as str
   expect survey(masses).map(joint => joint.limit) == [26520, 26520]
 }
 
-// README.md has this as an open question. It's why the proof about clamps is for robots that stand.
-test "a clamp at the crown of an arch makes two flatter stretches, which have lower limits" {
-  var masses = [(0, 0), (25, -20), (50, -30), (75, -20), (100, 0)].map(((x, y)) => {
-    Mass { x, y, weight: 10, footing: if y == 0 { :clamped } else { :air } }
-  })
+// Robots at these places, of which any at height 0 are clamped to the floor.
+fn on_steel_floor(places: [(Int, Int)]) -> List<Mass> {
+  places.map(((x, y)) => Mass { x, y, weight: 10, footing: if y == 0 { :clamped } else { :air } })
+}
+
+fn hanging(mass: Mass) -> Mass { Mass { ..mass, footing: :clamped, is_hanging: true } }
+
+test "a clamp at the crown of an arch takes load off it, and leaves it its unclamped limit" {
+  var masses = on_steel_floor([(0, 0), (25, -20), (50, -30), (75, -20), (100, 0)])
 
   // The whole arch rises 30, and each half only 4. The leverages are 16, 19 and 9, and then 7.
   expect survey(masses)[1] == Joint { load: 560, limit: 5200 * 280 * 150 / 10000 }
-  masses[2].footing = :clamped
+  masses[2] = hanging(masses[2])
+  expect survey(masses)[1] == Joint { load: 110, limit: 5200 * 280 / 100 }
+
+  // If the crown could stand there, it would split the arch with the clamps off too.
+  masses[2].is_hanging = false
   expect survey(masses)[1] == Joint { load: 110, limit: 5200 * 124 * 150 / 10000 }
 }
 
-// This is the worst of that open question, and can be reached under the Furnace's girder.
-test "a clamp in midair can overload a chain that was holding" {
+test "a clamp in midair keeps its own bracing where that's higher" {
+  var masses = reaching(8, 0.0)
+  masses[4] = hanging(masses[4])
+  expect survey(masses).all(joint => joint.limit == 6500)
+}
+
+test "a clamp in midair doesn't break a straight reach from the top of an arch" {
   // Eight robots rise from the floor, and seven more reach straight out from the top.
-  var masses = List.filled_by(16, i => {
-    (x, y) = if i < 7 { (30 * (7 - i), -240) } else { (0, 30 * (i - 15)) }
-    Mass { x, y, weight: 10, footing: if y == 0 { :clamped } else { :air } }
-  })
+  var masses = on_steel_floor(List.filled_by(16, i => {
+    if i < 7 { (30 * (7 - i), -240) } else { (0, 30 * (i - 15)) }
+  }))
 
   expect first_to_give(survey(masses)) is none
-  masses[7].footing = :clamped
-  expect first_to_give(survey(masses)) == 6
+  masses[7] = hanging(masses[7])
+  expect first_to_give(survey(masses)) is none
+}
+
+// README.md tells of this.
+test "a clamp can overload a looped chain, by turning a lever that was balanced into a span" {
+  hook: List<(Int, Int)> = [(-15, 86), (-22, 57), (-3, 34), (15, 10), (34, -13), (53, -36)]
+  crest = [(72, -60), (91, -83), (109, -107), (102, -135), (73, -146), (49, -129)]
+  stem = [(47, -99), (46, -69), (45, -39), (23, -20), (0, 0)]
+  var masses = on_steel_floor(hook + crest + stem).map(unclamped)
+  expect survey(masses).map(joint => joint.percent()).max() == 75
+  masses[1] = hanging(masses[1])
+  expect survey(masses).map(joint => joint.percent()).max() == 103
 }
 
 test "the joint that gives way is the furthest over its limit, and not the one with most load" {
