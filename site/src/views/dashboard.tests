@@ -1,5 +1,5 @@
 import test_tabs { becomes_true, css, wait }
-import ../helpers { head_of, lead, open_game, open_hall, place_of, reading }
+import ../helpers { head_of, lead, open_game, open_hall, place_of, point_at, reading }
 
 with test_tabs
 
@@ -86,4 +86,22 @@ test "clamping to the Furnace's girder doesn't add to the strain" {
   wait(300ms)
   expect reading(tab, ".switch small") == "3 holding"
   expect reading(tab, ".strain dd").cut('%').0.to_int() is some(0..=32)
+}
+
+test "a player who's holding Space isn't told to clamp" {
+  tab = open_hall("Casting Floor")
+  tab.key_down("space")
+  tab.key_down("right")
+  wait(2400ms)
+  expect reading(tab, ".advice")
+    == "One more step will break the joint behind robot 7. Back up and curve more, or reach steel."
+}
+
+test "a player whose clamps are off is offered them" {
+  tab = open_game()
+  point_at(tab, 1000.0, 470.0)
+  tab.pointer_down()
+  wait(1s)
+  expect reading(tab, ".advice")
+    == "One more step will break the joint behind robot 6. Back up and curve more, or clamp."
 }
