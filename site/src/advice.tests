@@ -1,5 +1,5 @@
 import ./factory { halls }
-import ./game { Input }
+import ./game { Input, play_at_random }
 import ./hall { Hall }
 import ./stroke { Stroke }
 import ./vector { Vector, xy }
@@ -113,4 +113,23 @@ test "at every point of a crossing, a bridge is called too weak just if it then 
   }
 
   expect checks > 3
+}
+
+test "however it's played, no warning speaks of clamping while the clamps are on" {
+  set_time_limit(2m)
+  var heard = Set<Text>()
+  for seed in 0..70 {
+    play_at_random(seed, (_, game) => {
+      if game.ticks % 10 != 0 or not game.body.chain.is_clamping { return }
+      text = advice_for(game).text
+      expect text == game.hall.brief or not text.lower_ascii().contains("clamp")
+      heard.add(text)
+    })
+  }
+
+  for warning in ["gave way", "will break", "will tip", "won't bear"] {
+    expect heard.any(text => text.contains(warning))
+  }
+
+  expect heard.count(text => text.contains("won't bear")) == 2
 }

@@ -1,7 +1,9 @@
+import random
 import ./bridge { test_hall }
 import ./chain { Chain }
 import ./factory { halls }
 import ./hall { plate }
+import ./stroke { Stroke }
 
 fn Game.run(edit self, seconds: F64, input: Input = Input {}) {
   for _ in 0..(seconds * F64(ticks_per_second)).to_int_clamped() { @tick(input) }
@@ -9,6 +11,31 @@ fn Game.run(edit self, seconds: F64, input: Input = Input {}) {
 
 fn toward(x: F64, is_clamping: Bool = false) -> Input {
   Input { target: xy(x, 485.0), is_clamping }
+}
+
+// Plays a hall with a cart of any weight, first some way along its route and then at random. `watch`
+// sees the game before and after every tick that leaves the attempt undecided, or decides it.
+pub fn play_at_random(seed: Int, watch: fn(Game, Game)) {
+  var rng = random.new(seed)
+  var game = Game(Hall { ..halls[seed % halls.size], cart_weight: u16(40 + rng.below(600)) })
+  var stroke = Stroke(game.hall.route[0])
+  for point in game.hall.route[1..] { stroke.extend(point) }
+  for _ in 0..rng.below(2) * rng.below(600) {
+    stroke.catch_up(game.body.chain, game.is_stalled())
+    game.tick(Input { target: stroke.target(), is_clamping: true })
+  }
+
+  for _ in 0..8 {
+    place = xy(500.0 + 800.0 * rng.float(), 760.0 * rng.float())
+    target = if rng.below(5) == 0 { none } else { some(place) }
+    input = Input { target, is_clamping: rng.below(5) < 2 }
+    for _ in 0..100 + rng.below(700) {
+      if game.outcome != :playing { return }
+      before = copy game
+      game.tick(input)
+      watch(before, game)
+    }
+  }
 }
 
 const wide_hall = Hall { ..test_hall, far_edge: xy(1100.0, 500.0) }
