@@ -7,7 +7,8 @@ pub data Advice { tone: Tone, text: Text }
 pub fn advice_for(game: Game) -> Advice {
   if game.outcome != :playing { return plain("") }
   if game.body.broken_joint() is some(joint) {
-    return urgent("The joint behind robot {joint + 1} gave way! Clamp to any steel you can.")
+    next = remedy(game, off: "Clamp to any steel you can.", on: "Hang on until the chain settles.")
+    return urgent("The joint behind robot {joint + 1} gave way! {next}")
   }
 
   if not game.body.is_holding() { return urgent("The chain is tipping over!") }
@@ -15,7 +16,8 @@ pub fn advice_for(game: Game) -> Advice {
   danger = game.danger else return advice
 
   // Waiting for the cart is no use if the bridge won't do for it.
-  if danger == :stranding_cart and advice.tone == :urgent { advice } else { warning_of(danger) }
+  if danger == :stranding_cart and advice.tone == :urgent { return advice }
+  warning_of(game, danger)
 }
 
 fn crossing_advice(game: Game) -> Advice {
@@ -31,14 +33,23 @@ fn crossing_advice(game: Game) -> Advice {
   }
 }
 
-fn warning_of(danger: Danger) -> Advice {
+// What's left to do depends on whether the clamps are off or on.
+fn remedy(game: Game, off: Str, on: Str) -> Text {
+  if game.body.chain.is_clamping { on } else { off }
+}
+
+fn warning_of(game: Game, danger: Danger) -> Advice {
   match danger {
     :overload(joint) => {
+      last_resort = remedy(game, off: "clamp", on: "reach steel")
       urgent(
-        "One more step will break the joint behind robot {joint + 1}. Back up and curve more, or clamp."
+        "One more step will break the joint behind robot {joint + 1}. Back up and curve more, or {last_resort}."
       )
     }
-    :tipping => urgent("One more step will tip the chain over. Clamp to steel, or back up.")
+    :tipping => {
+      next = remedy(game, off: "Clamp to steel, or back up.", on: "Back up, or reach steel.")
+      urgent("One more step will tip the chain over. {next}")
+    }
     :throwing_cart => urgent("Keep still, or you'll throw the cart off!")
     :stranding_cart => plain("The tail won't leave without the cart. Let go, and keep still.")
   }
@@ -46,8 +57,17 @@ fn warning_of(danger: Danger) -> Advice {
 
 fn bridge_advice(game: Game, forecast: Int) -> Advice {
   if forecast > 100 {
-    remedy = if game.cart.is_aboard() { "Clamp now!" } else { "Clamp both ends, or arch higher." }
-    return urgent("This bridge won't bear the cart. {remedy}")
+    next = if game.cart.is_aboard() {
+      remedy(game, off: "Clamp now!", on: "Start the hall again, and arch higher.")
+    } else {
+      remedy(
+        game,
+        off: "Clamp both ends, or arch higher.",
+        on: "Arch higher, with both ends on steel.",
+      )
+    }
+
+    return urgent("This bridge won't bear the cart. {next}")
   }
 
   if game.cart.is_aboard() { return good("Hold still. The cart is crossing.") }
