@@ -1,6 +1,6 @@
 import json
 import test_tabs { BrowserTab, becomes_true, css, wait }
-import ../helpers { head_of, lead, open_game, place_of, point_at, reading }
+import ../helpers { head_of, lead, open_game, open_hall, place_of, point_at, reading }
 import ../progress { Marks, Progress }
 
 with test_tabs
@@ -48,6 +48,37 @@ test "moving with the cart aboard loses it, and the hall can be tried again" {
   tab.click("Try again")
   expect head_of(tab).x == 645.0 and place_of(tab, ".cart").x == 48.0
   expect tab.count(css(".pips .earned")) == 0
+}
+
+fn lodge_against_the_near_wall(tab: BrowserTab) {
+  lead(tab, 1200.0, 740.0, 3s)
+  lead(tab, 700.0, 250.0, 3s)
+  wait(1s)
+}
+
+test "a lodged chain that a clamp would save waits for it, and can be led again" {
+  set_time_limit(2m)
+  tab = open_hall("Casting Floor")
+  lodge_against_the_near_wall(tab)
+  expect reading(tab, ".advice") == "The chain can't hold by itself. Clamp now to save it!"
+  wait(20s)
+  expect reading(tab, ".advice") == "The chain can't hold by itself. Clamp now to save it!"
+  expect tab.count(css(".verdict")) == 0
+  tab.key_down("space")
+  wait(300ms)
+  expect reading(tab, ".strain dd").ends_with("%")
+  lodged_at = head_of(tab)
+  lead(tab, 600.0, 505.0, 1s)
+  expect head_of(tab).distance_to(lodged_at) > 30.0 and tab.count(css(".verdict")) == 0
+}
+
+test "a lodged chain with no steel in reach is called wedged, and then lost" {
+  set_time_limit(2m)
+  tab = open_hall("Crane Hall")
+  lodge_against_the_near_wall(tab)
+  expect reading(tab, ".advice") == "The chain is wedged. Press R, or Restart, to start again."
+  wait(9s)
+  expect reading(tab, ".verdict h2") == "Wedged fast"
 }
 
 test "the cell goes when the head reaches it, and is back after a restart" {
