@@ -1,3 +1,4 @@
+import ./body { Body }
 import ./factory { halls }
 import ./game { Input, play_at_random }
 import ./hall { Hall }
@@ -132,4 +133,51 @@ test "however it's played, no warning speaks of clamping while the clamps are on
   }
 
   expect heard.count(text => text.contains("won't bear")) == 2
+}
+
+// The game after a while in which the player does nothing, but for keeping the clamps on or off.
+fn left_alone(take game: Game, ticks: Int, is_clamping: Bool) -> Game {
+  for _ in 0..ticks { game.tick(Input { is_clamping }) }
+  game
+}
+
+test "in a fall, the advice says to clamp whenever that would hold, and warns of being wedged" {
+  set_time_limit(2m)
+  var offers = 0, wedges = 0
+  for seed in 0..210 {
+    play_at_random(seed, (before, game) => {
+      if game.outcome == :lost(:chain_wedged) {
+        expect advice_for(before).text.contains("wedged")
+        expect left_alone(before, 1000, true).outcome is :lost(_)
+        wedges += 1
+      }
+
+      if game.outcome != :playing or game.body.is_holding() or game.ticks % 10 != 0 { return }
+      chain = game.body.chain
+      if not chain.is_clamping and Body(chain.with_clamps(true)).is_holding() {
+        expect advice_for(game).text.contains("Clamp")
+        offers += 1
+      }
+    })
+  }
+
+  expect offers > 100 and wedges > 0
+}
+
+fn has_settled(game: Game) -> Bool { game.body.motion is :falling(fall) and fall.has_settled() }
+
+test "a chain that's only slow to tip isn't called wedged" {
+  set_time_limit(2m)
+  var slow_starts = 0
+  for seed in 0..140 {
+    play_at_random(seed, (before, game) => {
+      if game.body.is_holding() { return }
+      if has_settled(before) and not has_settled(game) { slow_starts += 1 }
+      if advice_for(game).text.contains("wedged") and advice_for(before) != advice_for(game) {
+        expect left_alone(game, 901, game.body.chain.is_clamping).outcome == :lost(:chain_wedged)
+      }
+    })
+  }
+
+  expect slow_starts > 10
 }

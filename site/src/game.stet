@@ -113,12 +113,14 @@ spec fn is_out(game: Game) -> Bool {
     and every robot in game.body.chain.robots { robot.at.x > game.hall.far_edge.x }
 }
 
-// What has to be so for each way of losing. A chain that could hold its shape is never wedged.
+// What has to be so for each way of losing. A chain that could hold its shape is never wedged, and
+// nor is one that could with its clamps on.
 spec fn deserves(game: Game, loss: Loss) -> Bool {
   match loss {
     :chain_fell => every robot in game.body.chain.robots { robot.at.y > height }
     :chain_wedged => {
       game.body.motion is :falling(fall) and fall.ticks > 900 and not is_sound(game.body)
+        and not is_sound(game.body.with_clamps(true))
     }
     :cart_thrown | :bridge_failed => game.cart.stage is :thrown(_)
   }
