@@ -6,18 +6,32 @@ pub data Advice { tone: Tone, text: Text }
 
 pub fn advice_for(game: Game) -> Advice {
   if game.outcome != :playing { return plain("") }
-  if game.body.broken_joint() is some(joint) {
-    next = remedy(game, off: "Clamp to any steel you can.", on: "Hang on until the chain settles.")
-    return urgent("The joint behind robot {joint + 1} gave way! {next}")
-  }
-
-  if not game.body.is_holding() { return urgent("The chain is tipping over!") }
+  if not game.body.is_holding() { return falling_advice(game) }
   advice = crossing_advice(game)
   danger = game.danger else return advice
 
   // Waiting for the cart is no use if the bridge won't do for it.
   if danger == :stranding_cart and advice.tone == :urgent { return advice }
   warning_of(game, danger)
+}
+
+fn falling_advice(game: Game) -> Advice {
+  would_clamps_help = not game.body.chain.is_clamping and game.body.could_hold_clamped()
+  if game.body.is_lodged() {
+    if would_clamps_help {
+      return urgent("The chain can't hold by itself. Clamp now to save it!")
+    }
+
+    return urgent("The chain is wedged. Press R, or Restart, to start again.")
+  }
+
+  if game.body.broken_joint() is some(joint) {
+    next = remedy(game, off: "Clamp to any steel you can.", on: "Hang on until the chain settles.")
+    return urgent("The joint behind robot {joint + 1} gave way! {next}")
+  }
+
+  if would_clamps_help { return urgent("The chain is tipping over! Clamp now!") }
+  urgent("The chain is tipping over!")
 }
 
 fn crossing_advice(game: Game) -> Advice {

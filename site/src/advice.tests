@@ -174,7 +174,8 @@ test "a chain that's only slow to tip isn't called wedged" {
       if game.body.is_holding() { return }
       if has_settled(before) and not has_settled(game) { slow_starts += 1 }
       if advice_for(game).text.contains("wedged") and advice_for(before) != advice_for(game) {
-        expect left_alone(game, 901, game.body.chain.is_clamping).outcome == :lost(:chain_wedged)
+        later = left_alone(game, 901, game.body.chain.is_clamping)
+        expect later.body.chain.head().distance_to(game.body.chain.head()) < 10.0
       }
     })
   }

@@ -135,6 +135,19 @@ pub fn Body.broken_joint(self) -> Size? {
 
 pub fn Body.is_limp(self, joint: Int) -> Bool { @motion is :falling(fall) and fall.is_limp(joint) }
 
+// Whether a fall has come to rest in a shape that can't be held. A chain that's nearly balanced can
+// take seconds to start tipping, so one that's stiff has to have met a wall.
+pub fn Body.is_lodged(self) -> Bool {
+  :falling(fall) = @motion else return false
+  fall.has_lain_still() and (fall.broken is not none or @chain.leans_on_wall())
+}
+
+pub fn Body.could_hold_clamped(self) -> Bool {
+  claim result == is_sound(@with_clamps(true))
+
+  judged(@chain.with_clamps(true), none, @cargo).is_holding()
+}
+
 // The body after one step toward the target, or none if it has no step to take.
 pub fn Body.led_toward(self, target: Vector) -> Body? {
   claim if result is some(next) { next.cargo == @cargo and breaks_worst_first(next) }
@@ -198,12 +211,22 @@ pub fn Body.fallen_further(self) -> Body {
     not is_sound(result)
   }
 
+  // One that has been waiting for its clamps holds as soon as it has them.
+  claim if @motion is :falling(waiting) and waiting.is_overdue() and is_sound(self) {
+    result.is_holding()
+  }
+
   claim result.chain.keeps_setting_of(@chain) and result.chain.keeps_clamps_of(@chain)
   claim if @broken_joint() is none and result.broken_joint() is not none {
     breaks_worst_first(result)
   }
 
   :falling(earlier) = @motion else return self
+  if earlier.is_overdue() {
+    unmoved = judged(copy @chain, none, @cargo)
+    if unmoved.is_holding() { return unmoved }
+  }
+
   var fall = copy earlier
   chain = fall.advance(@chain)
   fresh = judged(chain, none, @cargo)

@@ -126,6 +126,14 @@ pub fn Chain.head(self) -> Vector {
 
 pub fn Chain.clamp_count(self) -> Int { @robots.count(robot => robot.footing == :clamped) }
 
+// Whether any robot is pressed against a surface that it can't stand on.
+pub fn Chain.leans_on_wall(self) -> Bool {
+  @robots.any(robot => {
+    contacts = @solids.map(solid => solid.contact(robot.at))
+    contacts.any(contact => contact.distance < radius + 0.5 and not contact.is_underfoot())
+  })
+}
+
 pub fn Chain.joint_at(self, joint: Int) -> Vector {
   @robots[joint].at.mix(@robots[joint + 1].at, 0.5)
 }

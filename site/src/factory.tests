@@ -212,24 +212,22 @@ test "a chain that tips with nothing in its way lands, and doesn't hang there" {
   expect game.outcome == :playing and game.body.is_holding()
 }
 
-test "a chain that tips and lodges against a wall is wedged, unless it's clamped in time" {
-  var game = Game(halls[1])
+test "a chain that tips and lodges against a wall is wedged, unless it has steel to clamp" {
+  has_steel = each(true, false)
+  var game = Game(if has_steel { halls[1] } else { Hall { ..halls[1], fixtures: [] } })
   while game.body.is_holding() or game.body.broken_joint() is not none {
     game.tick(Input { target: xy(1000.0, 700.0) })
   }
 
-  for _ in 0..7 * ticks_per_second { game.tick(Input {}) }
-  expect game.outcome == :playing and game.body.motion is :falling(fall) and fall.has_settled()
+  while game.body.motion is :falling(fall) and fall.ticks < 900 { game.tick(Input {}) }
+  expect game.outcome == :playing and game.body.is_lodged()
   expect game.body.chain.robots[19].footing == :standing
+  game.tick(Input {})
+  expect game.outcome == if has_steel { :playing } else { :lost(:chain_wedged) }
 
-  var clamped = copy game
-  for _ in 0..ticks_per_second {
-    game.tick(Input {})
-    clamped.tick(Input { is_clamping: true })
-  }
-
-  expect game.outcome == :lost(:chain_wedged)
-  expect clamped.outcome == :playing and clamped.body.is_holding()
+  for _ in 0..30 * ticks_per_second { game.tick(Input {}) }
+  game.tick(Input { is_clamping: true })
+  expect (game.outcome == :playing and game.body.is_holding()) == has_steel
 }
 
 // Up to nine seconds of play: the pointer is held at a place around the chasm, or isn't held at

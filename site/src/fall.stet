@@ -18,7 +18,7 @@ const ticks_per_neighbor = 4
 // A limp chain still can't fold tighter than this across two links.
 const tightest_bend = 46.0
 
-// After this many ticks, a chain either holds the shape that it's in or has got itself wedged.
+// After this many ticks, a chain holds the shape that it's in, waits for its clamps, or is wedged.
 const longest_fall = 900
 
 pub type Fall {
@@ -37,6 +37,7 @@ pub fn Fall.new(chain: Chain, broken: Size?) -> Fall {
 }
 
 pub fn Fall.has_settled(self) -> Bool { @calm_ticks >= 20 }
+pub fn Fall.has_lain_still(self) -> Bool { @calm_ticks >= 90 }
 pub fn Fall.is_overdue(self) -> Bool { @ticks > longest_fall }
 
 // How many joints have let go on each side of the broken one.

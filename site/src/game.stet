@@ -119,7 +119,9 @@ spec fn deserves(game: Game, loss: Loss) -> Bool {
   match loss {
     :chain_fell => every robot in game.body.chain.robots { robot.at.y > height }
     :chain_wedged => {
-      game.body.motion is :falling(fall) and fall.ticks > 900 and not is_sound(game.body)
+      game.body.motion is :falling(fall)
+        and fall.ticks > 900
+        and not is_sound(game.body)
         and not is_sound(game.body.with_clamps(true))
     }
     :cart_thrown | :bridge_failed => game.cart.stage is :thrown(_)
@@ -157,6 +159,14 @@ pub fn Game.tick(edit self, input: Input) {
   claim if old @outcome == :playing { @body.chain.is_clamping == input.is_clamping }
   claim if not old @body.is_holding() and input.is_clamping {
     @body.chain.keeps_clamps_of(old @body.chain)
+  }
+
+  // A chain that has been waiting for its clamps holds as soon as they're turned on.
+  claim if old @outcome == :playing and old @body.cargo is none and input.is_clamping {
+    is_overdue = old @body.motion is :falling(fall) and fall.is_overdue()
+    if is_overdue and not old @body.chain.is_clamping and (old @body).could_hold_clamped() {
+      @body.is_holding()
+    }
   }
 
   // Hesitating only counts the ticks for which the present warning has been showing.
@@ -327,7 +337,9 @@ fn Game.fall(edit self) {
   @disturb(:bridge_failed)
   @body = @body.fallen_further()
   if @body.chain.robots.all(robot => robot.at.y > height) { @lose(:chain_fell) }
-  if @body.motion is :falling(fall) and fall.is_overdue() { @lose(:chain_wedged) }
+  if @body.motion is :falling(fall) and fall.is_overdue() and not @body.could_hold_clamped() {
+    @lose(:chain_wedged)
+  }
 }
 
 // The chain has moved, and the cart can't stay on a chain that moves.
