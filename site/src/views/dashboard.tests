@@ -1,4 +1,4 @@
-import test_tabs { becomes_true, css, wait }
+import test_tabs { BrowserTab, becomes_true, css, wait }
 import ../helpers { head_of, lead, open_game, open_hall, place_of, point_at, reading }
 
 with test_tabs
@@ -88,20 +88,40 @@ test "clamping to the Furnace's girder doesn't add to the strain" {
   expect reading(tab, ".strain dd").cut('%').0.to_int() is some(0..=32)
 }
 
-test "a player who's holding Space isn't told to clamp" {
+// The opacity of the glow, the color of the pin and the style of the bar, for the joint behind a
+// robot.
+fn look_of_joint(tab: BrowserTab, robot: Int) -> List<Text> {
+  joint = ".joint:nth-last-child({20 - robot})"
+  [
+    tab.attribute(css("{joint} .glow"), "opacity") else "",
+    tab.attribute(css("{joint} .pin"), "fill") else "",
+    tab.attribute(css(".bar:nth-child({20 - robot}) span"), "style") else "",
+  ]
+}
+
+const at_its_limit: List<Text> = ["1", "hsl(0 100% 62%)", "height: 100%; --hue: 0;"]
+const unloaded: List<Text> = ["0", "#5d6b7a", "height: 0%; --hue: 56;"]
+
+test "with Space held, the joint that would break glows, and the player isn't told to clamp" {
   tab = open_hall("Casting Floor")
   tab.key_down("space")
   tab.key_down("right")
   wait(2400ms)
   expect reading(tab, ".advice")
     == "One more step will break the joint behind robot 7. Back up and curve more, or reach steel."
+  expect reading(tab, ".strain dd") == "87%"
+  expect look_of_joint(tab, 7) == at_its_limit
+  tab.key_up("right")
+  wait(200ms)
+  expect look_of_joint(tab, 7) == unloaded
 }
 
-test "a player whose clamps are off is offered them" {
+test "with the clamps off, the joint that would break glows, and the player is offered them" {
   tab = open_game()
   point_at(tab, 1000.0, 470.0)
   tab.pointer_down()
   wait(1s)
   expect reading(tab, ".advice")
     == "One more step will break the joint behind robot 6. Back up and curve more, or clamp."
+  expect look_of_joint(tab, 6) == at_its_limit
 }
