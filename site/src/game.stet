@@ -89,6 +89,14 @@ pub fn Game.cart_forecast(self) -> Int? {
   max(@body.worst_joint().percent(), forecast(@body, ahead, @cart.weight))
 }
 
+// The percent of its limit that a joint is shown at, on the chain and in the bars.
+pub fn Game.shown_percent(self, joint: Size) -> Int {
+  claim if @danger == :overload(joint) { result == 100 }
+  claim if @danger is none and @body.is_holding() { result == @body.joints[joint].percent() }
+
+  if @body.is_limp(joint) { 0 } else { @body.joints[joint].percent() }
+}
+
 // Whether the chain has missed a step, beyond the one tick in three that clamps cost it. One that's
 // hanging back has a step to take, and isn't stalled.
 pub fn Game.is_stalled(self) -> Bool { @still_ticks > 1 and @danger is none }

@@ -201,3 +201,33 @@ test "a limp chain that's still swinging from its clamps when time is up isn't l
   game.run(0.2, input: Input { is_clamping: true })
   expect game.outcome == :playing and game.body.is_holding()
 }
+
+test "however it's played, a joint that a step breaks was shown at its limit the tick before" {
+  set_time_limit(2m)
+  var breaks = 0
+  for seed in 0..140 {
+    play_at_random(seed, (before, game) => {
+      if not before.body.is_holding() or game.outcome == :lost(:bridge_failed) { return }
+      joint = game.body.broken_joint() else return
+      if before.body.chain.is_clamping != game.body.chain.is_clamping { return }
+      expect before.shown_percent(joint) == 100
+      breaks += 1
+    })
+  }
+
+  expect breaks > 100
+}
+
+test "a joint glows if the step that would throw the cart would also break it" {
+  var game = Game(test_hall)
+  game.run(2.0, input: toward(900.0))
+  upward = Input { target: xy(1200.0, 380.0) }
+  while game.danger is none { game.tick(upward) }
+  some(:overload(joint)) = game.danger else panic("no joint is in danger")
+  while not game.cart.is_aboard() { game.tick(Input {}) }
+  expect game.shown_percent(joint) < 100
+  game.run(0.5, input: upward)
+  expect game.danger == :throwing_cart and game.shown_percent(joint) == 100
+  game.run(0.5, input: upward)
+  expect game.body.broken_joint() == joint
+}

@@ -1,9 +1,9 @@
 // The bar under the hall: what to do next, how the joints are faring, and the clamp switch.
 import icons { Icon }
 import ../advice { advice_for }
-import ../body { Body }
 import ../chain { joint_count }
 import ../controls
+import ../game { Game }
 import ../session
 import ./robots { heat, heat_hue }
 
@@ -18,7 +18,7 @@ pub view Dashboard() {
     <dl>
       <div class="joints">
         <dt>"Joints, tail to head"</dt>
-        <dd><JointBars body={session.game.body}/></dd>
+        <dd><JointBars game={session.game}/></dd>
       </div>
       <div class="strain" class.hot={@is_holding and @worst.percent() > 80}>
         <dt>"Worst joint"</dt>
@@ -43,10 +43,10 @@ pub view Dashboard() {
   </footer>
 }
 
-view JointBars(body: Body) {
+view JointBars(game: Game) {
   for joint in reverse 0..joint_count {
-    percent = if body.is_limp(joint) { 0 } else { min(body.joints[joint].percent(), 100) }
-    <span class="bar" class.broken={body.broken_joint() == joint}>
+    percent = min(game.shown_percent(joint), 100)
+    <span class="bar" class.broken={game.body.broken_joint() == joint}>
       <span
         class.warm={heat(percent) > 0.0}
         style.height="{percent}%"

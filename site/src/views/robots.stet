@@ -1,6 +1,6 @@
 // The chain, with its clamps and its glowing joints.
-import ../body { Body }
 import ../chain { Chain, Robot, joint_count }
+import ../game { Game }
 import ../vector { Vector, xy }
 
 // A joint starts to glow at this percent of its limit.
@@ -23,8 +23,8 @@ pub fn line_through(points: [Vector]) -> Text {
 }
 
 // `gaze` is what the head is looking at.
-pub view Robots(body: Body, gaze: Vector?) {
-  live chain = body.chain
+pub view Robots(game: Game, gaze: Vector?) {
+  live chain = game.body.chain
 
   <g class="chain">
     <polyline class="spine" points={line_through(@chain.places())}/>
@@ -49,8 +49,8 @@ pub view Robots(body: Body, gaze: Vector?) {
     for joint in 0..joint_count {
       <JointPin
         at={@chain.joint_at(joint)}
-        percent={if body.is_limp(joint) { 0 } else { body.joints[joint].percent() }}
-        is_broken={body.broken_joint() == joint}
+        percent={game.shown_percent(joint)}
+        is_broken={game.body.broken_joint() == joint}
       />
     }
   </g>

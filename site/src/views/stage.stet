@@ -45,7 +45,7 @@ view Layers() {
     <Door hall={halls[session.hall_index]} is_open={session.game.cart.stage is :across(_)}/>
     if not session.game.has_cell { <Cell at={session.game.hall.cell}/> }
     if session.shows_route { <Route hall={halls[session.hall_index]}/> }
-    <Robots body={session.game.body} gaze={controls.pointer}/>
+    <Robots game={session.game} gaze={controls.pointer}/>
     <Wagon cart={session.game.cart}/>
     <Guides game={session.game}/>
   </svg>
