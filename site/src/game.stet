@@ -44,6 +44,8 @@ pub type Game {
   pub readonly ticks: Int = 0,
   still_ticks: Int = 0,
   hesitated_ticks: Int = 0,
+  // The joint that would have broken on the last step that was weighed.
+  next_to_break: Size? = none,
 }
   // Whenever the cart is on the chain, the joints are bearing it, and at no other time.
   claim @body.cargo == @cart.cargo()
@@ -89,11 +91,16 @@ pub fn Game.cart_forecast(self) -> Int? {
   max(@body.worst_joint().percent(), forecast(@body, ahead, @cart.weight))
 }
 
-// The percent of its limit that a joint is shown at, on the chain and in the bars.
+// The percent of its limit that a joint is shown at, on the chain and in the bars. One that the
+// next step would break may bear nothing until then, and is shown at its limit.
 pub fn Game.shown_percent(self, joint: Size) -> Int {
   claim if @danger == :overload(joint) { result == 100 }
-  claim if @danger is none and @body.is_holding() { result == @body.joints[joint].percent() }
+  claim if @danger != :overload(joint) and @danger != :throwing_cart and @body.is_holding() {
+    result == @body.joints[joint].percent()
+  }
 
+  if @danger == :overload(joint) { return 100 }
+  if @danger == :throwing_cart and @next_to_break == joint { return 100 }
   if @body.is_limp(joint) { 0 } else { @body.joints[joint].percent() }
 }
 
@@ -287,6 +294,7 @@ fn Game.obey(edit self, input: Input) {
   danger = if next is some(body) { @danger_of(body) } else { none }
   if not is_same_warning(@danger, danger) { @hesitated_ticks = 0 }
   @danger = danger
+  @next_to_break = if next is some(body) { body.broken_joint() } else { none }
   if next is some(body) and @dares_step() { @step_to(body) }
 }
 

@@ -207,7 +207,7 @@ test "however it's played, a joint that a step breaks was shown at its limit the
   var breaks = 0
   for seed in 0..140 {
     play_at_random(seed, (before, game) => {
-      if not before.body.is_holding() or game.outcome == :lost(:bridge_failed) { return }
+      if not before.body.is_holding() or before.body.chain == game.body.chain { return }
       joint = game.body.broken_joint() else return
       if before.body.chain.is_clamping != game.body.chain.is_clamping { return }
       expect before.shown_percent(joint) == 100
