@@ -125,3 +125,16 @@ test "with the clamps off, the joint that would break glows, and the player is o
     == "One more step will break the joint behind robot 6. Back up and curve more, or clamp."
   expect look_of_joint(tab, 6) == at_its_limit
 }
+
+test "a chain that has looped back to the near bank is told which way to face" {
+  set_time_limit(2m)
+  tab = open_game()
+  tab.key_down("space")
+  lead(tab, 900.0, 550.0, 2s)
+  lead(tab, 1100.0, 400.0, 1s)
+  lead(tab, 550.0, 550.0, 3s)
+  wait(2s)
+  expect head_of(tab).x < 740.0 and place_of(tab, ".cart").x == 48.0
+  expect reading(tab, ".advice")
+    == "The cart can't cross. The head has to be toward the far bank, and the tail toward the near one."
+}
