@@ -35,6 +35,12 @@ fn falling_advice(game: Game) -> Advice {
 }
 
 fn crossing_advice(game: Game) -> Advice {
+  // A chain that's on both banks is either told that all is well, or told what's wrong.
+  spec robots = game.body.chain.robots
+  spec is_on_near_bank = any robot in robots { game.hall.is_on_near_bank(robot) }
+  spec is_on_far_bank = any robot in robots { game.hall.is_on_far_bank(robot) }
+  claim if is_on_near_bank and is_on_far_bank { result.tone != :plain }
+
   if game.cart.stage is :across(_) {
     return good("The cart is across. Follow it out of the door.")
   }
