@@ -100,6 +100,13 @@ fn reaching_advice(game: Game) -> Advice {
     return urgent("The cart is stranded. Back up to it, or start the hall again.")
   }
 
+  // It's on both banks and isn't a bridge, so it faces the wrong way.
+  if robots.any(robot => game.hall.is_on_far_bank(robot)) {
+    return urgent(
+      "The cart can't cross. The head has to be toward the far bank, and the tail toward the near one."
+    )
+  }
+
   if game.body.chain.head().y > max(game.hall.near_edge.y, game.hall.far_edge.y) + 60.0 {
     return plain("To back out of the chasm, press on the chain behind the head.")
   }
