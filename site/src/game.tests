@@ -231,3 +231,17 @@ test "a joint glows if the step that would throw the cart would also break it" {
   game.run(0.5, input: upward)
   expect game.body.broken_joint() == joint
 }
+
+// Clamped down the side of the Pipe Gallery's column, with the head on top.
+fn down_the_column(head_y: F64) -> Game {
+  places = List.filled_by(robot_count, i => xy(843.0, head_y + 30.0 * F64(i)))
+  Game { ..Game(halls[3]), body: Body(Chain(halls[3].solids(), places, is_clamping: true)) }
+}
+
+test "a chain that holds wholly below the picture is lost, but not with one robot in it" {
+  var game = down_the_column(each(760.1, 760.0))
+  is_below = game.body.chain.head().y > 760.0
+  game.tick(Input { is_clamping: true })
+  expect game.body.is_holding()
+  expect game.outcome == if is_below { :lost(:chain_fell) } else { :playing }
+}
