@@ -128,11 +128,15 @@ spec fn is_out(game: Game) -> Bool {
     and every robot in game.body.chain.robots { robot.at.x > game.hall.far_edge.x }
 }
 
+spec fn is_below_picture(game: Game) -> Bool {
+  every robot in game.body.chain.robots { robot.at.y > 760.0 }
+}
+
 // What has to be so for each way of losing. A chain that could hold its shape is never wedged, and
 // nor is one that could with its clamps on.
 spec fn deserves(game: Game, loss: Loss) -> Bool {
   match loss {
-    :chain_fell => every robot in game.body.chain.robots { robot.at.y > height }
+    :chain_fell => is_below_picture(game)
     :chain_wedged => {
       game.body.motion is :falling(fall)
         and fall.ticks > 900
@@ -215,6 +219,11 @@ pub fn Game.tick(edit self, input: Input) {
   }
 
   claim if old @outcome == :playing and @outcome is :lost(loss) { deserves(self, loss) }
+
+  // No attempt goes on with every robot below the picture, however they came to be there.
+  claim if old @outcome == :playing and is_below_picture(self) {
+    @outcome == :lost(:chain_fell) or @cart.stage is :thrown(_)
+  }
 
   // Every joint that gives way is counted, and the cell is only had by reaching it.
   claim if old @outcome == :playing {
