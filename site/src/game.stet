@@ -241,7 +241,7 @@ pub fn Game.tick(edit self, input: Input) {
   @still_ticks += 1
   if was_playing { @obey(input) }
   if @outcome == :won { @file_out() }
-  if not @body.is_holding() { @fall() }
+  if @body.is_holding() { @lose_if_below_picture() } else { @fall() }
   @move_cart()
   if was_playing { @keep_score(was_broken) }
 }
@@ -271,6 +271,7 @@ pub fn Game.marks(self) -> Marks {
 
 fn Game.obey(edit self, input: Input) {
   claim keeps_still_or_throws(old self, self)
+  claim is_unmoved(old @body, @body) or @body.has_crawled_from(old @body)
 
   // A step breaks the chain, tips it or throws the cart only after 100 ticks of warning of that
   // very harm.
@@ -361,10 +362,14 @@ fn Game.fall(edit self) {
 
   @disturb(:bridge_failed)
   @body = @body.fallen_further()
-  if @body.chain.robots.all(robot => robot.at.y > height) { @lose(:chain_fell) }
+  @lose_if_below_picture()
   if @body.motion is :falling(fall) and fall.is_overdue() and not @body.could_hold_clamped() {
     @lose(:chain_wedged)
   }
+}
+
+fn Game.lose_if_below_picture(edit self) {
+  if @body.chain.robots.all(robot => robot.at.y > height) { @lose(:chain_fell) }
 }
 
 // The chain has moved, and the cart can't stay on a chain that moves.
