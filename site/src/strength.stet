@@ -177,7 +177,6 @@ proof fn same_limit(a: [Mass], b: [Mass], joint: Size) {
   require every i, mass in a { b[i] == Mass { ..mass, weight: b[i].weight } }
   claim limit_of(a, joint) == limit_of(b, joint)
 
-  same_stretch(a, b, joint)
   rises_no_less(a, b, stretch_around(a, joint))
   rises_no_less(b, a, stretch_around(a, joint))
 }
