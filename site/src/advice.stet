@@ -37,8 +37,8 @@ fn falling_advice(game: Game) -> Advice {
 fn crossing_advice(game: Game) -> Advice {
   // A chain that's on both banks is either told that all is well, or told what's wrong.
   spec robots = game.body.chain.robots
-  spec is_on_near_bank = any robot in robots { game.hall.is_on_near_bank(robot) }
-  spec is_on_far_bank = any robot in robots { game.hall.is_on_far_bank(robot) }
+  spec is_on_near_bank = any robot in robots { game.is_on_near_bank(robot) }
+  spec is_on_far_bank = any robot in robots { game.is_on_far_bank(robot) }
   claim if is_on_near_bank and is_on_far_bank { result.tone != :plain }
 
   if game.cart.stage is :across(_) {
@@ -96,22 +96,22 @@ fn bridge_advice(game: Game, forecast: Int) -> Advice {
 
 fn reaching_advice(game: Game) -> Advice {
   robots = game.body.chain.robots
-  if not robots.any(robot => game.hall.is_on_near_bank(robot)) {
+  if not robots.any(robot => game.is_on_near_bank(robot)) {
     return urgent("The cart is stranded. Back up to it, or start the hall again.")
   }
 
   // It's on both banks and isn't a bridge, so it faces the wrong way.
-  if robots.any(robot => game.hall.is_on_far_bank(robot)) {
+  if robots.any(robot => game.is_on_far_bank(robot)) {
     return urgent(
       "The cart can't cross. The head has to be toward the far bank, and the tail toward the near one."
     )
   }
 
-  if game.body.chain.head().y > max(game.hall.near_edge.y, game.hall.far_edge.y) + 60.0 {
+  if game.body.chain.head().y > max(game.chasm().near_edge.y, game.chasm().far_edge.y) + 60.0 {
     return plain("To back out of the chasm, press on the chain behind the head.")
   }
 
-  plain(game.hall.brief)
+  plain(game.chasm().brief)
 }
 
 fn plain(text: Str) -> Advice { Advice { tone: :plain, text } }

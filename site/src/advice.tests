@@ -12,21 +12,22 @@ fn first_advice(hall: Hall, line: [Vector], is_clamping: Bool = false) -> Text {
   for _ in 0..600 {
     stroke.catch_up(game.body.chain, game.is_stalled())
     game.tick(Input { target: stroke.target(), is_clamping })
-    if advice_for(game).text != game.hall.brief { break }
+    if advice_for(game).text != game.chasm().brief { break }
   }
 
   advice_for(game).text
 }
 
 test "an arch that isn't clamped is warned before it tips" {
-  expect first_advice(halls[2], halls[2].route)
+  expect first_advice(halls[2], halls[2].chasms[0].route)
     .starts_with("One more step will tip the chain over.")
 }
 
 test "a bridge that's too weak is called out before the cart comes" {
   heavy = Hall { ..halls[0], cart_weight: 160 }
-  expect first_advice(heavy, heavy.route).starts_with("This bridge won't bear the cart.")
-  expect first_advice(heavy, heavy.route, is_clamping: true).starts_with("That's a bridge!")
+  expect first_advice(heavy, heavy.chasms[0].route).starts_with("This bridge won't bear the cart.")
+  expect first_advice(heavy, heavy.chasms[0].route, is_clamping: true)
+    .starts_with("That's a bridge!")
 }
 
 test "a bridge that climbs a wall is too steep" {
@@ -92,9 +93,9 @@ fn is_delivered(take game: Game) -> Bool {
 test "at every point of a crossing, a bridge is called too weak just if it then fails" {
   set_time_limit(2m)
   hall = Hall { ..halls[each(0, 2, 5)], cart_weight: each(60, 130, 400, 900) }
-  target = if each(false, true) { some(xy(1500.0, hall.far_edge.y)) } else { none }
-  var game = Game(hall), stroke = Stroke(hall.route[0]), checks = 0
-  for point in hall.route[1..] { stroke.extend(point) }
+  target = if each(false, true) { some(xy(1500.0, hall.chasms[0].far_edge.y)) } else { none }
+  var game = Game(hall), stroke = Stroke(hall.chasms[0].route[0]), checks = 0
+  for point in hall.chasms[0].route[1..] { stroke.extend(point) }
   while game.bridge() is not :ready(_) {
     stroke.catch_up(game.body.chain, game.is_stalled())
     game.tick(Input { target: stroke.target(), is_clamping: true })
@@ -123,7 +124,7 @@ test "however it's played, no warning speaks of clamping while the clamps are on
     play_at_random(seed, (_, game) => {
       if game.ticks % 10 != 0 or not game.body.chain.is_clamping { return }
       text = advice_for(game).text
-      expect text == game.hall.brief or not text.lower_ascii().contains("clamp")
+      expect text == game.chasm().brief or not text.lower_ascii().contains("clamp")
       heard.add(text)
     })
   }

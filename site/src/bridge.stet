@@ -18,9 +18,10 @@ pub data Deck { entry: Index, exit: Index }
 
 pub type Bridge = missing | too_steep | too_low | ready(Deck)
 
-pub fn bridge_of(hall: Hall, chain: Chain) -> Bridge {
+pub fn bridge_of(hall: Hall, chasm: Size, chain: Chain) -> Bridge {
   claim if result is :ready(deck) {
-    hall.is_on_near_bank(chain.robots[deck.entry]) and hall.is_on_far_bank(chain.robots[deck.exit])
+    hall.is_on_bank(chasm, chain.robots[deck.entry])
+      and hall.is_on_bank(chasm + 1, chain.robots[deck.exit])
   }
 
   claim if result is :ready(deck) { deck.exit <= deck.entry }
@@ -35,12 +36,12 @@ pub fn bridge_of(hall: Hall, chain: Chain) -> Bridge {
   }
 
   claim if result != :missing {
-    any robot in chain.robots { hall.is_on_near_bank(robot) }
+    any robot in chain.robots { hall.is_on_bank(chasm, robot) }
   }
 
   robots = chain.robots
-  far = robots.find_last_where(robot => hall.is_on_far_bank(robot)) else return :missing
-  near = robots.find_where(robot => hall.is_on_near_bank(robot)) else return :missing
+  far = robots.find_last_where(robot => hall.is_on_bank(chasm + 1, robot)) else return :missing
+  near = robots.find_where(robot => hall.is_on_bank(chasm, robot)) else return :missing
   if near < far { return :missing }
   for robot in far..=near {
     if robot < near and is_steep(chain, robot) { return :too_steep }
@@ -51,12 +52,12 @@ pub fn bridge_of(hall: Hall, chain: Chain) -> Bridge {
   var entry = near, exit = far
   for link in near..joint_count {
     if is_steep(chain, link) or lacks_headroom(chain, link + 1) { break }
-    if hall.is_on_near_bank(robots[link + 1]) { entry = link + 1 }
+    if hall.is_on_bank(chasm, robots[link + 1]) { entry = link + 1 }
   }
 
   for link in reverse 0..far {
     if is_steep(chain, link) or lacks_headroom(chain, link) { break }
-    if hall.is_on_far_bank(robots[link]) { exit = link }
+    if hall.is_on_bank(chasm + 1, robots[link]) { exit = link }
   }
 
   :ready(Deck { entry, exit })

@@ -1,11 +1,9 @@
 import ./chain { robot_count }
-import ./hall { concrete }
+import ./hall { Chasm, concrete }
 
 pub const test_hall = Hall {
   name: "Test",
-  brief: "",
-  near_edge: xy(700.0, 500.0),
-  far_edge: xy(850.0, 500.0),
+  chasms: [Chasm { brief: "", near_edge: xy(700.0, 500.0), far_edge: xy(850.0, 500.0) }],
   fixtures: [],
   cart_weight: 60,
 }
@@ -15,15 +13,16 @@ pub fn level_chain(hall: Hall, head_x: F64) -> Chain {
 }
 
 test "there's a bridge only while the chain has a foot on each bank" {
-  expect bridge_of(test_hall, level_chain(test_hall, 830.0)) == :missing
-  expect bridge_of(test_hall, level_chain(test_hall, 880.0)) == :ready(Deck { entry: 19, exit: 0 })
-  expect bridge_of(test_hall, level_chain(test_hall, 1300.0)) == :missing
+  expect bridge_of(test_hall, 0, level_chain(test_hall, 830.0)) == :missing
+  expect bridge_of(test_hall, 0, level_chain(test_hall, 880.0))
+    == :ready(Deck { entry: 19, exit: 0 })
+  expect bridge_of(test_hall, 0, level_chain(test_hall, 1300.0)) == :missing
 }
 
 test "the cart won't take a vertical link" {
   var places = level_chain(test_hall, 880.0).places()
   places[3] = places[4] + xy(0.0, -30.0)
-  expect bridge_of(test_hall, Chain(test_hall.solids(), places)) == :too_steep
+  expect bridge_of(test_hall, 0, Chain(test_hall.solids(), places)) == :too_steep
 }
 
 test "the cart climbs a link that gains 7, and no steeper one, anywhere over the chasm" {
@@ -37,15 +36,15 @@ test "the cart climbs a link that gains 7, and no steeper one, anywhere over the
     places[link] = places[link + 1] + xy(gain, -31.0)
   }
 
-  bridge = bridge_of(test_hall, Chain(test_hall.solids(), places))
+  bridge = bridge_of(test_hall, 0, Chain(test_hall.solids(), places))
   expect if is_steep { bridge == :too_steep } else { bridge is :ready(_) }
 }
 
 test "the cart needs room overhead" {
   low = Hall { ..test_hall, fixtures: [concrete(740.0, 0.0, 800.0, 450.0)] }
   high = Hall { ..test_hall, fixtures: [concrete(740.0, 0.0, 800.0, 430.0)] }
-  expect bridge_of(low, level_chain(low, 880.0)) == :too_low
-  expect bridge_of(high, level_chain(high, 880.0)) is :ready(_)
+  expect bridge_of(low, 0, level_chain(low, 880.0)) == :too_low
+  expect bridge_of(high, 0, level_chain(high, 880.0)) is :ready(_)
 }
 
 test "the cart isn't sent over a hump on the bank that leaves it no room" {
@@ -53,7 +52,7 @@ test "the cart isn't sent over a hump on the bank that leaves it no room" {
   hall = Hall { ..test_hall, fixtures: [concrete(560.0, 0.0, 630.0, 430.0)] }
   var places = level_chain(hall, 880.0).places()
   for i in 9..=10 { places[i].y -= 30.0 }
-  expect bridge_of(hall, Chain(hall.solids(), places)) == :ready(Deck { entry: 8, exit: 0 })
+  expect bridge_of(hall, 0, Chain(hall.solids(), places)) == :ready(Deck { entry: 8, exit: 0 })
 }
 
 test "the forecast is the highest strain of any place on the deck" (weight: u8) {

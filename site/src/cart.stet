@@ -26,6 +26,8 @@ pub type Stage =
 // `at` is the middle of the cart, and `tilt` is in radians.
 pub type Cart {
   pub readonly weight: u16,
+  // The chasm that it's to cross next, or is crossing. It stays at the last once that's crossed.
+  pub readonly chasm: Size = 0,
   pub readonly stage: Stage = :waiting,
   pub readonly at: Vector,
   pub readonly tilt: F64 = 0.0,
@@ -34,7 +36,7 @@ pub type Cart {
 pub fn Cart.new(hall: Hall) -> Cart {
   claim result.stage is :waiting and result.weight == hall.cart_weight
 
-  Cart { weight: hall.cart_weight, at: xy(parking_x, hall.near_edge.y - half_height) }
+  Cart { weight: hall.cart_weight, at: xy(parking_x, hall.floor(0) - half_height) }
 }
 
 // What the cart puts on the chain.
@@ -77,15 +79,15 @@ pub fn Cart.advance(edit self, hall: Hall, chain: Chain, deck: Deck?) {
   match @stage {
     :waiting => @approach(hall, chain, deck)
     :aboard(place, exit) => @ride(chain, max(place - riding_speed, exit), exit)
-    :across(exit_x) => @drive_toward(2000.0, hall.far_edge.y, exit_x)
+    :across(exit_x) => @drive_toward(hall.width + 400.0, hall.floor(@chasm + 1), exit_x)
     :thrown(velocity) => @tumble(chain, velocity)
   }
 }
 
 fn Cart.approach(edit self, hall: Hall, chain: Chain, deck: Deck?) {
-  Deck { entry, exit } = deck else return @drive_toward(parking_x, hall.near_edge.y, none)
+  Deck { entry, exit } = deck else return @drive_toward(parking_x, hall.floor(@chasm), none)
   entry_x = chain.robots[entry].at.x
-  @drive_toward(entry_x, hall.near_edge.y, entry_x)
+  @drive_toward(entry_x, hall.floor(@chasm), entry_x)
   if @at.x == entry_x { @stage = :aboard(entry * 100, exit * 100) }
 }
 

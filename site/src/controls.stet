@@ -55,7 +55,9 @@ pub fn point(event: PointerEvent) {
 }
 
 // The event gives pixels on the screen, and the hall may be drawn at any size.
-fn place_of(event: PointerEvent) -> Vector { xy(event.x, event.y) * (hall.width / event.width) }
+fn place_of(event: PointerEvent) -> Vector {
+  xy(event.x, event.y) * (hall.screen_width / event.width)
+}
 
 pub fn lift(event: PointerEvent) {
   if @drag?.id == event.id { @drag = none }

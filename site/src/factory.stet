@@ -1,23 +1,32 @@
 // The seven halls, in the order that they're met. Each one asks for something new.
-import ./hall { Hall, concrete, plate, steel }
+import ./hall { Chasm, Hall, concrete, plate, steel }
 import ./vector { Vector, xy }
 
 pub const halls: List<Hall> = [
   Hall {
     name: "Loading Bay",
-    brief: "Press and drag to lead the head across the gap, and make a bridge for the cart.",
-    near_edge: xy(740.0, 520.0),
-    far_edge: xy(890.0, 520.0),
+    chasms: [
+      Chasm {
+        brief: "Press and drag to lead the head across the gap, and make a bridge for the cart.",
+        near_edge: xy(740.0, 520.0),
+        far_edge: xy(890.0, 520.0),
+        route: [xy(660.0, 505.0), xy(1000.0, 505.0)],
+      },
+    ],
     fixtures: [plate(620.0, 740.0, 520.0), plate(890.0, 1010.0, 520.0)],
     cart_weight: 60,
     cell: xy(1190.0, 370.0),
-    route: [xy(660.0, 505.0), xy(1000.0, 505.0)],
   },
   Hall {
     name: "Boiler Walk",
-    brief: "Too far to reach unaided. Hold Space, or tap Clamp, to grip the blue steel.",
-    near_edge: xy(720.0, 520.0),
-    far_edge: xy(915.0, 520.0),
+    chasms: [
+      Chasm {
+        brief: "Too far to reach unaided. Hold Space, or tap Clamp, to grip the blue steel.",
+        near_edge: xy(720.0, 520.0),
+        far_edge: xy(915.0, 520.0),
+        route: [xy(660.0, 505.0), xy(1020.0, 505.0)],
+      },
+    ],
     fixtures: [
       plate(570.0, 720.0, 520.0),
       plate(915.0, 1065.0, 520.0),
@@ -25,24 +34,35 @@ pub const halls: List<Hall> = [
     ],
     cart_weight: 90,
     cell: xy(1208.0, 130.0),
-    route: [xy(660.0, 505.0), xy(1020.0, 505.0)],
   },
   Hall {
     name: "Casting Floor",
-    brief: "No straight line will reach. Clamp, draw a tall arch, and keep the pointer pressed.",
-    near_edge: xy(710.0, 520.0),
-    far_edge: xy(980.0, 520.0),
+    chasms: [
+      Chasm {
+        brief: "No straight line will reach. Clamp, draw a tall arch, and keep the pointer pressed.",
+        near_edge: xy(710.0, 520.0),
+        far_edge: xy(980.0, 520.0),
+        route: arch(xy(680.0, 505.0), xy(1010.0, 505.0), 105.0) + [xy(1090.0, 505.0)],
+      },
+    ],
     fixtures: [plate(570.0, 710.0, 520.0), plate(980.0, 1120.0, 520.0)],
     cart_weight: 220,
     cell: xy(845.0, 310.0),
-    route: arch(xy(680.0, 505.0), xy(1010.0, 505.0), 105.0) + [xy(1090.0, 505.0)],
     shows_route: true,
   },
   Hall {
     name: "Pipe Gallery",
-    brief: "There's no room for a tall arch under that slab. Brace on the column instead.",
-    near_edge: xy(700.0, 520.0),
-    far_edge: xy(1090.0, 520.0),
+    chasms: [
+      Chasm {
+        brief: "There's no room for a tall arch under that slab. Brace on the column instead.",
+        near_edge: xy(700.0, 520.0),
+        far_edge: xy(1090.0, 520.0),
+        route: arch(xy(680.0, 505.0), xy(870.0, 540.0), 20.0)
+          + [xy(900.0, 540.0), xy(930.0, 540.0)]
+          + arch(xy(945.0, 535.0), xy(1110.0, 505.0), 20.0)
+          + [xy(1160.0, 505.0)],
+      },
+    ],
     fixtures: [
       plate(580.0, 700.0, 520.0),
       plate(1090.0, 1210.0, 520.0),
@@ -51,16 +71,17 @@ pub const halls: List<Hall> = [
     ],
     cart_weight: 160,
     cell: xy(838.0, 700.0),
-    route: arch(xy(680.0, 505.0), xy(870.0, 540.0), 20.0)
-      + [xy(900.0, 540.0), xy(930.0, 540.0)]
-      + arch(xy(945.0, 535.0), xy(1110.0, 505.0), 20.0)
-      + [xy(1160.0, 505.0)],
   },
   Hall {
     name: "Broken Stair",
-    brief: "The far side is a story up. Arch onto it, but not too steeply for the cart.",
-    near_edge: xy(710.0, 580.0),
-    far_edge: xy(960.0, 470.0),
+    chasms: [
+      Chasm {
+        brief: "The far side is a story up. Arch onto it, but not too steeply for the cart.",
+        near_edge: xy(710.0, 580.0),
+        far_edge: xy(960.0, 470.0),
+        route: arch(xy(690.0, 565.0), xy(990.0, 455.0), 100.0) + [xy(1070.0, 455.0)],
+      },
+    ],
     fixtures: [
       plate(570.0, 710.0, 580.0),
       plate(980.0, 1100.0, 470.0),
@@ -68,28 +89,36 @@ pub const halls: List<Hall> = [
     ],
     cart_weight: 260,
     cell: xy(940.0, 680.0),
-    route: arch(xy(690.0, 565.0), xy(990.0, 455.0), 100.0) + [xy(1070.0, 455.0)],
   },
   Hall {
     name: "Crane Hall",
-    brief: "This bank is bare concrete, with nothing to clamp. Make for the hanging girder.",
-    near_edge: xy(700.0, 440.0),
-    far_edge: xy(1095.0, 550.0),
+    chasms: [
+      Chasm {
+        brief: "This bank is bare concrete, with nothing to clamp. Make for the hanging girder.",
+        near_edge: xy(700.0, 440.0),
+        far_edge: xy(1095.0, 550.0),
+        route: arch(xy(685.0, 425.0), xy(900.0, 435.0), 58.0)
+          + arch(xy(945.0, 435.0), xy(1115.0, 535.0), 40.0)
+          + [xy(1165.0, 535.0)],
+      },
+    ],
     fixtures: [
       steel(885.0, 450.0, 955.0, 474.0),
       plate(1095.0, 1215.0, 550.0),
     ],
     cart_weight: 200,
     cell: xy(920.0, 190.0),
-    route: arch(xy(685.0, 425.0), xy(900.0, 435.0), 58.0)
-      + arch(xy(945.0, 435.0), xy(1115.0, 535.0), 40.0)
-      + [xy(1165.0, 535.0)],
   },
   Hall {
     name: "The Furnace",
-    brief: "The widest chasm and the heaviest cart. Only a full arch, clamped at both feet, will do.",
-    near_edge: xy(710.0, 540.0),
-    far_edge: xy(1040.0, 540.0),
+    chasms: [
+      Chasm {
+        brief: "The widest chasm and the heaviest cart. Only a full arch, clamped at both feet, will do.",
+        near_edge: xy(710.0, 540.0),
+        far_edge: xy(1040.0, 540.0),
+        route: arch(xy(690.0, 525.0), xy(1060.0, 525.0), 115.0) + [xy(1130.0, 525.0)],
+      },
+    ],
     fixtures: [
       plate(590.0, 710.0, 540.0),
       plate(1040.0, 1180.0, 540.0),
@@ -97,7 +126,6 @@ pub const halls: List<Hall> = [
     ],
     cart_weight: 320,
     cell: xy(900.0, 286.0),
-    route: arch(xy(690.0, 525.0), xy(1060.0, 525.0), 115.0) + [xy(1130.0, 525.0)],
   },
 ]
 

@@ -25,7 +25,7 @@ fn wait_for_cart(edit game: Game, is_clamping: Bool = true) {
 fn leave(edit game: Game) {
   for _ in 0..15 * ticks_per_second {
     if game.outcome != :playing { return }
-    game.tick(Input { target: xy(1590.0, game.hall.far_edge.y), is_clamping: true })
+    game.tick(Input { target: xy(1590.0, game.chasm().far_edge.y), is_clamping: true })
   }
 }
 
@@ -73,13 +73,13 @@ test "in every hall, a robot only stands on a surface that's open to the air" {
 
 test "every hall is won by following its route" {
   hall = halls[each(0..7)]
-  expect is_clean_win(played(hall, hall.route))
+  expect is_clean_win(played(hall, hall.chasms[0].route))
 }
 
 test "the cart is shown on the backs of the robots that bear it, all the way over" {
   hall = halls[each(0..7)]
   var game = Game(hall), ticks_aboard = 0
-  follow(edit game, hall.route)
+  follow(edit game, hall.chasms[0].route)
   for _ in 0..12 * ticks_per_second {
     game.tick(Input { is_clamping: true })
     if game.body.cargo is none { continue }
@@ -98,15 +98,15 @@ test "the cart is shown on the backs of the robots that bear it, all the way ove
 }
 
 fn across(hall: Hall, rise: F64) -> List<Vector> {
-  takeoff = hall.near_edge + xy(-25.0, -15.0)
-  landing = hall.far_edge + xy(25.0, -15.0)
+  takeoff = hall.chasms[0].near_edge + xy(-25.0, -15.0)
+  landing = hall.chasms[0].far_edge + xy(25.0, -15.0)
   arch(takeoff, landing, rise) + [landing + xy(65.0, 0.0)]
 }
 
 test "the first hall needs no clamps, and the second does" {
-  expect is_clean_win(played(halls[0], halls[0].route, is_clamping: false))
+  expect is_clean_win(played(halls[0], halls[0].chasms[0].route, is_clamping: false))
   var game = Game(halls[1])
-  follow(edit game, halls[1].route, is_clamping: false)
+  follow(edit game, halls[1].chasms[0].route, is_clamping: false)
   expect game.collapses > 0
 }
 
@@ -126,9 +126,9 @@ fn way_to_cell(index: Int) -> List<Vector> {
     0 => [xy(1130.0, 505.0), xy(1190.0, 360.0)]
     1 => [xy(1170.0, 505.0), xy(1215.0, 390.0), xy(1215.0, 120.0)]
     2 => arch(xy(685.0, 505.0), xy(1005.0, 505.0), 185.0)[..7]
-    3 => halls[3].route[..7] + [xy(840.0, 570.0), xy(843.0, 715.0)]
+    3 => halls[3].chasms[0].route[..7] + [xy(840.0, 570.0), xy(843.0, 715.0)]
     4 => arch(xy(700.0, 565.0), xy(945.0, 620.0), 75.0) + [xy(945.0, 700.0)]
-    5 => halls[5].route[..11] + [xy(950.0, 420.0), xy(940.0, 330.0), xy(920.0, 175.0)]
+    5 => halls[5].chasms[0].route[..11] + [xy(950.0, 420.0), xy(940.0, 330.0), xy(920.0, 175.0)]
     else => [xy(700.0, 490.0), xy(700.0, 330.0), xy(740.0, 279.0), xy(915.0, 279.0)]
   }
 }
@@ -148,7 +148,7 @@ test "all three marks can be earned at once in every hall" {
     back_to_start(edit game)
   }
 
-  follow(edit game, game.hall.route)
+  follow(edit game, game.chasm().route)
   wait_for_cart(edit game)
   if not is_cell_first {
     follow(edit game, way_to_cell(index))
@@ -164,7 +164,7 @@ test "all three marks can be earned at once in every hall" {
 
 test "no hall's cell is on its plain route" {
   hall = halls[each(0..7)]
-  expect played(hall, hall.route).marks().all() == [true, true, false]
+  expect played(hall, hall.chasms[0].route).marks().all() == [true, true, false]
 }
 
 // Plays one input for a while, and checks the chain after every tick until the attempt is over.
@@ -190,7 +190,7 @@ test "a minute of falling and crawling over one corner doesn't wear the chain in
 
 test "a chain that tips and lands at once is warned again before its next harmful step" {
   var game = Game(halls[5]), falls = 0
-  follow(edit game, halls[5].route[..11], is_clamping: false)
+  follow(edit game, halls[5].chasms[0].route[..11], is_clamping: false)
   for _ in 0..6 * ticks_per_second {
     (was_holding, warning) = (game.body.is_holding(), game.danger)
     game.tick(Input { target: xy(950.0, 400.0) })
@@ -205,7 +205,7 @@ test "a chain that tips and lands at once is warned again before its next harmfu
 
 test "a chain that tips with nothing in its way lands, and doesn't hang there" {
   var game = Game(halls[5])
-  follow(edit game, halls[5].route[..11], is_clamping: false)
+  follow(edit game, halls[5].chasms[0].route[..11], is_clamping: false)
   while game.body.is_holding() { game.tick(Input { target: xy(800.0, 425.0) }) }
   expect game.body.broken_joint() is none
   for _ in 0..8 * ticks_per_second { game.tick(Input {}) }
@@ -247,7 +247,7 @@ test "however it's played, the chain stays in one piece and out of the walls" (
 ) {
   set_time_limit(2m)
   var game = Game(halls[index])
-  route = halls[index].route
+  route = halls[index].chasms[0].route
   follow(edit game, route[..route.size / 2])
   for gesture in gestures {
     play_soundly(edit game, gesture.input(), 160 + 3 * Int(gesture.extra_time))
@@ -260,7 +260,7 @@ test "through minutes of falls and recoveries, the chain stays in one piece and 
   set_time_limit(2m)
   hall = halls[each(0..7)]
   var rng = random.new(each(0..4)), game = Game(hall)
-  follow(edit game, hall.route[..rng.below(hall.route.size)])
+  follow(edit game, hall.chasms[0].route[..rng.below(hall.chasms[0].route.size)])
   for _ in 0..12 {
     target = xy(500.0 + 800.0 * rng.float(), 760.0 * rng.float())
     play_soundly(edit game, Input { target, is_clamping: true }, 200 + rng.below(1200))

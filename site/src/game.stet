@@ -2,8 +2,8 @@
 import ./body { Body, is_sound, robot_weight, weigh }
 import ./bridge { Bridge, Deck, bridge_of, forecast }
 import ./cart { Cart }
-import ./chain { robot_count }
-import ./hall { Hall, height, width }
+import ./chain { Robot, robot_count }
+import ./hall { Chasm, Hall, height }
 import ./loads { load_on }
 import ./progress { Marks }
 import ./vector { Vector, xy }
@@ -19,8 +19,8 @@ const hesitation_ticks = 100
 // How near the head has to come to the power cell.
 const cell_reach = 30.0
 
-// A target past this line means "leave by the door".
-const door_x: F64 = width - 70.0
+// A target this near to the hall's end means "leave by the door".
+const door_depth = 70.0
 
 // What the player is doing. There's no target while they aren't leading the head anywhere.
 pub data Input { target: Vector? = none, is_clamping: Bool = false }
@@ -74,8 +74,14 @@ pub fn Game.new(hall: Hall) -> Game {
   Game { hall, body: Body(hall.arriving_chain()), cart: Cart(hall) }
 }
 
+// The cart's next chasm, or the last if it's across them all.
+pub fn Game.chasm(self) -> read Chasm { @hall.chasms[@cart.chasm] }
+
+pub fn Game.is_on_near_bank(self, robot: Robot) -> Bool { @hall.is_on_bank(@cart.chasm, robot) }
+pub fn Game.is_on_far_bank(self, robot: Robot) -> Bool { @hall.is_on_bank(@cart.chasm + 1, robot) }
+
 pub fn Game.bridge(self) -> Bridge {
-  if @body.is_holding() { bridge_of(@hall, @body.chain) } else { :missing }
+  if @body.is_holding() { bridge_of(@hall, @cart.chasm, @body.chain) } else { :missing }
 }
 
 // The highest percent of its limit that a joint will reach in what's left of the cart's crossing,
@@ -124,8 +130,8 @@ spec fn keeps_still_or_throws(before: Game, after: Game) -> Bool {
 
 spec fn is_out(game: Game) -> Bool {
   game.cart.stage is :across(_)
-    and game.body.chain.robots[0].at.x > width - 90.0
-    and every robot in game.body.chain.robots { robot.at.x > game.hall.far_edge.x }
+    and game.body.chain.robots[0].at.x > game.hall.width - 90.0
+    and every robot in game.body.chain.robots { robot.at.x > game.hall.last_chasm().far_edge.x }
 }
 
 spec fn is_below_picture(game: Game) -> Bool {
@@ -197,7 +203,9 @@ pub fn Game.tick(edit self, input: Input) {
   // The cart boards only a bridge that has been still for half a second. It's thrown off one that
   // has failed, and so can't get across it.
   claim if old @cart.stage is :waiting and @cart.stage is not :waiting {
-    @cart.is_aboard() and @still_ticks >= 60 and bridge_of(@hall, @body.chain) is :ready(_)
+    @cart.is_aboard()
+      and @still_ticks >= 60
+      and bridge_of(@hall, @cart.chasm, @body.chain) is :ready(_)
   }
 
   claim if @still_ticks > 0 {
@@ -292,7 +300,7 @@ fn Game.obey(edit self, input: Input) {
 
   // No step takes a bridge off the near bank before the cart has crossed.
   claim if keeps_clamps and (old self).bridge() != :missing and @cart.stage is not :across(_) {
-    any robot in @body.chain.robots { @hall.is_on_near_bank(robot) }
+    any robot in @body.chain.robots { @is_on_near_bank(robot) }
   }
 
   if input.is_clamping != @body.chain.is_clamping { @body = @body.with_clamps(input.is_clamping) }
@@ -309,11 +317,13 @@ fn Game.obey(edit self, input: Input) {
 }
 
 fn Game.within_hall(self, target: Vector) -> Vector {
-  if target.x > door_x and @cart.stage is :across(_) { return @beyond_door() }
-  xy(target.x.clamp(0.0, door_x), target.y.clamp(20.0, height - 20.0))
+  if target.x > @door_x() and @cart.stage is :across(_) { return @beyond_door() }
+  xy(target.x.clamp(0.0, @door_x()), target.y.clamp(20.0, height - 20.0))
 }
 
-fn Game.beyond_door(self) -> Vector { xy(width + 700.0, @hall.far_edge.y) }
+fn Game.door_x(self) -> F64 { @hall.width - door_depth }
+
+fn Game.beyond_door(self) -> Vector { xy(@hall.width + 700.0, @hall.last_chasm().far_edge.y) }
 
 // After a win, the chain sees itself out.
 fn Game.file_out(edit self) {
@@ -323,7 +333,7 @@ fn Game.file_out(edit self) {
 }
 
 fn Game.danger_of(self, next: Body) -> Danger? {
-  is_on_near_bank = next.chain.robots.any(robot => @hall.is_on_near_bank(robot))
+  is_on_near_bank = next.chain.robots.any(robot => @is_on_near_bank(robot))
   was_bridge = @bridge() != :missing
   if @cart.stage is not :across(_) and was_bridge and not is_on_near_bank { return :stranding_cart }
   if @cart.is_aboard() { return :throwing_cart }
@@ -403,6 +413,6 @@ fn Game.still_deck(self) -> Deck? {
 // The cart is across, the head is at the door, and the tail is clear of the chasm.
 fn Game.has_left(self) -> Bool {
   chain = @body.chain
-  is_clear = chain.robots.all(robot => robot.at.x > @hall.far_edge.x)
-  @cart.stage is :across(_) and chain.head().x > door_x - 20.0 and is_clear
+  is_clear = chain.robots.all(robot => robot.at.x > @hall.last_chasm().far_edge.x)
+  @cart.stage is :across(_) and chain.head().x > @door_x() - 20.0 and is_clear
 }

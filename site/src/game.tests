@@ -19,8 +19,8 @@ fn toward(x: F64, is_clamping: Bool = false) -> Input {
 pub fn play_at_random(seed: Int, watch: fn(Game, Game)) {
   var rng = random.new(seed)
   var game = Game(Hall { ..halls[seed % halls.size], cart_weight: u16(40 + rng.below(600)) })
-  var stroke = Stroke(game.hall.route[0])
-  for point in game.hall.route[1..] { stroke.extend(point) }
+  var stroke = Stroke(game.chasm().route[0])
+  for point in game.chasm().route[1..] { stroke.extend(point) }
   for _ in 0..rng.below(2) * rng.below(600) {
     stroke.catch_up(game.body.chain, game.is_stalled())
     game.tick(Input { target: stroke.target(), is_clamping: true })
@@ -39,7 +39,10 @@ pub fn play_at_random(seed: Int, watch: fn(Game, Game)) {
   }
 }
 
-const wide_hall = Hall { ..test_hall, far_edge: xy(1100.0, 500.0) }
+const wide_hall = Hall {
+  ..test_hall,
+  chasms: [Chasm { ..test_hall.chasms[0], far_edge: xy(1100.0, 500.0) }],
+}
 
 // A cart that the bridge bears only while it's clamped.
 const heavy_hall = Hall {
@@ -62,7 +65,7 @@ test "the chain bridges the chasm, the cart crosses, and the chain follows it ou
   game.run(4.0, input: toward(1590.0))
   expect game.outcome == :won and game.collapses == 0
   game.run(4.0)
-  expect game.body.chain.robots.all(robot => robot.at.x > width)
+  expect game.body.chain.robots.all(robot => robot.at.x > 1600.0)
 }
 
 test "the chain hesitates at its limit, and gives way if the player insists" {

@@ -1,27 +1,40 @@
 // One hall of the factory. The chain and the cart come in on the left and leave on the right, and
-// between the two there's a chasm.
+// on the way there are chasms. Banks and chasms count from 0, so chasm n is just past bank n.
 import ./chain { Chain, Robot, link_length, radius }
 import ./terrain { Solid }
 import ./vector { Vector, along, xy }
 
-pub const width = 1600.0
+// A hall with one chasm is this wide, and fits on the screen.
+pub const screen_width = 1600.0
 pub const height = 760.0
 
-pub data Hall {
-  name: Text,
+pub data Chasm {
   brief: Text,
   // The top corners of the two banks.
   near_edge: Vector,
   far_edge: Vector,
+  // A way across that works, for a player who asks to be shown one.
+  route: List<Vector> = [],
+}
+
+pub data Hall {
+  name: Text,
+  width: F64 = screen_width,
+  chasms: List<Chasm>,
   // Everything that's solid, apart from the banks.
   fixtures: List<Solid>,
   cart_weight: u16,
   // A power cell that's off the easy way, for a player who wants more of a stretch.
   cell: Vector = Vector {},
-  // A way across that works, for a player who asks to be shown one.
-  route: List<Vector> = [],
   // The hall that teaches arches shows its route without being asked.
   shows_route: Bool = false,
+} where chasms.size >= 1
+
+pub fn Hall.last_chasm(self) -> read Chasm { @chasms[@chasms.size - 1] }
+
+// Each bank is level, from one end to the other.
+pub fn Hall.floor(self, bank: Size) -> F64 {
+  if bank == 0 { @chasms[0].near_edge.y } else { @chasms[bank - 1].far_edge.y }
 }
 
 // The banks run well past the edges of the picture.
@@ -35,12 +48,13 @@ pub fn Hall.solids(self) -> List<Solid> {
     solid.material == :concrete or any fixture in @fixtures { identical(solid, fixture) }
   }
 
-  banks: List<Solid> = [
-    concrete(-400.0, @near_edge.y, @near_edge.x, 2000.0),
-    concrete(@far_edge.x, @far_edge.y, width + 800.0, 2000.0),
-    concrete(-400.0, -400.0, -20.0, @near_edge.y),
-  ]
-  banks + @fixtures
+  banks = List.filled_by(@chasms.size + 1, bank => {
+    left = if bank == 0 { -400.0 } else { @chasms[bank - 1].far_edge.x }
+    right = if bank == @chasms.size { @width + 800.0 } else { @chasms[bank].near_edge.x }
+    concrete(left, @floor(bank), right, 2000.0)
+  })
+
+  banks + [concrete(-400.0, -400.0, -20.0, @floor(0))] + @fixtures
 }
 
 pub fn concrete(left: F64, top: F64, right: F64, bottom: F64) -> Solid {
@@ -58,7 +72,7 @@ pub fn plate(left: F64, right: F64, floor: F64) -> Solid { steel(left, floor, ri
 const arrival_slopes = [0, 0, 0, 0, 0, 0, 0, 0, 0, 0, 0, 25, 45, 20, -20, -45, -25, 0, 0]
 
 pub fn Hall.arriving_chain(self) -> Chain {
-  var places: List<Vector> = [xy(645.0, @near_edge.y - radius)]
+  var places: List<Vector> = [xy(645.0, @floor(0) - radius)]
   for i, slope in arrival_slopes {
     places.push(places[i] - along(F64(slope).to_radians()) * link_length)
   }
@@ -66,14 +80,9 @@ pub fn Hall.arriving_chain(self) -> Chain {
   Chain(@solids(), places)
 }
 
-pub fn Hall.is_on_near_bank(self, robot: Robot) -> Bool {
-  robot.at.x < @near_edge.x + radius and is_on_floor(robot, @near_edge.y)
-}
-
-pub fn Hall.is_on_far_bank(self, robot: Robot) -> Bool {
-  robot.at.x > @far_edge.x - radius and is_on_floor(robot, @far_edge.y)
-}
-
-fn is_on_floor(robot: Robot, floor: F64) -> Bool {
-  robot.footing != :air and floor - 2.0 * radius < robot.at.y < floor
+pub fn Hall.is_on_bank(self, bank: Size, robot: Robot) -> Bool {
+  (bank == 0 or robot.at.x > @chasms[bank - 1].far_edge.x - radius)
+    and (bank == @chasms.size or robot.at.x < @chasms[bank].near_edge.x + radius)
+    and robot.footing != :air
+    and @floor(bank) - 2.0 * radius < robot.at.y < @floor(bank)
 }

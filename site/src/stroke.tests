@@ -16,7 +16,7 @@ fn pull(edit game: Game, edit stroke: Stroke, ticks: Int) {
 }
 
 test "a route that's drawn in an instant still makes a bridge that bears the cart" {
-  var game = Game(halls[each(0..7)]), stroke = drawn(game.hall.route)
+  var game = Game(halls[each(0..7)]), stroke = drawn(game.chasm().route)
   pull(edit game, edit stroke, 520)
   for _ in 0..1000 { game.tick(Input { is_clamping: true }) }
   expect game.cart.stage is :across(_) and game.collapses == 0
@@ -30,7 +30,7 @@ test "a line that dips deep into the floor doesn't snag the head" {
 }
 
 test "bringing the pointer back to the chain cancels the line" {
-  var game = Game(halls[2]), stroke = drawn(game.hall.route + [xy(500.0, 505.0)])
+  var game = Game(halls[2]), stroke = drawn(game.chasm().route + [xy(500.0, 505.0)])
   pull(edit game, edit stroke, 10)
   expect stroke.points.is_empty() and game.body.chain.head().x < 645.0
 }
@@ -51,8 +51,8 @@ test "a line that's drawn past the chasm is still followed after the wait for th
 test "in any hall, no part of the line is lost while the chain hangs back" {
   var game = Game(halls[each(0..7)]), ticks_warned = 0
   (is_clamping, lift) = (each(true, false), each(0.0, 60.0))
-  way_out = List.filled_by(8, i => xy(1290.0 + 30.0 * F64(i), game.hall.far_edge.y))
-  var stroke = drawn((game.hall.route + way_out).map(at => at - xy(0.0, lift)))
+  way_out = List.filled_by(8, i => xy(1290.0 + 30.0 * F64(i), game.chasm().far_edge.y))
+  var stroke = drawn((game.chasm().route + way_out).map(at => at - xy(0.0, lift)))
   while ticks_warned < 50 and game.outcome == :playing {
     (is_warned, before) = (game.danger is not none, copy stroke)
     stroke.catch_up(game.body.chain, game.is_stalled())

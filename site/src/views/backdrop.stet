@@ -1,7 +1,7 @@
 // The ruin behind the action. None of it can be touched, so it's all kept dim. Each hall has its
 // own light, and its own wreckage, which a seed makes the same on every visit.
 import random
-import ../hall { Hall, height, width }
+import ../hall { Chasm, Hall, height }
 
 // The hue of the daylight in each hall, from a cold dawn to the glare of the furnace.
 const daylight_hues = [190, 42, 22, 150, 215, 265, 6]
@@ -12,15 +12,15 @@ const bays = 5
 pub view Backdrop(hall: Hall, seed: Int) {
   <g class="backdrop" style.--hue={daylight_hues[seed % daylight_hues.size]}>
     <Paints/>
-    <rect width={width} height={height} fill="url(#wall)"/>
-    <rect width={width} height={height} fill="url(#bricks)"/>
+    <rect width={hall.width} height={height} fill="url(#wall)"/>
+    <rect width={hall.width} height={height} fill="url(#bricks)"/>
     for bay in 0..bays {
       <g transform="translate({bay * bay_width + bay_width / 2} 0)">
         <Bay seed={seed * bays + bay}/>
       </g>
     }
-    <path class="truss" d={truss()}/>
-    <Chasm hall={hall}/>
+    <path class="truss" d={truss(hall.width)}/>
+    for i, chasm in hall.chasms key i { <Depths chasm={chasm}/> }
   </g>
 }
 
@@ -102,7 +102,7 @@ fn ivy(seed: Int) -> Text {
   strands.join(" ")
 }
 
-fn truss() -> Text {
+fn truss(width: F64) -> Text {
   "M 0 6 H {width} M 0 56 H {width} M 0 56" + " l 40 -50 l 40 50".repeat(20)
 }
 
@@ -141,9 +141,9 @@ view Press() {
 }
 
 // The glow from below, and the torn bars that stick out of each bank.
-view Chasm(hall: Hall) {
-  live near = hall.near_edge
-  live far = hall.far_edge
+view Depths(chasm: Chasm) {
+  live near = chasm.near_edge
+  live far = chasm.far_edge
   live top = max(@near.y, @far.y) - 30.0
 
   <rect x={@near.x} y={@top} width={@far.x - @near.x} height={height - @top} fill="url(#melt)"/>
@@ -153,11 +153,11 @@ view Chasm(hall: Hall) {
   />
 }
 
-pub view Embers(hall: Hall) {
+pub view Embers(chasm: Chasm) {
   for i in 0..9 {
     <circle
       class="ember"
-      cx={hall.near_edge.mix(hall.far_edge, F64(i * 4 % 9 + 1) / 10.0).x}
+      cx={chasm.near_edge.mix(chasm.far_edge, F64(i * 4 % 9 + 1) / 10.0).x}
       cy={height}
       r={1.5 + F64(i % 3) * 0.6}
       style.animation-delay="{-i * 530}ms"

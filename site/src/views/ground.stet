@@ -25,9 +25,12 @@ pub view Ground(hall: Hall) {
   }
 }
 
-// A piece that's clear of the roof, the melt and both banks has to hang from something.
+// A piece that's clear of the roof, the melt and the banks has to hang from something.
 fn is_hanging(hall: Hall, solid: Solid) -> Bool {
-  is_over_chasm = solid.left < hall.far_edge.x and solid.right > hall.near_edge.x
+  is_over_chasm = hall.chasms.any(chasm => {
+    solid.left < chasm.far_edge.x and solid.right > chasm.near_edge.x
+  })
+
   is_over_chasm and solid.top > 0.0 and solid.bottom < height
 }
 

@@ -1,7 +1,7 @@
 // Marks over the hall that aren't part of it: where the head is being led, and what's about to
 // break.
 import ../chain { Chain }
-import ../hall { Hall }
+import ../hall { Chasm }
 import ../stroke { Stroke }
 import ../vector { Vector }
 import ./robots { line_through, placement }
@@ -11,8 +11,8 @@ pub view Leash(from: Vector, stroke: Stroke) {
   <circle class="target" r="9" transform={placement(stroke.pointer)}/>
 }
 
-pub view Route(hall: Hall) {
-  <polyline class="route" points={line_through(hall.route)}/>
+pub view Route(chasm: Chasm) {
+  <polyline class="route" points={line_through(chasm.route)}/>
 }
 
 // A ring around the head, for a player who hasn't yet moved it.

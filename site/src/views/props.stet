@@ -1,5 +1,5 @@
 // The things in a hall that the player is making for.
-import ../hall { Hall, width }
+import ../hall { Hall }
 import ../vector { Vector }
 import ./robots { placement }
 
@@ -13,7 +13,11 @@ pub view Cell(at: Vector) {
 
 // The way out, which lights up once the cart is across.
 pub view Door(hall: Hall, is_open: Bool) {
-  <g class="door" class.open={is_open} transform="translate({width} {hall.far_edge.y})">
+  <g
+    class="door"
+    class.open={is_open}
+    transform="translate({hall.width} {hall.last_chasm().far_edge.y})"
+  >
     <path class="doorway" d="M 4 0 H -74 V -92 q 0 -16 16 -16 H 4"/>
     <rect class="sign" x="-72" y="-142" width="66" height="24" rx="4"/>
     <text x="-39" y="-124">"EXIT"</text>

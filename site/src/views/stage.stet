@@ -2,7 +2,7 @@
 import ../controls
 import ../factory { halls }
 import ../game { Game }
-import ../hall { height, width }
+import ../hall { height }
 import ../session
 import ./backdrop { Backdrop, Embers }
 import ./ground { Ground }
@@ -13,7 +13,7 @@ import ./wagon { Wagon }
 
 // A narrow screen shows only part of the hall, and pans by --focus to keep the head in view.
 pub view Stage() {
-  live focus = (focus_of(session.game) / width).round_to(2)
+  live focus = (focus_of(session.game) / session.game.hall.width).round_to(2)
 
   <div class="world" style.--focus={@focus}><Layers/></div>
 }
@@ -22,17 +22,19 @@ pub view Stage() {
 fn focus_of(game: Game) -> F64 {
   head_x = game.body.chain.head().x
   if game.cart.stage is :across(_) { return head_x + 100.0 }
-  (head_x + game.hall.near_edge.mix(game.hall.far_edge, 0.5).x) / 2.0
+  (head_x + game.chasm().near_edge.mix(game.chasm().far_edge, 0.5).x) / 2.0
 }
 
 view Layers() {
-  <svg viewBox="0 0 {width} {height}" aria-hidden="true">
-    <Backdrop hall={halls[session.hall_index]} seed={session.hall_index}/>
-    <Ground hall={halls[session.hall_index]}/>
+  live hall = halls[session.hall_index]
+
+  <svg viewBox="0 0 {@hall.width} {height}" aria-hidden="true">
+    <Backdrop hall={@hall} seed={session.hall_index}/>
+    <Ground hall={@hall}/>
   </svg>
   <svg
     class="action"
-    viewBox="0 0 {width} {height}"
+    viewBox="0 0 {@hall.width} {height}"
     role="img"
     aria-label="The hall"
     on.pointerdown={controls.press(event)}
@@ -41,10 +43,10 @@ view Layers() {
     on.pointercancel={controls.lift(event)}
   >
     <defs><Lights/></defs>
-    <Embers hall={halls[session.hall_index]}/>
-    <Door hall={halls[session.hall_index]} is_open={session.game.cart.stage is :across(_)}/>
+    for i, chasm in @hall.chasms key i { <Embers chasm={chasm}/> }
+    <Door hall={@hall} is_open={session.game.cart.stage is :across(_)}/>
     if not session.game.has_cell { <Cell at={session.game.hall.cell}/> }
-    if session.shows_route { <Route hall={halls[session.hall_index]}/> }
+    if session.shows_route { <Route chasm={@hall.chasms[session.game.cart.chasm]}/> }
     <Robots game={session.game} gaze={controls.pointer}/>
     <Wagon cart={session.game.cart}/>
     <Guides game={session.game}/>

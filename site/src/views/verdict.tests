@@ -121,7 +121,7 @@ test "crossing the last hall, with all the others behind it, ends the journey" {
   tab.key_down("space")
   point_at(tab, 650.0, 525.0)
   tab.pointer_down()
-  for point in halls[6].route { point_at(tab, point.x, point.y) }
+  for point in halls[6].chasms[0].route { point_at(tab, point.x, point.y) }
   wait(4s)
   tab.pointer_up()
   wait_for_advice(tab, "The cart is across.")
