@@ -97,6 +97,11 @@ fn bridge_advice(game: Game, forecast: Int) -> Advice {
 fn reaching_advice(game: Game) -> Advice {
   robots = game.body.chain.robots
   if not robots.any(robot => game.is_on_near_bank(robot)) {
+    if game.cart.chasm > 0
+        and robots.all(robot => robot.at.x < game.hall.depots[game.cart.chasm - 1].x) {
+      return plain("The cart is up ahead, at the depot. Lead the chain across to it.")
+    }
+
     return urgent("The cart is stranded. Back up to it, or start the hall again.")
   }
 
@@ -111,6 +116,7 @@ fn reaching_advice(game: Game) -> Advice {
     return plain("To back out of the chasm, press on the chain behind the head.")
   }
 
+  if game.cart.stage is :fetching(_) { return good("The cart is across. It's fetching a crate.") }
   plain(game.chasm().brief)
 }
 

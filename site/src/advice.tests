@@ -1,6 +1,7 @@
 import ./body { Body }
+import ./bridge { long_hall }
 import ./factory { halls }
-import ./game { Input, play_at_random }
+import ./game { Input, cross_gap, play_at_random, toward }
 import ./hall { Hall }
 import ./stroke { Stroke }
 import ./vector { Vector, xy }
@@ -182,4 +183,24 @@ test "a chain that's only slow to tip isn't called wedged" {
   }
 
   expect slow_starts > 10
+}
+
+test "after a crossing, the advice is about the next chasm, and only speaks of the door at the end" {
+  var game = Game(long_hall)
+  for brief in ["Gap 2", "Gap 3"] {
+    cross_gap(edit game)
+    expect advice_for(game).text == "The cart is across. It's fetching a crate."
+    game = left_alone(game, 360, false)
+    expect advice_for(game).text == brief
+  }
+
+  cross_gap(edit game)
+  expect advice_for(game).text == "The cart is across. Follow it out of the door."
+}
+
+test "a chain that has backed off the cart's bank is sent on to it, and not further back" {
+  var game = Game(long_hall)
+  cross_gap(edit game)
+  for _ in 0..360 { game.tick(toward(600.0)) }
+  expect advice_for(game).text == "The cart is up ahead, at the depot. Lead the chain across to it."
 }

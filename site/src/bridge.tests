@@ -1,11 +1,23 @@
-import ./chain { robot_count }
-import ./hall { Chasm, concrete }
+import ./chain { Robot, robot_count }
+import ./hall { Chasm, Depot, concrete }
 
 pub const test_hall = Hall {
   name: "Test",
   chasms: [Chasm { brief: "", near_edge: xy(700.0, 500.0), far_edge: xy(850.0, 500.0) }],
   fixtures: [],
   cart_weight: 60,
+}
+
+// Three gaps like the test hall's. The second depot is so far along that the chain can bridge the
+// last gap before the cart gets there.
+pub const long_hall = Hall {
+  ..test_hall,
+  width: 3200.0,
+  chasms: List.filled_by(3, i => {
+    x = 700.0 + 800.0 * F64(i)
+    Chasm { brief: "Gap {i + 1}", near_edge: xy(x, 500.0), far_edge: xy(x + 150.0, 500.0) }
+  }),
+  depots: [Depot { x: 1200.0, crate_weight: 7 }, Depot { x: 2280.0, crate_weight: 20 }],
 }
 
 pub fn level_chain(hall: Hall, head_x: F64) -> Chain {
@@ -62,4 +74,16 @@ test "the forecast is the highest strain of any place on the deck" (weight: u8) 
   })
 
   expect forecast(body, Deck { entry: 19, exit: 0 }, weight) == strains.max()
+}
+
+test "a bridge over one chasm is no bridge over another" {
+  (chasm, bridged) = (each(0..3), each(0..3))
+  bridge = bridge_of(long_hall, chasm, level_chain(long_hall, 880.0 + 800.0 * F64(bridged)))
+  expect bridge == if chasm == bridged { :ready(Deck { entry: 19, exit: 0 }) } else { :missing }
+}
+
+test "a bank ends at the chasms on either side of it, though the others are level with it" {
+  (x, bank) = each((714.9, 0), (715.0, -1), (835.0, -1), (835.1, 1), (1700.0, 2), (2500.0, 3))
+  robot = Robot { number: 1, at: xy(x, 485.0), footing: :clamped, is_hanging: false }
+  for other in 0..=3 { expect long_hall.is_on_bank(other, robot) == (other == bank) }
 }

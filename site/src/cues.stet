@@ -19,7 +19,7 @@ fn level_of(cue: Cue, game: Game) -> Int {
     :creak => Int(game.danger is some(:overload(_) | :tipping | :throwing_cart))
     :snap => game.collapses
     :cell => Int(game.has_cell)
-    :delivery => Int(game.cart.stage is :across(_))
+    :delivery => game.cart.crossings()
     :win => Int(game.outcome == :won)
     :loss => Int(game.outcome is :lost(_))
   }

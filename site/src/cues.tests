@@ -1,17 +1,20 @@
+import ./bridge { long_hall }
 import ./factory { halls }
 import ./game { Input }
+import ./hall { Hall }
 import ./vector { xy }
 
-fn heard(hall_index: Int, seconds: Int) -> List<Cue> {
-  var game = Game(halls[hall_index]), cues = List<Cue>()
+fn heard(hall: Hall, seconds: Int) -> List<Cue> {
+  var game = Game(hall), cues = List<Cue>()
   for _ in 0..120 * seconds {
     before = levels(game)
-    game.tick(Input { target: xy(1590.0, 505.0) })
+    game.tick(Input { target: xy(hall.width - 10.0, 505.0) })
     cues.extend(cues_since(before, game))
   }
 
   cues
 }
 
-expect heard(0, 20) == [:delivery, :win]
-expect heard(2, 3) == [:creak, :snap]
+expect heard(halls[0], 20) == [:delivery, :win]
+expect heard(halls[2], 3) == [:creak, :snap]
+expect heard(long_hall, 60) == [:delivery, :delivery, :delivery, :win]

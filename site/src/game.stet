@@ -49,17 +49,28 @@ pub type Game {
 }
   // Whenever the cart is on the chain, the joints are bearing it, and at no other time.
   claim @body.cargo == @cart.cargo()
-  claim @cart.weight == @hall.cart_weight
+  // The cart has the crate of each depot that it has reached, once, and is across only at the end.
+  claim @cart.chasm < @hall.chasms.size
+  claim @cart.weight == @hall.cart_weight + crates_weight(@hall, @cart.crates())
+  claim if @cart.stage is :across(_) { @cart.crossings() == @hall.chasms.size }
   // A hall is never won without its cart, and a cart that's thrown loses it.
   claim if @outcome == :won { @cart.stage is :across(_) }
   claim if @cart.stage is :thrown(_) { @outcome is :lost(_) }
   // What the chain stands on and clamps to is this hall's own.
   claim identical(@body.chain.solids, @hall.solids())
 
-// The joints' loads come from twenty robots, and from all that the hall says its cart weighs.
+spec fn crates_weight(hall: Hall, crates: Size) -> Int {
+  require crates <= hall.depots.size
+
+  hall.depots[..crates].sum(depot => Int(depot.crate_weight))
+}
+
+// The joints' loads come from twenty robots, and from all that the hall says its cart weighs with
+// the crate of every depot before this chasm.
 pub proof fn bears_the_whole_cart(game: Game) {
   spec masses = weigh(game.body.chain, game.body.cargo)
-  spec cart_weight = if game.cart.stage is :aboard(_, _) { game.hall.cart_weight } else { 0 }
+  spec laden = game.hall.cart_weight + crates_weight(game.hall, game.cart.chasm)
+  spec cart_weight = if game.cart.stage is :aboard(_, _) { laden } else { 0 }
   claim masses.sum(mass => mass.weight) == robot_count * robot_weight + cart_weight
   claim every i, joint in game.body.joints { joint.load == load_on(masses, i).total }
 }
@@ -85,16 +96,16 @@ pub fn Game.bridge(self) -> Bridge {
 }
 
 // The highest percent of its limit that a joint will reach in what's left of the cart's crossing,
-// if there's a crossing to come.
+// if there's a crossing to come. That counts a crate that it has yet to load.
 pub fn Game.cart_forecast(self) -> Int? {
   if not @body.is_holding() { return none }
   ahead = match @cart.stage {
-    :waiting => if @bridge() is :ready(deck) { deck } else { return none }
+    :waiting | :fetching(_) => if @bridge() is :ready(deck) { deck } else { return none }
     :aboard(place, exit) => Deck { entry: place / 100, exit: exit / 100 }
     else => return none
   }
 
-  max(@body.worst_joint().percent(), forecast(@body, ahead, @cart.weight))
+  max(@body.worst_joint().percent(), forecast(@body, ahead, @hall.weight_with(@cart.chasm)))
 }
 
 // The percent of its limit that a joint is shown at, on the chain and in the bars. One that the
@@ -215,9 +226,15 @@ pub fn Game.tick(edit self, input: Input) {
   claim if old @cart.is_aboard() and not old @body.is_holding() { @cart.stage is :thrown(_) }
   claim if @cart.stage is :across(_) { old @cart.stage is :across(_) | :aboard(_, _) }
 
+  // It gets past one chasm at a time, and only by riding over it.
+  claim @cart.crossings() == old @cart.crossings()
+    or (@cart.crossings() == old @cart.crossings() + 1 and old @cart.is_aboard())
+
+  claim if @cart.is_aboard() { old @cart.stage is :waiting | :aboard(_, _) }
+
   // Nothing but a step or a fall throws it, so it rides on if the bridge only loses a foot.
   claim if old @cart.is_aboard() and Game.step_to never called and Game.fall never called {
-    @cart.stage is :aboard(_, _) | :across(_)
+    @cart.stage is :aboard(_, _) | :fetching(_) | :across(_)
   }
 
   // An attempt is won just when the cart is across and the chain is out, and is decided only once.

@@ -1,5 +1,5 @@
 import random
-import ./bridge { test_hall }
+import ./bridge { level_chain, long_hall, test_hall }
 import ./chain { Chain }
 import ./factory { halls }
 import ./hall { plate }
@@ -9,7 +9,7 @@ fn Game.run(edit self, seconds: F64, input: Input = Input {}) {
   for _ in 0..(seconds * F64(ticks_per_second)).to_int_clamped() { @tick(input) }
 }
 
-fn toward(x: F64, is_clamping: Bool = false) -> Input {
+pub fn toward(x: F64, is_clamping: Bool = false) -> Input {
   Input { target: xy(x, 485.0), is_clamping }
 }
 
@@ -247,4 +247,71 @@ test "a chain that holds wholly below the picture is lost, but not with one robo
   game.tick(Input { is_clamping: true })
   expect game.body.is_holding()
   expect game.outcome == if is_below { :lost(:chain_fell) } else { :playing }
+}
+
+// Bridges the long hall's next gap, and waits until the cart is off the chain.
+pub fn cross_gap(edit game: Game) {
+  (crossings, landing) = (game.cart.crossings(), game.chasm().far_edge.x + 40.0)
+  for _ in 0..15 * ticks_per_second {
+    if game.cart.crossings() == crossings { game.tick(toward(landing)) }
+  }
+
+  expect game.cart.crossings() == crossings + 1
+}
+
+test "the cart crosses each chasm in turn, and the joints bear each crate once" {
+  var game = Game(long_hall), borne = List<(Int, Int)>()
+  for _ in 0..60 * ticks_per_second {
+    game.tick(toward(3190.0))
+    if game.outcome == :won { break }
+    cargo = game.body.cargo else continue
+    crossing = (Int(game.cart.chasm), Int(cargo.weight))
+    if borne.last() != crossing { borne.push(crossing) }
+  }
+
+  expect borne == [(0, 60), (1, 67), (2, 87)]
+  expect game.outcome == :won and game.body.chain.head().x > 3110.0
+}
+
+test "the cart loads at the depot and waits there, while the chain passes it both ways" {
+  var game = Game(long_hall)
+  cross_gap(edit game)
+  expect game.cart.stage is :fetching(_) and game.cart.weight == 60
+  game.run(2.0)
+  expect game.cart.stage is :waiting and game.cart.weight == 67 and game.cart.at.x == 1200.0
+  waiting_at = game.cart.at
+  for x in [1400.0, 1000.0] {
+    game.run(3.0, input: toward(x))
+    expect game.body.chain.head().x.is_near(x, 25.0) and game.cart.at == waiting_at
+  }
+
+  // The chain is over the first chasm again, which is nothing to the cart.
+  expect bridge_of(long_hall, 0, game.body.chain) is :ready(_)
+  game.run(10.0)
+  expect game.cart.at == waiting_at and game.cart.weight == 67 and game.cart_forecast() is none
+}
+
+test "with the next bridge ready, the cart loads first, and the forecast counts its crate" {
+  var game = Game(long_hall)
+  cross_gap(edit game)
+  cross_gap(edit game)
+  game.body = Body(level_chain(long_hall, 2480.0))
+  game.run(1.0)
+  expect game.cart.stage is :fetching(_) and game.cart.weight == 67
+  foretold = game.cart_forecast()
+  var peak = 0
+  while game.cart.stage is not :across(_) {
+    game.tick(Input {})
+    if game.cart.is_aboard() { expect game.cart.weight == 87 }
+    peak = max(peak, game.body.worst_joint().percent())
+  }
+
+  expect foretold == peak
+}
+
+test "the tail waits on the cart's bank, and not on the one before" {
+  var game = Game(long_hall)
+  cross_gap(edit game)
+  while game.danger is none { game.tick(toward(3190.0)) }
+  expect game.danger == :stranding_cart and game.body.chain.robots[19].at.x.is_near(1510.0, 5.0)
 }

@@ -17,20 +17,33 @@ pub data Chasm {
   route: List<Vector> = [],
 }
 
+// Where the cart takes on a crate. It's set back from the chain's way, so it isn't solid.
+pub data Depot { x: F64, crate_weight: u16 }
+
 pub data Hall {
   name: Text,
   width: F64 = screen_width,
   chasms: List<Chasm>,
+  // There's one on each bank between two chasms, so depot n is just past chasm n.
+  depots: List<Depot> = [],
   // Everything that's solid, apart from the banks.
   fixtures: List<Solid>,
+  // What the cart weighs with no crates.
   cart_weight: u16,
   // A power cell that's off the easy way, for a player who wants more of a stretch.
   cell: Vector = Vector {},
   // The hall that teaches arches shows its route without being asked.
   shows_route: Bool = false,
-} where chasms.size >= 1
+} where chasms.size == depots.size + 1
 
 pub fn Hall.last_chasm(self) -> read Chasm { @chasms[@chasms.size - 1] }
+
+pub fn Hall.is_long(self) -> Bool { @chasms.size > 1 }
+
+// What the cart weighs with the crates of the first few depots.
+pub fn Hall.weight_with(self, crates: Size) -> u16 {
+  u16(@cart_weight + @depots[..crates].sum(depot => Int(depot.crate_weight)))
+}
 
 // Each bank is level, from one end to the other.
 pub fn Hall.floor(self, bank: Size) -> F64 {
