@@ -78,7 +78,13 @@ fn warning_of(game: Game, danger: Danger) -> Advice {
 fn bridge_advice(game: Game, forecast: Int) -> Advice {
   if forecast > 100 {
     next = if game.cart.is_aboard() {
-      remedy(game, off: "Clamp now!", on: "Start the hall again, and arch higher.")
+      restart = if game.checkpoint > 0 {
+        "Go back to the checkpoint, and arch higher."
+      } else {
+        "Start the hall again, and arch higher."
+      }
+
+      remedy(game, off: "Clamp now!", on: restart)
     } else {
       remedy(
         game,
@@ -102,7 +108,8 @@ fn reaching_advice(game: Game) -> Advice {
       return plain("The cart is up ahead, at the depot. Lead the chain across to it.")
     }
 
-    return urgent("The cart is stranded. Back up to it, or start the hall again.")
+    restart = if game.checkpoint > 0 { "go back to the checkpoint" } else { "start the hall again" }
+    return urgent("The cart is stranded. Back up to it, or {restart}.")
   }
 
   // It's on both banks and isn't a bridge, so it faces the wrong way.

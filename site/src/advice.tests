@@ -1,7 +1,7 @@
 import ./body { Body }
 import ./bridge { long_hall }
 import ./factory { halls }
-import ./game { Input, cross_gap, play_at_random, toward }
+import ./game { Input, at_first_lamp, cross_gap, play_at_random, toward }
 import ./hall { Hall }
 import ./stroke { Stroke }
 import ./vector { Vector, xy }
@@ -203,4 +203,13 @@ test "a chain that has backed off the cart's bank is sent on to it, and not furt
   cross_gap(edit game)
   for _ in 0..360 { game.tick(toward(600.0)) }
   expect advice_for(game).text == "The cart is up ahead, at the depot. Lead the chain across to it."
+}
+
+test "with a lamp lit, a player whose bridge is failing is sent back to the checkpoint" {
+  var hall = long_hall
+  hall.depots[0].crate_weight = 500
+  var game = at_first_lamp(hall)
+  while not game.cart.is_aboard() { game.tick(toward(1690.0, is_clamping: true)) }
+  expect advice_for(game).text
+    == "This bridge won't bear the cart. Go back to the checkpoint, and arch higher."
 }

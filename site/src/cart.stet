@@ -42,10 +42,14 @@ pub type Cart {
 }
   claim if @stage is :fetching(_) { @chasm >= 1 }
 
-pub fn Cart.new(hall: Hall) -> Cart {
-  claim result.stage is :waiting and result.weight == hall.cart_weight
+// The cart as it waits for a bridge over this chasm, loaded.
+pub fn Cart.new(hall: Hall, chasm: Size = 0) -> Cart {
+  claim result.stage is :waiting and result.chasm == chasm
+  claim result.weight == hall.weight_with(chasm)
 
-  Cart { weight: hall.cart_weight, at: xy(parking_x, hall.floor(0) - half_height) }
+  x = waiting_x(hall, chasm)
+  at = xy(x, hall.floor(chasm) - half_height - dock_rise(hall, x))
+  Cart { weight: hall.weight_with(chasm), chasm, at }
 }
 
 pub fn Cart.crossings(self) -> Size { @chasm + Int(@stage is :across(_)) }

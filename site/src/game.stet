@@ -39,6 +39,9 @@ pub type Game {
   pub readonly danger: Danger? = none,
   pub readonly has_cell: Bool = false,
   pub readonly collapses: Int = 0,
+  // The bank to go back to, which is also how many lamps are lit. The start is 0.
+  pub readonly checkpoint: Size = 0,
+  had_cell_at_checkpoint: Bool = false,
   // The highest percent of its limit that any joint has held.
   pub readonly peak_strain: Int = 0,
   pub readonly ticks: Int = 0,
@@ -53,6 +56,9 @@ pub type Game {
   claim @cart.chasm < @hall.chasms.size
   claim @cart.weight == @hall.cart_weight + crates_weight(@hall, @cart.crates())
   claim if @cart.stage is :across(_) { @cart.crossings() == @hall.chasms.size }
+  // A checkpoint is at a depot where the cart has loaded, and only keeps a cell that was fetched.
+  claim @checkpoint <= @cart.crates()
+  claim if @had_cell_at_checkpoint { @has_cell }
   // A hall is never won without its cart, and a cart that's thrown loses it.
   claim if @outcome == :won { @cart.stage is :across(_) }
   claim if @cart.stage is :thrown(_) { @outcome is :lost(_) }
@@ -81,8 +87,36 @@ pub fn Game.new(hall: Hall) -> Game {
     and result.cart.stage is :waiting
   claim result.still_ticks == 0 and result.hesitated_ticks == 0
   claim result.collapses == 0 and not result.has_cell
+  claim result.checkpoint == 0 and result.cart.chasm == 0
 
   Game { hall, body: Body(hall.arriving_chain()), cart: Cart(hall) }
+}
+
+// The attempt as it's taken up from the latest checkpoint, or a fresh one if there's none.
+pub fn Game.gone_back(self) -> Game {
+  claim identical(result.hall, @hall) and result.outcome == :playing
+  claim result.checkpoint == @checkpoint and result.cart.chasm == @checkpoint
+  claim result.cart.stage is :waiting
+  claim identical(result.body.chain, @hall.arriving_chain(bank: @checkpoint))
+  claim result.has_cell == (@checkpoint > 0 and @had_cell_at_checkpoint)
+  claim result.had_cell_at_checkpoint == result.has_cell
+
+  // It never skips a chasm, forgives a joint, or hands over a crate or a cell that wasn't fetched.
+  claim result.cart.crossings() <= @cart.crossings() and result.cart.crates() <= @cart.crates()
+  claim result.collapses == if @checkpoint > 0 { @collapses } else { 0 }
+  claim if result.has_cell { @has_cell }
+
+  if @checkpoint == 0 { return Game(@hall) }
+  Game {
+    hall: @hall,
+    body: Body(@hall.arriving_chain(bank: @checkpoint)),
+    cart: Cart(@hall, chasm: @checkpoint),
+    has_cell: @had_cell_at_checkpoint,
+    collapses: @collapses,
+    checkpoint: @checkpoint,
+    had_cell_at_checkpoint: @had_cell_at_checkpoint,
+    peak_strain: @peak_strain,
+  }
 }
 
 // The cart's next chasm, or the last if it's across them all.
@@ -143,6 +177,13 @@ spec fn is_out(game: Game) -> Bool {
   game.cart.stage is :across(_)
     and game.body.chain.robots[0].at.x > game.hall.width - 90.0
     and every robot in game.body.chain.robots { robot.at.x > game.hall.last_chasm().far_edge.x }
+}
+
+// The cart has loaded at this bank's depot, and the chain is holding, past the chasm behind it.
+spec fn has_arrived(game: Game, bank: Size) -> Bool {
+  0 < bank <= game.cart.crates()
+    and game.body.is_holding()
+    and every robot in game.body.chain.robots { robot.at.x > game.hall.chasms[bank - 1].far_edge.x }
 }
 
 spec fn is_below_picture(game: Game) -> Bool {
@@ -250,8 +291,24 @@ pub fn Game.tick(edit self, input: Input) {
     @outcome == :lost(:chain_fell) or @cart.stage is :thrown(_)
   }
 
-  // Every joint that gives way is counted, and the cell is only had by reaching it.
-  claim if old @outcome == :playing {
+  // A lamp lights just when the cart and the chain have arrived, and it never goes out. What it
+  // keeps of the cell is settled then.
+  claim if @checkpoint == old @checkpoint {
+    @had_cell_at_checkpoint == old @had_cell_at_checkpoint
+  } else {
+    @checkpoint > old @checkpoint
+      and has_arrived(self, @checkpoint)
+      and @had_cell_at_checkpoint == @has_cell
+  }
+
+  claim if @outcome == :playing and has_arrived(self, @cart.crates()) {
+    @checkpoint == @cart.crates()
+  }
+
+  // Every joint that gives way is counted, even after a loss that there's a checkpoint to go back
+  // from. The cell is only had by reaching it.
+  claim @collapses >= old @collapses
+  claim if old @outcome == :playing or (old @outcome is :lost(_) and old @checkpoint > 0) {
     has_given_way = old @body.broken_joint() is none and @body.broken_joint() is not none
     @collapses == old @collapses + Int(has_given_way)
   }
@@ -262,26 +319,40 @@ pub fn Game.tick(edit self, input: Input) {
 
   was_broken = @body.broken_joint() is not none
   was_playing = @outcome == :playing
+  can_go_on = was_playing or (@outcome != :won and @checkpoint > 0)
   @ticks += 1
   @still_ticks += 1
   if was_playing { @obey(input) }
   if @outcome == :won { @file_out() }
   if @body.is_holding() { @lose_if_below_picture() } else { @fall() }
   @move_cart()
-  if was_playing { @keep_score(was_broken) }
+  if can_go_on and not was_broken and @body.broken_joint() is not none { @collapses += 1 }
+  if was_playing { @keep_score() }
 }
 
-fn Game.keep_score(edit self, was_broken: Bool) {
+fn Game.keep_score(edit self) {
   claim identical(@body, old @body) and identical(@cart, old @cart)
 
   if @body.is_holding() {
     @peak_strain = max(@peak_strain, @body.worst_joint().percent())
   }
 
-  if @body.broken_joint() is not none and not was_broken { @collapses += 1 }
   if @outcome != :playing { return }
   if @body.chain.head().distance_to(@hall.cell) < cell_reach { @has_cell = true }
+  @light_lamp()
   if @has_left() { @outcome = :won }
+}
+
+fn Game.light_lamp(edit self) {
+  bank = @cart.crates()
+  if bank > @checkpoint and @body.is_holding() and @is_past(@hall.chasms[bank - 1]) {
+    @checkpoint = bank
+    @had_cell_at_checkpoint = @has_cell
+  }
+}
+
+fn Game.is_past(self, chasm: Chasm) -> Bool {
+  @body.chain.robots.all(robot => robot.at.x > chasm.far_edge.x)
 }
 
 // What this attempt has earned, which is nothing until it's won.
@@ -427,9 +498,8 @@ fn Game.still_deck(self) -> Deck? {
   if @still_ticks >= settling_ticks and @bridge() is :ready(deck) { deck } else { none }
 }
 
-// The cart is across, the head is at the door, and the tail is clear of the chasm.
+// The cart is across, the head is at the door, and the tail is clear of the last chasm.
 fn Game.has_left(self) -> Bool {
-  chain = @body.chain
-  is_clear = chain.robots.all(robot => robot.at.x > @hall.last_chasm().far_edge.x)
-  @cart.stage is :across(_) and chain.head().x > @door_x() - 20.0 and is_clear
+  is_at_door = @body.chain.head().x > @door_x() - 20.0
+  @cart.stage is :across(_) and is_at_door and @is_past(@hall.last_chasm())
 }

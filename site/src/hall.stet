@@ -84,8 +84,15 @@ pub fn plate(left: F64, right: F64, floor: F64) -> Solid { steel(left, floor, ri
 // The slope of each link in degrees, from the head back. The chain arrives with a hump in its back.
 const arrival_slopes = [0, 0, 0, 0, 0, 0, 0, 0, 0, 0, 0, 25, 45, 20, -20, -45, -25, 0, 0]
 
-pub fn Hall.arriving_chain(self) -> Chain {
-  var places: List<Vector> = [xy(645.0, @floor(0) - radius)]
+// The chain as it lies at the start, or at the checkpoint on a later bank.
+pub fn Hall.arriving_chain(self, bank: Size = 0) -> Chain {
+  claim not result.is_clamping
+  claim if bank > 0 {
+    identical(result.robots[0].at.x, @chasms[bank].near_edge.x - 95.0)
+  }
+
+  head_x = if bank == 0 { 645.0 } else { @chasms[bank].near_edge.x - 95.0 }
+  var places: List<Vector> = [xy(head_x, @floor(bank) - radius)]
   for i, slope in arrival_slopes {
     places.push(places[i] - along(F64(slope).to_radians()) * link_length)
   }
