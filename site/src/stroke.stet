@@ -10,7 +10,12 @@ const spacing = 10.0
 const lead_distance = 34.0
 
 // `pointer` is the end of the line, and `points` are the places that it passed on the way.
-pub type Stroke { pub readonly points: List<Vector> = [], pub readonly pointer: Vector }
+pub type Stroke {
+  pub readonly points: List<Vector> = [],
+  pub readonly pointer: Vector,
+  // Whether the view has scrolled since the hand last moved.
+  is_adrift: Bool = false,
+}
 
 pub fn Stroke.new(pointer: Vector) -> Stroke { Stroke { pointer } }
 
@@ -18,6 +23,18 @@ pub fn Stroke.extend(edit self, pointer: Vector) {
   is_new = @points.last().map(last => last.distance_to(@pointer) >= spacing) else true
   if is_new { @points.push(@pointer) }
   @pointer = pointer
+  @is_adrift = false
+}
+
+// The view has scrolled under a pointer that's still. That draws nothing, and what was drawn stays
+// where it is, right to its end.
+pub fn Stroke.drift(edit self, shift: Vector) {
+  claim @points.size >= old @points.size
+  claim every i, point in old @points { identical(@points[i], point) }
+
+  if not @is_adrift and not @points.is_empty() { @points.push(@pointer) }
+  @pointer = @pointer + shift
+  @is_adrift = true
 }
 
 pub fn Stroke.target(self) -> Vector { @points.first() else @pointer }

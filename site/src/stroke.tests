@@ -67,3 +67,21 @@ test "in any hall, no part of the line is lost while the chain hangs back" {
 
   expect ticks_warned == 50
 }
+
+test "scrolling moves the pointer, and leaves the whole of a drawn line where it was" {
+  line = [xy(660.0, 505.0), xy(800.0, 400.0), xy(1000.0, 505.0)]
+  var stroke = drawn(line)
+  for _ in 0..10 { stroke.drift(xy(20.0, 0.0)) }
+  expect stroke.points == line and stroke.pointer == xy(1200.0, 505.0)
+
+  // The hand draws on from where the pointer has come to.
+  stroke.extend(xy(1250.0, 450.0))
+  stroke.drift(xy(20.0, 0.0))
+  expect stroke.points[3..] == [xy(1200.0, 505.0), xy(1250.0, 450.0)]
+}
+
+test "a pointer that's only pressed leads straight to the place that's now under it" {
+  var stroke = Stroke(xy(1000.0, 505.0))
+  for _ in 0..10 { stroke.drift(xy(-20.0, 0.0)) }
+  expect stroke.target() == xy(800.0, 505.0)
+}
