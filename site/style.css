@@ -28,4 +28,4 @@ main {
   .tool span { display: none }
 }
 
-.stage { position: relative; overflow: hidden; background: #141b24 }
+.stage { position: relative; overflow: clip; background: #141b24 }

@@ -1,6 +1,5 @@
 // What the player's hands are doing: the pointer, the held keys and the clamp switch.
 import ./game { Game, Input }
-import ./hall
 import ./stroke { Stroke }
 import ./vector { Vector, xy }
 
@@ -43,20 +42,29 @@ fn held(code: Str) -> F64 {
   if @held_keys.has(code) { 1.0 } else { 0.0 }
 }
 
-pub fn press(event: PointerEvent) {
+pub fn press(event: PointerEvent, hall_width: F64) {
   if event.button != 0 or @drag is not none { return }
-  @pointer = place_of(event)
-  @drag = Drag { id: event.id, stroke: Stroke(place_of(event)) }
+  @pointer = place_of(event, hall_width)
+  @drag = Drag { id: event.id, stroke: Stroke(place_of(event, hall_width)) }
 }
 
-pub fn point(event: PointerEvent) {
-  @pointer = place_of(event)
-  if edit @drag is some(drag) and drag.id == event.id { drag.stroke.extend(place_of(event)) }
+pub fn point(event: PointerEvent, hall_width: F64) {
+  @pointer = place_of(event, hall_width)
+  if edit @drag is some(drag) and drag.id == event.id {
+    drag.stroke.extend(place_of(event, hall_width))
+  }
 }
 
 // The event gives pixels on the screen, and the hall may be drawn at any size.
-fn place_of(event: PointerEvent) -> Vector {
-  xy(event.x, event.y) * (hall.screen_width / event.width)
+fn place_of(event: PointerEvent, hall_width: F64) -> Vector {
+  xy(event.x, event.y) * (hall_width / event.width)
+}
+
+// The view has moved this far to the right, so there's a new place under the pointer.
+pub fn scroll(distance: F64) {
+  if distance == 0.0 { return }
+  @pointer = @pointer.map(at => at + xy(distance, 0.0))
+  if edit @drag is some(drag) { drag.stroke.drift(xy(distance, 0.0)) }
 }
 
 pub fn lift(event: PointerEvent) {

@@ -1,5 +1,5 @@
-// The seven halls, in the order that they're met. Each one asks for something new.
-import ./hall { Chasm, Hall, concrete, plate, steel }
+// The halls, in the order that they're met. Each one asks for something new.
+import ./hall { Chasm, Depot, Hall, concrete, plate, steel }
 import ./vector { Vector, xy }
 
 pub const halls: List<Hall> = [
@@ -127,7 +127,44 @@ pub const halls: List<Hall> = [
     cart_weight: 320,
     cell: xy(900.0, 286.0),
   },
+  rolling_mill,
 ]
+
+const rolling_mill = Hall {
+  name: "Rolling Mill",
+  width: 3800.0,
+  chasms: [
+    Chasm {
+      brief: "Three chasms, and one cart. It's light for now, so clamp and make a low arch.",
+      near_edge: xy(740.0, 520.0),
+      far_edge: xy(980.0, 520.0),
+      route: arch(xy(710.0, 505.0), xy(1010.0, 505.0), 60.0) + [xy(1070.0, 505.0)],
+    },
+    Chasm {
+      brief: "Lead the chain past the depot to light its lamp. The next chasm needs a tall arch.",
+      near_edge: xy(1780.0, 520.0),
+      far_edge: xy(2090.0, 520.0),
+      route: arch(xy(1750.0, 505.0), xy(2120.0, 505.0), 100.0) + [xy(2180.0, 505.0)],
+    },
+    Chasm {
+      brief: "The last chasm is no wider than the first, but the cart is three times as heavy.",
+      near_edge: xy(2890.0, 520.0),
+      far_edge: xy(3130.0, 520.0),
+      route: arch(xy(2860.0, 505.0), xy(3160.0, 505.0), 80.0) + [xy(3220.0, 505.0)],
+    },
+  ],
+  depots: [Depot { x: 1380.0, crate_weight: 100 }, Depot { x: 2490.0, crate_weight: 100 }],
+  fixtures: [
+    plate(600.0, 740.0, 520.0),
+    plate(980.0, 1120.0, 520.0),
+    plate(1640.0, 1780.0, 520.0),
+    plate(2090.0, 2230.0, 520.0),
+    plate(2750.0, 2890.0, 520.0),
+    plate(3130.0, 3270.0, 520.0),
+  ],
+  cart_weight: 100,
+  cell: xy(1935.0, 320.0),
+}
 
 const arch_pieces = 10
 

@@ -13,12 +13,12 @@ pub fn toward(x: F64, is_clamping: Bool = false) -> Input {
   Input { target: xy(x, 485.0), is_clamping }
 }
 
-// Plays a hall with a cart of any weight, first some way along its route and then at random.
+// Plays a short hall with a cart of any weight, first some way along its route and then at random.
 // `watch` sees the game before and after every tick that leaves the attempt undecided, or decides
 // it.
 pub fn play_at_random(seed: Int, watch: fn(Game, Game)) {
   var rng = random.new(seed)
-  var game = Game(Hall { ..halls[seed % halls.size], cart_weight: u16(40 + rng.below(600)) })
+  var game = Game(Hall { ..halls[seed % 7], cart_weight: u16(40 + rng.below(600)) })
   var stroke = Stroke(game.chasm().route[0])
   for point in game.chasm().route[1..] { stroke.extend(point) }
   for _ in 0..rng.below(2) * rng.below(600) {

@@ -1,5 +1,7 @@
 // Steps and readings that the page tests share. Places are in the hall's own units.
-import test_tabs { BrowserTab, css, open_tab, role, wait }
+import test_tabs { BrowserTab, becomes_true, css, open_tab, role, wait }
+import ./factory { halls }
+import ./hall { Chasm }
 import ./vector { Vector, xy }
 
 pub fn open_game() -> BrowserTab {
@@ -35,3 +37,55 @@ pub fn place_of(tab: BrowserTab, selector: Str) -> Vector {
 pub fn head_of(tab: BrowserTab) -> Vector { place_of(tab, ".robot:has(.skull)") }
 
 pub fn reading(tab: BrowserTab, selector: Str) -> Text { tab.texts(css(selector)).join(" ") }
+
+pub fn wait_for_advice(tab: BrowserTab, words: Str) {
+  expect becomes_true(12s, () => reading(tab, ".advice").starts_with(words))
+}
+
+// Where the view's left and right sides are in a hall of this width.
+pub fn view_of(tab: BrowserTab, hall_width: F64) -> (F64, F64) {
+  (stage, hall) = (tab.bounding_box(css(".stage")), tab.bounding_box(role(:img, "The hall")))
+  left = (stage.x - hall.x) * hall_width / hall.width
+  (left, left + stage.width * hall_width / hall.width)
+}
+
+// Presses at the head, and draws a line in one quick sweep.
+pub fn draw(tab: BrowserTab, line: [Vector]) {
+  head = head_of(tab)
+  point_at(tab, head.x, head.y)
+  tab.pointer_down()
+  for point in line { point_at(tab, point.x, point.y) }
+}
+
+// Leads the head along a floor, moving the pointer to keep it on one place as the view scrolls.
+pub fn walk_to(tab: BrowserTab, x: F64, y: F64) {
+  draw(tab, [])
+  for _ in 0..150 {
+    gap = x - head_of(tab).x
+    if gap.abs() < 12.0 { break }
+    point_at(tab, x - gap + gap.clamp(-100.0, 100.0), y)
+    wait(100ms)
+  }
+
+  tab.pointer_up()
+  expect head_of(tab).x.is_near(x, 25.0)
+}
+
+// Bridges one of the Rolling Mill's chasms with the clamps on, and leaves them on.
+pub fn arch_by(tab: BrowserTab, chasm: Int, rise: F64) {
+  Chasm { near_edge, far_edge, .. } = halls[7].chasms[chasm]
+  if tab.attribute("Clamp", "aria-pressed") == "false" { tab.key_down("space") }
+  (takeoff, landing) = (near_edge + xy(-30.0, -15.0), far_edge + xy(30.0, -15.0))
+  parabola = List.filled_by(21, i => {
+    share = F64(i) / 20.0
+    takeoff.mix(landing, share) - xy(0.0, 4.0 * rise * share * (1.0 - share))
+  })
+
+  draw(tab, parabola + [landing + xy(60.0, 0.0)])
+  wait(4s)
+  tab.pointer_up()
+}
+
+pub fn forecast_of(tab: BrowserTab) -> F64 {
+  reading(tab, ".forecast dd").cut('%').0.to_float() else panic("there's no forecast")
+}

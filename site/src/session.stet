@@ -1,9 +1,11 @@
 // The game that's being played, the loop that keeps it going, and what the player has achieved.
 import storage
+import ./camera { Camera }
 import ./controls
 import ./cues { cues_since, levels }
 import ./factory { halls }
 import ./game { Game, ticks_per_second }
+import ./hall { screen_width }
 import ./progress { Progress }
 import ./sound
 
@@ -11,6 +13,10 @@ const tick_ms: F64 = 1000.0 / F64(ticks_per_second)
 
 // A hidden tab gets no frames, so a longer gap than this isn't made up.
 const longest_frame_ms = 100.0
+
+// A phone that's held upright shows this share of a screen's width, as in stage.css.
+const upright_phone = "(orientation: portrait) and (width < 700px)"
+const phone_share = 0.42
 
 live saved = storage.slot("progress", Progress {})
 pub live progress = @saved.value
@@ -20,6 +26,9 @@ pub var game = Game(halls[@hall_index])
 pub var shows_route = halls[@hall_index].shows_route
 pub var is_paused = false
 
+// Only a long hall has one.
+pub var camera = camera_for(@game)
+
 // The picture is drawn from the index, and the chain moves in the game's hall.
 tested claim @game.hall == halls[@hall_index]
 
@@ -27,10 +36,26 @@ fn first_uncrossed_hall() -> Int {
   halls.find_where(hall => not @progress.marks(hall.name).is_crossed) else 0
 }
 
+fn view_width() -> F64 {
+  if Window.matches_media(upright_phone) { screen_width * phone_share } else { screen_width }
+}
+
+fn camera_for(game: Game) -> Camera? {
+  if game.hall.is_long() { Camera(game, view_width()) } else { none }
+}
+
+task fit_camera_to_window {
+  loop {
+    await Window.wait_for(["resize"])
+    if @camera?.width != view_width() { @camera = camera_for(@game) }
+  }
+}
+
 pub fn enter(index: Int) {
   if index != @hall_index { @shows_route = halls[index].shows_route }
   @hall_index = index
   @game = Game(halls[index])
+  @camera = camera_for(@game)
   controls.start_afresh()
 }
 
@@ -65,6 +90,12 @@ fn tick() {
   input = controls.next_input(@game)
   before = levels(@game)
   @game.tick(input)
+  if edit @camera is some(camera) {
+    was_at = camera.left
+    camera.follow(@game)
+    controls.scroll(camera.left - was_at)
+  }
+
   for cue in cues_since(before, @game) { sound.play(cue) }
   if was_playing and @game.outcome == :won { save_marks() }
 }

@@ -7,16 +7,18 @@ import ../hall { Chasm, Hall, height }
 const daylight_hues = [190, 42, 22, 150, 215, 265, 6]
 
 const bay_width = 320
-const bays = 5
+const bays_per_screen = 5
 
 pub view Backdrop(hall: Hall, seed: Int) {
+  live bays = hall.width.to_int_clamped().ceil_div(bay_width)
+
   <g class="backdrop" style.--hue={daylight_hues[seed % daylight_hues.size]}>
     <Paints/>
     <rect width={hall.width} height={height} fill="url(#wall)"/>
     <rect width={hall.width} height={height} fill="url(#bricks)"/>
-    for bay in 0..bays {
+    for bay in 0..@bays {
       <g transform="translate({bay * bay_width + bay_width / 2} 0)">
-        <Bay seed={seed * bays + bay}/>
+        <Bay seed={seed * bays_per_screen + bay}/>
       </g>
     }
     <path class="truss" d={truss(hall.width)}/>
@@ -70,7 +72,7 @@ view Bay(seed: Int) {
   <path d="M -70 250 h 140 l 210 330 h -270 z" fill="url(#shaft)"/>
   <path class="pier" d="M 142 0 h 36 v {height} h -36 z M 134 262 h 52 v 14 h -52 z"/>
   <g class="wreck" transform="translate({pick(seed, 1, 80) - 40} 0)">
-    match (seed + seed / bays) % 4 {
+    match (seed + seed / bays_per_screen) % 4 {
       0 => <Boiler/>
       1 => <Gears/>
       2 => <Pipes/>
@@ -103,7 +105,8 @@ fn ivy(seed: Int) -> Text {
 }
 
 fn truss(width: F64) -> Text {
-  "M 0 6 H {width} M 0 56 H {width} M 0 56" + " l 40 -50 l 40 50".repeat(20)
+  "M 0 6 H {width} M 0 56 H {width} M 0 56"
+    + " l 40 -50 l 40 50".repeat(width.to_int_clamped().ceil_div(80))
 }
 
 view Boiler() {

@@ -9,7 +9,8 @@ svg { display: block; width: 100%; max-width: none }
   will-change: transform;
 }
 
-.world { position: relative }
+.world, .long-world { position: relative }
+.long-world { will-change: translate }
 
 @media (orientation: portrait) and (width < 700px) {
   /* A share of the hall's width is in view, and the focus is in the middle of that. */

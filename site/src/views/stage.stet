@@ -11,11 +11,23 @@ import ./props { Cell, Door }
 import ./robots { Lights, Robots }
 import ./wagon { Wagon }
 
-// A narrow screen shows only part of the hall, and pans by --focus to keep the head in view.
+// A long hall is drawn whole, and slides behind the stage. A narrow screen shows only part of a
+// short hall too, and pans by --focus to keep the head in view.
 pub view Stage() {
-  live focus = (focus_of(session.game) / session.game.hall.width).round_to(2)
+  live width = session.game.hall.width
+  live focus = (focus_of(session.game) / @width).round_to(2)
 
-  <div class="world" style.--focus={@focus}><Layers/></div>
+  if session.camera is some(camera) {
+    <div
+      class="long-world"
+      style.width="{100.0 * @width / camera.width}%"
+      style.translate="{-100.0 * camera.left / @width}%"
+    >
+      <Layers/>
+    </div>
+  } else {
+    <div class="world" style.--focus={@focus}><Layers/></div>
+  }
 }
 
 // Until the cart is across, the chasm matters as much as the head. After that, the way ahead does.
@@ -37,8 +49,8 @@ view Layers() {
     viewBox="0 0 {@hall.width} {height}"
     role="img"
     aria-label="The hall"
-    on.pointerdown={controls.press(event)}
-    on.pointermove={controls.point(event)}
+    on.pointerdown={controls.press(event, @hall.width)}
+    on.pointermove={controls.point(event, @hall.width)}
     on.pointerup={controls.lift(event)}
     on.pointercancel={controls.lift(event)}
   >

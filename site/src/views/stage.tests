@@ -1,5 +1,8 @@
-import test_tabs { css, wait }
-import ../helpers { open_game, place_of }
+import test_tabs { css, role, wait }
+import ../helpers {
+  arch_by, draw, forecast_of, head_of, open_game, open_hall, place_of, point_at, reading, view_of,
+  wait_for_advice, walk_to,
+}
 import ../terrain { Solid }
 import ../vector { xy }
 
@@ -32,4 +35,76 @@ test "a clamp is drawn on the nearest point of the steel" {
   wait(300ms)
   expect place_of(tab, ".clamp:nth-of-type(1)") == xy(645.0, 520.0)
   expect place_of(tab, ".clamp:nth-of-type(2)") == xy(620.0, 520.0)
+}
+
+const mill_width = 3800.0
+
+test "the view is still while the cart crosses, and then the page turns to the next chasm" {
+  set_time_limit(2m)
+  tab = open_hall("Rolling Mill")
+  tab.press("h")
+  (left, right) = view_of(tab, mill_width)
+  expect left == 0.0 and right.is_near(1600.0, 0.1) and reading(tab, ".chasm") == "Chasm 1 of 3"
+  arch_by(tab, 0, 30.0)
+  expect forecast_of(tab).is_near(48.0, 3.0)
+  while reading(tab, ".chasm") == "Chasm 1 of 3" {
+    expect view_of(tab, mill_width).0 == 0.0
+    wait(200ms)
+  }
+
+  expect reading(tab, ".chasm") == "Chasm 2 of 3" and reading(tab, ".cart text") == "100 kg"
+  wait(3s)
+  expect place_of(tab, ".cart").x == 1380.0 and reading(tab, ".cart text") == "200 kg"
+  expect tab.count(css(".door.open")) == 0 and reading(tab, ".advice") == halls[7].chasms[1].brief
+  expect tab.attribute(css(".route"), "points")?.starts_with("1750.0,505.0 ") == true
+}
+
+test "a line stays where it was drawn as the view scrolls, and a still pointer moves with the view" {
+  set_time_limit(2m)
+  tab = open_hall("Rolling Mill")
+  arch_by(tab, 0, 30.0)
+  wait_for_advice(tab, "Lead the chain past")
+  (left, _) = view_of(tab, mill_width)
+  draw(tab, [1120.0, 1160.0, 1400.0, 1450.0, 1500.0].map(x => xy(x, 505.0)))
+  wait(1s)
+  scrolled = view_of(tab, mill_width).0 - left
+  expect scrolled > 100.0 and place_of(tab, ".target").x.is_near(1500.0 + scrolled, 1.0)
+  leash = (tab.attribute(css(".leash"), "points") else "").words().list()
+  drawn_xs = leash[1..leash.size - 1].filter_map(point => point.cut(',').0.to_float())
+  expect drawn_xs.map(x => (x / 5.0).round() * 5.0) == [1400.0, 1450.0, 1500.0]
+}
+
+test "the arrow keys scroll the view both ways" {
+  set_time_limit(2m)
+  tab = open_hall("Rolling Mill")
+  arch_by(tab, 0, 30.0)
+  wait_for_advice(tab, "Lead the chain past")
+  for (arrow, way) in [("right", 1.0), ("left", -1.0)] {
+    (was_at, _) = view_of(tab, mill_width)
+    tab.key_down(arrow)
+    wait(3s)
+    tab.key_up(arrow)
+    (left, right) = view_of(tab, mill_width)
+    expect (left - was_at) * way > 100.0 and left < head_of(tab).x < right
+  }
+}
+
+test "on a phone, a still finger keeps the chain walking, with its head in view" {
+  set_time_limit(2m)
+  tab = open_hall("Rolling Mill")
+  tab.resize(390, 800)
+  wait(200ms)
+  (left, right) = view_of(tab, mill_width)
+  expect left < 740.0 and 980.0 < right and (right - left).is_near(672.0, 0.1)
+  arch_by(tab, 0, 30.0)
+  wait_for_advice(tab, "Lead the chain past")
+  tab.finger_down(role(:img, "The hall"), view_of(tab, mill_width).1 - 30.0, 505.0)
+  for _ in 0..10 {
+    was_at = head_of(tab).x
+    wait(300ms)
+    view = view_of(tab, mill_width)
+    expect head_of(tab).x > was_at + 20.0 and view.0 < head_of(tab).x < view.1
+  }
+
+  expect head_of(tab).x > 1500.0
 }

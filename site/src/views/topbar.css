@@ -11,6 +11,8 @@ hgroup { display: grid; gap: 0 }
 h1 { margin: 0; font-size: 1.2rem; line-height: 1.2; letter-spacing: 0.06em; text-transform: uppercase; color: #ffb238 }
 p { margin: 0; font-size: 0.9rem; color: #b4c0cd }
 
+.chasm { color: #ffd27a; white-space: nowrap }
+
 nav, .tools { display: flex; gap: 6px }
 
 nav button {
@@ -35,8 +37,10 @@ nav button[aria-current] { border-color: #ffb238; color: #ffb238 }
 @media (width < 700px) and (orientation: portrait) {
   header { gap: 8px 0 }
   h1 { font-size: 0.85rem; letter-spacing: 0 }
-  nav { order: 1; flex-basis: 100% }
-  nav button { flex: 1 }
+  hgroup { flex: 1 }
+  p { font-size: 0.8rem }
+  nav { order: 1; flex-basis: 100%; gap: 3px }
+  nav button { flex: 1; width: 0 }
   .tools { gap: 0 }
 }
 

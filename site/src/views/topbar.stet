@@ -3,10 +3,18 @@ import ../factory { halls }
 import ../session
 
 pub view TopBar(children: view()) {
+  live current = halls[session.hall_index]
+
   <header>
     <hgroup>
       <h1>"The Bridge That Crawls"</h1>
-      <p>"Hall {session.hall_index + 1} · {halls[session.hall_index].name}"</p>
+      <p>
+        "Hall {session.hall_index + 1} · {@current.name}"
+        if @current.is_long() {
+          " · "
+          <span class="chasm">"Chasm {session.game.cart.chasm + 1} of {@current.chasms.size}"</span>
+        }
+      </p>
     </hgroup>
     <nav aria-label="Halls">
       for index, hall in halls key index {

@@ -1,6 +1,8 @@
 import json
-import test_tabs { BrowserTab, becomes_true, css, wait }
-import ../helpers { head_of, lead, open_game, open_hall, place_of, point_at, reading }
+import test_tabs { BrowserTab, css, wait }
+import ../helpers {
+  head_of, lead, open_game, open_hall, place_of, point_at, reading, wait_for_advice,
+}
 import ../progress { Marks, Progress }
 
 with test_tabs
@@ -8,10 +10,6 @@ with test_tabs
 fn bridge_the_first_hall(tab: BrowserTab) {
   lead(tab, 1000.0, 505.0, 2s)
   expect reading(tab, ".advice") == "That's a bridge! Hold still for the cart."
-}
-
-fn wait_for_advice(tab: BrowserTab, words: Str) {
-  expect becomes_true(12s, () => reading(tab, ".advice").starts_with(words))
 }
 
 test "a crossing earns marks, which are saved, and leads to the next hall" {
@@ -26,7 +24,7 @@ test "a crossing earns marks, which are saved, and leads to the next hall" {
   expect tab.texts(css(".verdict .earned")) == ["Cart delivered", "No joint gave way"]
 
   // The worst was five robots held straight out, which is 3950 of 5200.
-  summary = "The joints held up to 76% of their limit. You have 2 of 21 marks."
+  summary = "The joints held up to 76% of their limit. You have 2 of 24 marks."
   expect reading(tab, ".verdict p") == summary
 
   tab.press("enter")
@@ -111,7 +109,7 @@ test "saved progress that can't be read is no obstacle" {
     and reading(tab, ".cart text") == "320 kg"
 }
 
-test "crossing the last hall, with all the others behind it, ends the journey" {
+test "the Furnace leads on to the long halls" {
   set_time_limit(3m)
   tab = open_game()
   var progress = Progress {}
@@ -126,12 +124,12 @@ test "crossing the last hall, with all the others behind it, ends the journey" {
   tab.pointer_up()
   wait_for_advice(tab, "The cart is across.")
   lead(tab, 1580.0, 525.0, 5s)
-  expect reading(tab, ".verdict h2") == "Out of the factory!"
-  expect reading(tab, ".verdict p").ends_with("You have 8 of 21 marks.")
+  expect reading(tab, ".verdict h2") == "The Furnace crossed"
+  expect reading(tab, ".verdict p").ends_with("You have 8 of 24 marks.")
 
   // Space is still down from the crossing, and letting it go mustn't press the card's button.
   tab.key_repeat("space")
   tab.key_up("space")
-  tab.click("Back to the first hall")
-  expect reading(tab, "hgroup p") == "Hall 1 · Loading Bay"
+  tab.click("Next hall")
+  expect reading(tab, "hgroup p") == "Hall 8 · Rolling Mill · Chasm 1 of 3"
 }
