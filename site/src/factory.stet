@@ -138,19 +138,19 @@ const rolling_mill = Hall {
       brief: "Three chasms, and one cart. It's light for now, so clamp and make a low arch.",
       near_edge: xy(740.0, 520.0),
       far_edge: xy(980.0, 520.0),
-      route: arch(xy(710.0, 505.0), xy(1010.0, 505.0), 60.0) + [xy(1070.0, 505.0)],
+      route: leap(xy(710.0, 505.0), xy(1010.0, 505.0), 60.0),
     },
     Chasm {
-      brief: "Lead the chain past the depot to light its lamp. The next chasm needs a tall arch.",
+      brief: "A lit depot is a checkpoint. The second chasm is wider, and needs a tall arch.",
       near_edge: xy(1780.0, 520.0),
       far_edge: xy(2090.0, 520.0),
-      route: arch(xy(1750.0, 505.0), xy(2120.0, 505.0), 100.0) + [xy(2180.0, 505.0)],
+      route: leap(xy(1750.0, 505.0), xy(2120.0, 505.0), 100.0),
     },
     Chasm {
       brief: "The last chasm is no wider than the first, but the cart is three times as heavy.",
       near_edge: xy(2890.0, 520.0),
       far_edge: xy(3130.0, 520.0),
-      route: arch(xy(2860.0, 505.0), xy(3160.0, 505.0), 80.0) + [xy(3220.0, 505.0)],
+      route: leap(xy(2860.0, 505.0), xy(3160.0, 505.0), 80.0),
     },
   ],
   depots: [Depot { x: 1380.0, crate_weight: 100 }, Depot { x: 2490.0, crate_weight: 100 }],
@@ -175,3 +175,11 @@ pub fn arch(from: Vector, to: Vector, rise: F64) -> List<Vector> {
     from.mix(to, share) - xy(0.0, 4.0 * rise * share * (1.0 - share))
   })
 }
+
+// An arch, with some floor before it and after it. A head that's only just starting skips the first
+// points of a line, and those mustn't be the arch's.
+fn leap(from: Vector, to: Vector, rise: F64) -> List<Vector> {
+  run_up(from) + arch(from, to, rise) + [to + xy(60.0, 0.0)]
+}
+
+fn run_up(takeoff: Vector) -> List<Vector> { [takeoff - xy(24.0, 0.0), takeoff - xy(12.0, 0.0)] }

@@ -13,6 +13,11 @@ pub fn toward(x: F64, is_clamping: Bool = false) -> Input {
   Input { target: xy(x, 485.0), is_clamping }
 }
 
+// An attempt that has gone back to the checkpoint on this bank.
+pub fn at_checkpoint(hall: Hall, bank: Size) -> Game {
+  Game { ..Game(hall), cart: Cart(hall, chasm: bank), checkpoint: bank }.gone_back()
+}
+
 // Plays a short hall with a cart of any weight, first some way along its route and then at random.
 // `watch` sees the game before and after every tick that leaves the attempt undecided, or decides
 // it.

@@ -60,11 +60,11 @@ pub fn draw(tab: BrowserTab, line: [Vector]) {
 // Leads the head along a floor, moving the pointer to keep it on one place as the view scrolls.
 pub fn walk_to(tab: BrowserTab, x: F64, y: F64) {
   draw(tab, [])
-  for _ in 0..150 {
+  for _ in 0..60 {
     gap = x - head_of(tab).x
     if gap.abs() < 12.0 { break }
-    point_at(tab, x - gap + gap.clamp(-100.0, 100.0), y)
-    wait(100ms)
+    point_at(tab, x - gap + gap.clamp(-150.0, 150.0), y)
+    wait(if gap.abs() > 150.0 { 500ms } else { 100ms })
   }
 
   tab.pointer_up()

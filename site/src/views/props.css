@@ -18,3 +18,13 @@
 .arrow { fill: none; stroke: currentColor; stroke-width: 5; stroke-linecap: round; stroke-linejoin: round; opacity: 0.25 }
 .open .arrow { opacity: 1 }
 text { font: 800 16px system-ui, sans-serif; fill: currentColor; text-anchor: middle }
+
+.depot { color: #8793a3 }
+.depot.lit { color: #ffd27a }
+.shed { fill: #0d1118d9; stroke: #2f333c; stroke-width: 6 }
+.dock { fill: #262930; stroke: #4b4e57; stroke-width: 2 }
+.sling { stroke: #66717f; stroke-width: 2 }
+.bulb { fill: #2a303a; stroke: #66717f; stroke-width: 2 }
+.lit .bulb { fill: #ffe9a8; stroke: #ffb238 }
+.lamp-glow { fill: #ffd27a; opacity: 0; transition: opacity 0.4s }
+.lit .lamp-glow { opacity: 0.3 }

@@ -7,9 +7,9 @@ import ../session
 import ./backdrop { Backdrop, Embers }
 import ./ground { Ground }
 import ./guides { Invitation, Leash, Route, Sparks, Warning }
-import ./props { Cell, Door }
+import ./props { Cell, Dock, Door }
 import ./robots { Lights, Robots }
-import ./wagon { Wagon }
+import ./wagon { CartMarker, Wagon }
 
 // A long hall is drawn whole, and slides behind the stage. A narrow screen shows only part of a
 // short hall too, and pans by --focus to keep the head in view.
@@ -25,6 +25,9 @@ pub view Stage() {
     >
       <Layers/>
     </div>
+    if session.game.outcome != :won and camera.side_of(session.game.cart.at.x) is some(side) {
+      <CartMarker cart={session.game.cart} side={side}/>
+    }
   } else {
     <div class="world" style.--focus={@focus}><Layers/></div>
   }
@@ -39,6 +42,10 @@ fn focus_of(game: Game) -> F64 {
 
 view Layers() {
   live hall = halls[session.hall_index]
+  live cart = session.game.cart
+
+  // On a depot's bank, the chain passes in front of the cart.
+  live is_set_back = @cart.chasm > 0 and @cart.stage is :waiting | :fetching(_)
 
   <svg viewBox="0 0 {@hall.width} {height}" aria-hidden="true">
     <Backdrop hall={@hall} seed={session.hall_index}/>
@@ -56,11 +63,20 @@ view Layers() {
   >
     <defs><Lights/></defs>
     for i, chasm in @hall.chasms key i { <Embers chasm={chasm}/> }
-    <Door hall={@hall} is_open={session.game.cart.stage is :across(_)}/>
+    <Door hall={@hall} is_open={@cart.stage is :across(_)}/>
+    for i, depot in @hall.depots key i {
+      <Dock
+        depot={depot}
+        floor={@hall.floor(i + 1)}
+        has_crate={@cart.crates() <= i}
+        is_lit={session.game.checkpoint > i}
+      />
+    }
     if not session.game.has_cell { <Cell at={session.game.hall.cell}/> }
-    if session.shows_route { <Route chasm={@hall.chasms[session.game.cart.chasm]}/> }
+    if session.shows_route { <Route chasm={@hall.chasms[@cart.chasm]}/> }
+    if @is_set_back { <Wagon cart={@cart} starts_empty={true}/> }
     <Robots game={session.game} gaze={controls.pointer}/>
-    <Wagon cart={session.game.cart}/>
+    if not @is_set_back { <Wagon cart={@cart} starts_empty={@hall.is_long()}/> }
     <Guides game={session.game}/>
   </svg>
 }

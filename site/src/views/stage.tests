@@ -53,17 +53,20 @@ test "the view is still while the cart crosses, and then the page turns to the n
   }
 
   expect reading(tab, ".chasm") == "Chasm 2 of 3" and reading(tab, ".cart text") == "100 kg"
+  expect tab.count(css(".cart .crate")) == 0 and tab.count(css(".depot .crate")) == 2
   wait(3s)
   expect place_of(tab, ".cart").x == 1380.0 and reading(tab, ".cart text") == "200 kg"
+  expect tab.count(css(".cart .crate")) == 1 and tab.count(css(".depot .crate")) == 1
+  expect tab.count(css(".cart ~ .chain")) == 1 and tab.count(css(".depot.lit")) == 0
   expect tab.count(css(".door.open")) == 0 and reading(tab, ".advice") == halls[7].chasms[1].brief
-  expect tab.attribute(css(".route"), "points")?.starts_with("1750.0,505.0 ") == true
+  expect tab.attribute(css(".route"), "points")?.starts_with("1726.0,505.0 ") == true
 }
 
 test "a line stays where it was drawn as the view scrolls, and a still pointer moves with the view" {
   set_time_limit(2m)
   tab = open_hall("Rolling Mill")
   arch_by(tab, 0, 30.0)
-  wait_for_advice(tab, "Lead the chain past")
+  wait_for_advice(tab, "A lit depot")
   (left, _) = view_of(tab, mill_width)
   draw(tab, [1120.0, 1160.0, 1400.0, 1450.0, 1500.0].map(x => xy(x, 505.0)))
   wait(1s)
@@ -78,7 +81,7 @@ test "the arrow keys scroll the view both ways" {
   set_time_limit(2m)
   tab = open_hall("Rolling Mill")
   arch_by(tab, 0, 30.0)
-  wait_for_advice(tab, "Lead the chain past")
+  wait_for_advice(tab, "A lit depot")
   for (arrow, way) in [("right", 1.0), ("left", -1.0)] {
     (was_at, _) = view_of(tab, mill_width)
     tab.key_down(arrow)
@@ -97,7 +100,7 @@ test "on a phone, a still finger keeps the chain walking, with its head in view"
   (left, right) = view_of(tab, mill_width)
   expect left < 740.0 and 980.0 < right and (right - left).is_near(672.0, 0.1)
   arch_by(tab, 0, 30.0)
-  wait_for_advice(tab, "Lead the chain past")
+  wait_for_advice(tab, "A lit depot")
   tab.finger_down(role(:img, "The hall"), view_of(tab, mill_width).1 - 30.0, 505.0)
   for _ in 0..10 {
     was_at = head_of(tab).x
@@ -107,4 +110,40 @@ test "on a phone, a still finger keeps the chain walking, with its head in view"
   }
 
   expect head_of(tab).x > 1500.0
+}
+
+test "while the cart is out of view, a marker at that side gives its weight" {
+  set_time_limit(2m)
+  tab = open_hall("Rolling Mill")
+  expect tab.count(css(".marker")) == 0
+  tab.resize(390, 800)
+  wait(200ms)
+  expect reading(tab, ".marker.left text") == "100 kg" and tab.bounding_box(css(".marker")).x < 20.0
+  arch_by(tab, 0, 30.0)
+  wait_for_advice(tab, "A lit depot")
+  expect tab.count(css(".marker")) == 0
+  walk_to(tab, 740.0, 505.0)
+  expect reading(tab, ".marker.right text") == "200 kg" and tab.count(css(".marker .crate")) == 1
+  marker = tab.bounding_box(css(".marker"))
+  expect 370.0 < marker.x + marker.width <= 390.0
+}
+
+test "the cart stays at its depot when the chain goes back, and the tail waits on its bank" {
+  set_time_limit(3m)
+  tab = open_hall("Rolling Mill")
+  arch_by(tab, 0, 30.0)
+  wait_for_advice(tab, "A lit depot")
+  walk_to(tab, 1685.0, 505.0)
+  walk_to(tab, 1100.0, 505.0)
+  expect place_of(tab, ".robot:has(+ .joint)").x < 740.0
+  wait(10s)
+  expect place_of(tab, ".cart").x == 1380.0 and reading(tab, ".cart text") == "200 kg"
+  expect reading(tab, ".forecast dd") == "–"
+
+  walk_to(tab, 1685.0, 505.0)
+  draw(tab, halls[7].chasms[1].route + [xy(2500.0, 505.0)])
+  wait_for_advice(tab, "The tail won't leave without the cart.")
+
+  // The tail is at the foot of the arch.
+  expect place_of(tab, ".robot:has(+ .joint)").distance_to(xy(1730.0, 503.0)) < 10.0
 }
