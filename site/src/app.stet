@@ -14,7 +14,7 @@ import ./views/verdict { Verdict }
 type Action = restart | route | sound | help
 
 const commands: List<Command<Action>> = [
-  Command { id: Action.restart, label: "Start the hall again", keys: "r" },
+  Command { id: Action.restart, label: "Go back to the checkpoint, or the start", keys: "r" },
   Command { id: Action.route, label: "Show a way across", keys: "h" },
   Command { id: Action.sound, label: "Turn the sound on or off", keys: "m" },
   Command { id: Action.help, label: "How to play", keys: "?" },
@@ -24,7 +24,7 @@ var listener = shortcuts.Listener()
 
 fn run(action: Action) {
   match action {
-    :restart => session.restart()
+    :restart => session.go_back()
     :route => session.toggle_route()
     :sound => sound.toggle()
     :help => session.pause()

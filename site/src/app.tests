@@ -248,3 +248,12 @@ test "random presses don't break the page" {
   tab.run_random_steps(30)
   expect tab.count(css(".robot")) == 20
 }
+
+test "the help explains depots and checkpoints, and can be closed on a phone" {
+  tab = open_game()
+  tab.resize(375, 667)
+  tab.click("How to play")
+  expect tab.texts(css("dialog li strong"))[4..] == ["Depots.", "Checkpoints."]
+  tab.click("Back to the factory")
+  expect tab.count(css("dialog")) == 0
+}

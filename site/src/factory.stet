@@ -178,7 +178,7 @@ pub fn arch(from: Vector, to: Vector, rise: F64) -> List<Vector> {
 
 // An arch, with some floor before it and after it. A head that's only just starting skips the first
 // points of a line, and those mustn't be the arch's.
-fn leap(from: Vector, to: Vector, rise: F64) -> List<Vector> {
+pub fn leap(from: Vector, to: Vector, rise: F64) -> List<Vector> {
   run_up(from) + arch(from, to, rise) + [to + xy(60.0, 0.0)]
 }
 

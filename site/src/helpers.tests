@@ -1,6 +1,6 @@
 // Steps and readings that the page tests share. Places are in the hall's own units.
 import test_tabs { BrowserTab, becomes_true, css, open_tab, role, wait }
-import ./factory { halls }
+import ./factory { halls, leap }
 import ./hall { Chasm }
 import ./vector { Vector, xy }
 
@@ -75,15 +75,15 @@ pub fn walk_to(tab: BrowserTab, x: F64, y: F64) {
 pub fn arch_by(tab: BrowserTab, chasm: Int, rise: F64) {
   Chasm { near_edge, far_edge, .. } = halls[7].chasms[chasm]
   if tab.attribute("Clamp", "aria-pressed") == "false" { tab.key_down("space") }
-  (takeoff, landing) = (near_edge + xy(-30.0, -15.0), far_edge + xy(30.0, -15.0))
-  parabola = List.filled_by(21, i => {
-    share = F64(i) / 20.0
-    takeoff.mix(landing, share) - xy(0.0, 4.0 * rise * share * (1.0 - share))
-  })
-
-  draw(tab, parabola + [landing + xy(60.0, 0.0)])
+  draw(tab, leap(near_edge + xy(-30.0, -15.0), far_edge + xy(30.0, -15.0), rise))
   wait(4s)
   tab.pointer_up()
+}
+
+// Waits long enough for the cart to cross a bridge and to load, which is quicker than watching it.
+pub fn wait_for_crate(tab: BrowserTab) {
+  wait(9s)
+  expect reading(tab, ".forecast dd") == "–" and tab.count(css(".verdict")) == 0
 }
 
 pub fn forecast_of(tab: BrowserTab) -> F64 {

@@ -54,12 +54,17 @@ task fit_camera_to_window {
 pub fn enter(index: Int) {
   if index != @hall_index { @shows_route = halls[index].shows_route }
   @hall_index = index
-  @game = Game(halls[index])
+  take_up(Game(halls[index]))
+}
+
+pub fn start_over() { enter(@hall_index) }
+pub fn go_back() { take_up(@game.gone_back()) }
+
+fn take_up(take attempt: Game) {
+  @game = attempt
   @camera = camera_for(@game)
   controls.start_afresh()
 }
-
-pub fn restart() { enter(@hall_index) }
 
 pub fn toggle_route() { @shows_route = not @shows_route }
 

@@ -22,6 +22,14 @@ pub view Help(on.close, children: view()) {
         <strong>"Hold still."</strong>
         " The cart sets out once there's a bridge and it has stopped moving. The joints bear its weight too."
       </li>
+      <li>
+        <strong>"Depots."</strong>
+        " From hall 8 on there are several chasms. Between them the cart stops at a depot for a crate, which makes it heavier."
+      </li>
+      <li>
+        <strong>"Checkpoints."</strong>
+        " A depot's lamp lights once the cart has loaded and the whole chain is across. Restart then goes back to there. A joint that gave way still counts, and a cell that was fetched since goes back."
+      </li>
     </ul>
     <p>
       "Each hall has three marks: deliver the cart, let no joint give way, and fetch the green cell."

@@ -1,7 +1,7 @@
 import test_tabs { css, role, wait }
 import ../helpers {
   arch_by, draw, forecast_of, head_of, open_game, open_hall, place_of, point_at, reading, view_of,
-  wait_for_advice, walk_to,
+  wait_for_crate, walk_to,
 }
 import ../terrain { Solid }
 import ../vector { xy }
@@ -66,7 +66,7 @@ test "a line stays where it was drawn as the view scrolls, and a still pointer m
   set_time_limit(2m)
   tab = open_hall("Rolling Mill")
   arch_by(tab, 0, 30.0)
-  wait_for_advice(tab, "A lit depot")
+  wait_for_crate(tab)
   (left, _) = view_of(tab, mill_width)
   draw(tab, [1120.0, 1160.0, 1400.0, 1450.0, 1500.0].map(x => xy(x, 505.0)))
   wait(1s)
@@ -81,7 +81,7 @@ test "the arrow keys scroll the view both ways" {
   set_time_limit(2m)
   tab = open_hall("Rolling Mill")
   arch_by(tab, 0, 30.0)
-  wait_for_advice(tab, "A lit depot")
+  wait_for_crate(tab)
   for (arrow, way) in [("right", 1.0), ("left", -1.0)] {
     (was_at, _) = view_of(tab, mill_width)
     tab.key_down(arrow)
@@ -100,7 +100,7 @@ test "on a phone, a still finger keeps the chain walking, with its head in view"
   (left, right) = view_of(tab, mill_width)
   expect left < 740.0 and 980.0 < right and (right - left).is_near(672.0, 0.1)
   arch_by(tab, 0, 30.0)
-  wait_for_advice(tab, "A lit depot")
+  wait_for_crate(tab)
   tab.finger_down(role(:img, "The hall"), view_of(tab, mill_width).1 - 30.0, 505.0)
   for _ in 0..10 {
     was_at = head_of(tab).x
@@ -120,7 +120,7 @@ test "while the cart is out of view, a marker at that side gives its weight" {
   wait(200ms)
   expect reading(tab, ".marker.left text") == "100 kg" and tab.bounding_box(css(".marker")).x < 20.0
   arch_by(tab, 0, 30.0)
-  wait_for_advice(tab, "A lit depot")
+  wait_for_crate(tab)
   expect tab.count(css(".marker")) == 0
   walk_to(tab, 740.0, 505.0)
   expect reading(tab, ".marker.right text") == "200 kg" and tab.count(css(".marker .crate")) == 1
@@ -132,7 +132,7 @@ test "the cart stays at its depot when the chain goes back, and the tail waits o
   set_time_limit(3m)
   tab = open_hall("Rolling Mill")
   arch_by(tab, 0, 30.0)
-  wait_for_advice(tab, "A lit depot")
+  wait_for_crate(tab)
   walk_to(tab, 1685.0, 505.0)
   walk_to(tab, 1100.0, 505.0)
   expect place_of(tab, ".robot:has(+ .joint)").x < 740.0
@@ -142,7 +142,8 @@ test "the cart stays at its depot when the chain goes back, and the tail waits o
 
   walk_to(tab, 1685.0, 505.0)
   draw(tab, halls[7].chasms[1].route + [xy(2500.0, 505.0)])
-  wait_for_advice(tab, "The tail won't leave without the cart.")
+  wait(4500ms)
+  expect reading(tab, ".advice").starts_with("The tail won't leave without the cart.")
 
   // The tail is at the foot of the arch.
   expect place_of(tab, ".robot:has(+ .joint)").distance_to(xy(1730.0, 503.0)) < 10.0

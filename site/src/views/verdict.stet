@@ -32,7 +32,10 @@ view Defeat(loss: Loss) {
     <h2>{title_of(loss)}</h2>
     <p>{lesson_of(loss)}</p>
     <div class="choices">
-      <button class="primary" autofocus on.click={session.restart()}>"Try again"</button>
+      if session.game.checkpoint > 0 {
+        <button on.click={session.start_over()}>"Start the hall over"</button>
+      }
+      <button class="primary" autofocus on.click={session.go_back()}>"Try again"</button>
     </div>
   </section>
 }
@@ -70,7 +73,7 @@ view Victory(game: Game) {
       "The joints held up to {game.peak_strain}% of their limit. You have {@total} of {3 * halls.size} marks."
     </p>
     <div class="choices">
-      <button on.click={session.restart()}>"Cross it again"</button>
+      <button on.click={session.start_over()}>"Cross it again"</button>
       <button class="primary" autofocus on.click={session.enter(@next % halls.size)}>
         if @next < halls.size { "Next hall" } else { "Back to the first hall" }
       </button>

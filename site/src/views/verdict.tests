@@ -1,9 +1,12 @@
 import json
-import test_tabs { BrowserTab, css, wait }
+import test_tabs { BrowserTab, becomes_true, css, wait }
 import ../helpers {
-  head_of, lead, open_game, open_hall, place_of, point_at, reading, wait_for_advice,
+  arch_by, draw, forecast_of, walk_to, head_of, lead, open_game, open_hall, place_of, point_at,
+  reading, wait_for_advice, wait_for_crate,
 }
+import ../factory { leap }
 import ../progress { Marks, Progress }
+import ../vector { xy }
 
 with test_tabs
 
@@ -43,6 +46,7 @@ test "moving with the cart aboard loses it, and the hall can be tried again" {
   expect reading(tab, ".advice") == "Keep still, or you'll throw the cart off!"
   lead(tab, 1200.0, 505.0, 1500ms)
   expect reading(tab, ".verdict h2") == "The cart was thrown"
+  expect tab.texts(css(".verdict button")) == ["Try again"]
   tab.click("Try again")
   expect head_of(tab).x == 645.0 and place_of(tab, ".cart").x == 48.0
   expect tab.count(css(".pips .earned")) == 0
@@ -132,4 +136,128 @@ test "the Furnace leads on to the long halls" {
   tab.key_up("space")
   tab.click("Next hall")
   expect reading(tab, "hgroup p") == "Hall 8 · Rolling Mill · Chasm 1 of 3"
+}
+
+// The head's place along the hall, the cart's label, the lit lamps, and the crates still at depots.
+fn standing(tab: BrowserTab) -> (F64, Text, Int, Int) {
+  lamps = tab.count(css(".depot.lit"))
+  (head_of(tab).x, reading(tab, ".cart text"), lamps, tab.count(css(".depot .crate")))
+}
+
+fn cross_by(tab: BrowserTab, chasm: Int, rise: F64, forecast: F64) {
+  arch_by(tab, chasm, rise)
+  expect forecast_of(tab).is_near(forecast, 3.0)
+  wait_for_crate(tab)
+}
+
+fn reach_the_first_lamp(tab: BrowserTab) {
+  cross_by(tab, 0, 30.0, 48.0)
+  walk_to(tab, 1685.0, 505.0)
+  expect tab.count(css(".depot.lit")) == 1
+}
+
+fn reach_the_second_lamp(tab: BrowserTab) {
+  cross_by(tab, 1, 100.0, 60.0)
+  expect place_of(tab, ".cart").x == 2490.0 and reading(tab, ".cart text") == "300 kg"
+  walk_to(tab, 2795.0, 505.0)
+  expect tab.count(css(".depot.lit")) == 2
+}
+
+fn lose_the_last_bridge(tab: BrowserTab) {
+  arch_by(tab, 2, 30.0)
+  expect forecast_of(tab).is_near(110.0, 3.0)
+  expect reading(tab, ".advice").starts_with("This bridge won't bear the cart.")
+  wait(6s)
+  expect reading(tab, ".verdict h2") == "The bridge gave way"
+  tab.key_up("space")
+}
+
+// From the second checkpoint, since the forecast depends on just where the head starts.
+fn leave_the_mill(tab: BrowserTab) {
+  expect tab.count(css(".door.open")) == 0
+  cross_by(tab, 2, 70.0, 68.0)
+  expect tab.count(css(".door.open")) == 1 and reading(tab, ".chasm") == "Chasm 3 of 3"
+  tab.key_down("right")
+  wait(4s)
+  tab.key_up("right")
+}
+
+test "before a lamp is lit, R goes back to the start, and after that only choosing the hall does" {
+  set_time_limit(3m)
+  tab = open_hall("Rolling Mill")
+  cross_by(tab, 0, 30.0, 48.0)
+  expect reading(tab, ".cart text") == "200 kg" and tab.count(css(".depot.lit")) == 0
+  tab.press("r")
+  expect standing(tab) == (645.0, "100 kg", 0, 2)
+  reach_the_first_lamp(tab)
+  tab.click("Restart")
+  expect standing(tab) == (1685.0, "200 kg", 1, 1)
+  tab.click("Rolling Mill, 0 of 3 marks")
+  expect standing(tab) == (645.0, "100 kg", 0, 2)
+}
+
+test "a bridge that bore the empty cart fails under two crates, and trying again remembers it" {
+  set_time_limit(5m)
+  tab = open_hall("Rolling Mill")
+  reach_the_first_lamp(tab)
+  reach_the_second_lamp(tab)
+  lose_the_last_bridge(tab)
+  tab.click("Try again")
+  expect head_of(tab) == xy(2795.0, 505.0) and tab.attribute("Clamp", "aria-pressed") == "false"
+  for _ in 0..3 { tab.press("r") }
+  expect standing(tab) == (2795.0, "300 kg", 2, 0) and place_of(tab, ".cart").x == 2490.0
+
+  leave_the_mill(tab)
+  expect tab.texts(css(".verdict li")) == ["Cart delivered", "A joint gave way", "Cell left behind"]
+  tab.click("Cross it again")
+  expect standing(tab) == (645.0, "100 kg", 0, 2)
+}
+
+test "a player with all the old marks opens at hall 8, and can start it over with a clean slate" {
+  set_time_limit(5m)
+  tab = open_game()
+  earned = `{"is_crossed":true,"is_unbroken":true,"has_cell":true}`
+  saved = halls[..7].map(hall => "\"{hall.name}\":{earned}").join(",")
+  tab.store(:local, "progress", "\{\"halls\":\{{saved}}}")
+  tab.reload()
+  expect reading(tab, "hgroup p").starts_with("Hall 8") and tab.count(css(".pips .earned")) == 21
+
+  reach_the_first_lamp(tab)
+  reach_the_second_lamp(tab)
+  lose_the_last_bridge(tab)
+  tab.click("Start the hall over")
+  expect standing(tab) == (645.0, "100 kg", 0, 2)
+
+  reach_the_first_lamp(tab)
+  reach_the_second_lamp(tab)
+  tab.press("r")
+  leave_the_mill(tab)
+  expect tab.texts(css(".verdict .earned")) == ["Cart delivered", "No joint gave way"]
+  expect reading(tab, ".verdict p").ends_with("You have 23 of 24 marks.")
+}
+
+fn fetch_the_mills_cell(tab: BrowserTab) {
+  draw(tab, leap(xy(1750.0, 505.0), xy(2120.0, 505.0), 180.0)[..8])
+  expect becomes_true(5s, () => tab.count(css(".cell")) == 0)
+  tab.pointer_up()
+}
+
+test "the cell goes back with the chain, unless a lamp has lit since it was fetched" {
+  set_time_limit(5m)
+  tab = open_hall("Rolling Mill")
+  reach_the_first_lamp(tab)
+  fetch_the_mills_cell(tab)
+  tab.press("r")
+  expect place_of(tab, ".cell") == halls[7].cell
+
+  fetch_the_mills_cell(tab)
+  tab.key_down("left")
+  expect becomes_true(5s, () => head_of(tab).x < 1685.0)
+  tab.key_up("left")
+  walk_to(tab, 1685.0, 505.0)
+  reach_the_second_lamp(tab)
+  tab.press("r")
+  expect tab.count(css(".cell")) == 0
+  leave_the_mill(tab)
+  expect tab.is_visible("Rolling Mill, 3 of 3 marks")
 }
