@@ -1,4 +1,5 @@
 import test_tabs { BrowserTab, css, role, wait }
+import ./factory { halls }
 import ./helpers { head_of, lead, open_game, point_at, reading }
 
 with test_tabs
@@ -256,4 +257,19 @@ test "the help explains depots and checkpoints, and can be closed on a phone" {
   expect tab.texts(css("dialog li strong"))[4..] == ["Depots.", "Checkpoints."]
   tab.click("Back to the factory")
   expect tab.count(css("dialog")) == 0
+}
+
+test "in any window, all ten halls can be chosen, and the page fits" {
+  set_time_limit(3m)
+  (across, down) = each((390, 800), (375, 667), (844, 390), (667, 375), (1024, 640), (1280, 720))
+  tab = open_game()
+  tab.resize(across, down)
+  expect halls.size == 10
+  for i, hall in halls {
+    tab.click("{hall.name}, 0 of 3 marks")
+    expect reading(tab, "hgroup p").starts_with("Hall {i + 1} · ")
+    (switch, help) = (tab.bounding_box("Clamp"), tab.bounding_box("How to play"))
+    expect not tab.overflows_horizontally(css("html")) and help.x + help.width <= F64(across)
+    expect switch.y + switch.height <= F64(down)
+  }
 }

@@ -128,6 +128,8 @@ pub const halls: List<Hall> = [
     cell: xy(900.0, 286.0),
   },
   rolling_mill,
+  drop_forge,
+  slag_works,
 ]
 
 const rolling_mill = Hall {
@@ -164,6 +166,122 @@ const rolling_mill = Hall {
   ],
   cart_weight: 100,
   cell: xy(1935.0, 320.0),
+}
+
+const drop_forge = Hall {
+  name: "Drop Forge",
+  width: 5120.0,
+  chasms: [
+    Chasm {
+      brief: "The floor drops away. Clamp, and arch out before you come down.",
+      near_edge: xy(740.0, 430.0),
+      far_edge: xy(990.0, 530.0),
+      route: leap(xy(710.0, 415.0), xy(1020.0, 515.0), 70.0),
+    },
+    Chasm {
+      brief: "A slab hangs low over this one. Arch a little, and leave the cart room on top.",
+      near_edge: xy(1790.0, 530.0),
+      far_edge: xy(2010.0, 530.0),
+      route: leap(xy(1765.0, 515.0), xy(2035.0, 515.0), 35.0),
+    },
+    Chasm {
+      brief: "The far edge is bare, and too far for one arch. Rest on the column halfway.",
+      near_edge: xy(2810.0, 530.0),
+      far_edge: xy(3180.0, 480.0),
+      route: run_up(xy(2785.0, 515.0))
+        + arch(xy(2785.0, 515.0), xy(2975.0, 495.0), 40.0)
+        + arch(xy(3020.0, 495.0), xy(3205.0, 465.0), 45.0)
+        + [xy(3250.0, 465.0)],
+    },
+    Chasm {
+      brief: "There's nothing to clamp on this side. Step down to the hanging girder, then arch on.",
+      near_edge: xy(4000.0, 480.0),
+      far_edge: xy(4370.0, 580.0),
+      route: run_up(xy(3980.0, 465.0))
+        + arch(xy(3980.0, 465.0), xy(4135.0, 495.0), 35.0)
+        + arch(xy(4170.0, 495.0), xy(4390.0, 565.0), 55.0)
+        + [xy(4440.0, 565.0)],
+    },
+  ],
+  depots: [
+    Depot { x: 1390.0, crate_weight: 60 },
+    Depot { x: 2410.0, crate_weight: 60 },
+    Depot { x: 3590.0, crate_weight: 60 },
+  ],
+  fixtures: [
+    plate(600.0, 740.0, 430.0),
+    plate(990.0, 1130.0, 530.0),
+    plate(1650.0, 1790.0, 530.0),
+    concrete(1730.0, 310.0, 2070.0, 400.0),
+    plate(2010.0, 2150.0, 530.0),
+    plate(2670.0, 2810.0, 530.0),
+    steel(2960.0, 510.0, 3035.0, 2000.0),
+    steel(4120.0, 510.0, 4185.0, 534.0),
+    plate(4370.0, 4510.0, 580.0),
+  ],
+  cart_weight: 80,
+  cell: xy(2940.0, 690.0),
+}
+
+const slag_works = Hall {
+  name: "Slag Works",
+  width: 6080.0,
+  chasms: [
+    Chasm {
+      brief: "Five chasms to the gate. The first has no steel at all, so keep your arch low.",
+      near_edge: xy(740.0, 590.0),
+      far_edge: xy(910.0, 590.0),
+      route: leap(xy(720.0, 575.0), xy(930.0, 575.0), 25.0),
+    },
+    Chasm {
+      brief: "The next bank is a story up. Clamp, and arch high enough to come down on it.",
+      near_edge: xy(1730.0, 590.0),
+      far_edge: xy(1930.0, 470.0),
+      route: leap(xy(1700.0, 575.0), xy(1960.0, 455.0), 85.0),
+    },
+    Chasm {
+      brief: "The roof is too low for an arch. Stay flat, and go from one column to the next.",
+      near_edge: xy(2750.0, 470.0),
+      far_edge: xy(3120.0, 470.0),
+      route: leap(xy(2725.0, 455.0), xy(3140.0, 455.0), 0.0),
+    },
+    Chasm {
+      brief: "Both edges are bare. Climb to the hanging girder, clamp to it, and arch down.",
+      near_edge: xy(3940.0, 470.0),
+      far_edge: xy(4300.0, 560.0),
+      route: run_up(xy(3915.0, 455.0))
+        + arch(xy(3915.0, 455.0), xy(4075.0, 435.0), 35.0)
+        + arch(xy(4125.0, 435.0), xy(4320.0, 545.0), 55.0)
+        + [xy(4370.0, 545.0)],
+    },
+    Chasm {
+      brief: "The last chasm, and a full load. Only a full arch, clamped at both feet, will do.",
+      near_edge: xy(5100.0, 560.0),
+      far_edge: xy(5400.0, 520.0),
+      route: leap(xy(5075.0, 545.0), xy(5425.0, 505.0), 110.0),
+    },
+  ],
+  depots: [
+    Depot { x: 1340.0, crate_weight: 55 },
+    Depot { x: 2350.0, crate_weight: 55 },
+    Depot { x: 3530.0, crate_weight: 55 },
+    Depot { x: 4700.0, crate_weight: 55 },
+  ],
+  fixtures: [
+    plate(1590.0, 1730.0, 590.0),
+    plate(1930.0, 2070.0, 470.0),
+    plate(2610.0, 2750.0, 470.0),
+    concrete(2700.0, -40.0, 3170.0, 375.0),
+    steel(2850.0, 470.0, 2880.0, 2000.0),
+    steel(2990.0, 470.0, 3020.0, 2000.0),
+    plate(3120.0, 3260.0, 470.0),
+    steel(3760.0, -40.0, 3792.0, 350.0),
+    steel(4060.0, 450.0, 4140.0, 474.0),
+    plate(4960.0, 5100.0, 560.0),
+    plate(5400.0, 5540.0, 520.0),
+  ],
+  cart_weight: 80,
+  cell: xy(3738.0, 120.0),
 }
 
 const arch_pieces = 10

@@ -1,8 +1,9 @@
 import random
-import ./body { robot_weight, weigh }
+import ./body { Body, robot_weight, weigh }
 import ./chain { Chain, Footing, link_length, radius, reach, robot_count }
-import ./game { Game, Input, ticks_per_second }
+import ./game { Game, Input, at_checkpoint, ticks_per_second }
 import ./steering { least_room }
+import ./stroke { Stroke }
 import ./terrain { clearance }
 
 // Drags the pointer along a route, just ahead of the head.
@@ -17,7 +18,7 @@ fn follow(edit game: Game, route: [Vector], is_clamping: Bool = true) {
 
 fn wait_for_cart(edit game: Game, is_clamping: Bool = true) {
   for _ in 0..12 * ticks_per_second {
-    if game.cart.stage is :across(_) { return }
+    if game.cart.stage is :across(_) | :fetching(_) { return }
     game.tick(Input { is_clamping })
   }
 }
@@ -25,7 +26,10 @@ fn wait_for_cart(edit game: Game, is_clamping: Bool = true) {
 fn leave(edit game: Game) {
   for _ in 0..15 * ticks_per_second {
     if game.outcome != :playing { return }
-    game.tick(Input { target: xy(1590.0, game.chasm().far_edge.y), is_clamping: true })
+    game.tick(Input {
+      target: xy(game.hall.width - 10.0, game.chasm().far_edge.y),
+      is_clamping: true,
+    })
   }
 }
 
@@ -56,7 +60,7 @@ test "a robot can't stand on the sheer wall of the Broken Stair" {
 
 // Footing is judged one solid at a time, so a hall mustn't bury a ledge in the face of a wall.
 test "in every hall, a robot only stands on a surface that's open to the air" {
-  hall = halls[each(0..7)]
+  hall = halls[each(0..10)]
   solids = hall.solids()
   corners = solids.flat_map(solid => [xy(solid.left, solid.top), xy(solid.right, solid.top)])
 
@@ -129,12 +133,16 @@ fn way_to_cell(index: Int) -> List<Vector> {
     3 => halls[3].chasms[0].route[..7] + [xy(840.0, 570.0), xy(843.0, 715.0)]
     4 => arch(xy(700.0, 565.0), xy(945.0, 620.0), 75.0) + [xy(945.0, 700.0)]
     5 => halls[5].chasms[0].route[..11] + [xy(950.0, 420.0), xy(940.0, 330.0), xy(920.0, 175.0)]
-    else => [xy(700.0, 490.0), xy(700.0, 330.0), xy(740.0, 279.0), xy(915.0, 279.0)]
+    6 => [xy(700.0, 490.0), xy(700.0, 330.0), xy(740.0, 279.0), xy(915.0, 279.0)]
+    7 => leap(xy(1750.0, 505.0), xy(2120.0, 505.0), 180.0)[..9]
+    8 => halls[8].chasms[2].route[..9] + [xy(2942.0, 540.0), xy(2945.0, 705.0)]
+    else => [xy(3700.0, 455.0), xy(3745.0, 340.0), xy(3745.0, 110.0)]
   }
 }
 
-fn back_to_start(edit game: Game) {
-  while game.body.chain.head().x > 650.0 and game.ticks < 60 * ticks_per_second {
+fn back_to(edit game: Game, x: F64) {
+  for _ in 0..60 * ticks_per_second {
+    if game.body.chain.head().x <= x { return }
     game.tick(Input { target: game.body.chain.robots[3].at, is_clamping: true })
   }
 }
@@ -145,7 +153,7 @@ test "all three marks can be earned at once in every hall" {
   is_cell_first = index >= 2
   if is_cell_first {
     follow(edit game, way_to_cell(index))
-    back_to_start(edit game)
+    back_to(edit game, 650.0)
   }
 
   follow(edit game, game.chasm().route)
@@ -264,5 +272,128 @@ test "through minutes of falls and recoveries, the chain stays in one piece and 
   for _ in 0..12 {
     target = xy(500.0 + 800.0 * rng.float(), 760.0 * rng.float())
     play_soundly(edit game, Input { target, is_clamping: true }, 200 + rng.below(1200))
+  }
+}
+
+const long_halls = halls[7..]
+
+test "the long halls have three, four and five chasms, and no two in a new design are alike" {
+  expect long_halls.map(hall => hall.chasms.size) == [3, 4, 5]
+  shapes = halls[8..].flat_map(hall => hall.chasms.map(chasm => chasm.far_edge - chasm.near_edge))
+  expect shapes.all(shape => shapes.count(other => other == shape) == 1)
+  briefs = halls.flat_map(hall => hall.chasms.map(chasm => chasm.brief))
+  expect Set.of(briefs).size == briefs.size
+}
+
+test "every bank between chasms is level, and has room for the chain and a clear way for the cart" {
+  hall = long_halls[each(0..3)]
+  for i, depot in hall.depots {
+    (start, end) = (hall.chasms[i].far_edge, hall.chasms[i + 1].near_edge)
+    expect start.y == end.y and end.x - start.x > F64(robot_count) * link_length
+    expect start.x + 130.0 < depot.x < end.x - 130.0
+    for x in 0..(end.x - start.x).to_int_clamped() {
+      expect clearance(hall.solids(), start + xy(F64(x), -40.0)) >= 40.0
+    }
+
+    chain = hall.arriving_chain(bank: i + 1)
+    expect Body(chain).is_holding()
+    for at in chain.places() {
+      expect start.x < at.x < end.x and clearance(chain.solids, at) > least_room
+    }
+  }
+}
+
+// Leads the head along the bank to where a checkpoint would put it.
+fn walk_to_chasm(edit game: Game) {
+  target = game.chasm().near_edge + xy(-95.0, -radius)
+  for _ in 0..8 * ticks_per_second { game.tick(Input { target, is_clamping: true }) }
+}
+
+// Draws the route that the page shows in one sweep, and waits for the cart.
+fn sweep_over(edit game: Game) {
+  var stroke = Stroke(game.body.chain.head())
+  for point in game.chasm().route { stroke.extend(point) }
+  for _ in 0..5 * ticks_per_second {
+    stroke.catch_up(game.body.chain, game.is_stalled())
+    game.tick(Input { target: stroke.target(), is_clamping: true })
+  }
+
+  wait_for_cart(edit game)
+}
+
+fn cross_next(edit game: Game, is_swept: Bool = true) {
+  crossings = game.cart.crossings()
+  if is_swept {
+    sweep_over(edit game)
+  } else {
+    follow(edit game, copy game.chasm().route)
+    wait_for_cart(edit game)
+  }
+
+  expect game.cart.crossings() == crossings + 1
+  if game.cart.stage is :across(_) { return leave(edit game) }
+  walk_to_chasm(edit game)
+  expect game.checkpoint == crossings + 1
+}
+
+test "every long hall is won by its routes, from the start and from each checkpoint" {
+  set_time_limit(3m)
+  hall = long_halls[each(0..3)]
+  var game = at_checkpoint(hall, each(0..hall.chasms.size))
+
+  // Clamps skip one tick in three, so it matters which tick a sweep starts on.
+  (is_swept, idle_ticks) = each((false, 0), (true, 9), (true, 10), (true, 11))
+  for _ in 0..idle_ticks { game.tick(Input {}) }
+  while game.outcome == :playing { cross_next(edit game, is_swept: is_swept) }
+  expect game.marks().all() == [true, true, false]
+}
+
+test "all three marks can be earned at once in every long hall" {
+  (index, bank) = each((7, 1), (8, 2), (9, 3))
+  way = way_to_cell(index)
+  var game = Game(halls[index])
+  for _ in 0..bank { cross_next(edit game) }
+  back_to(edit game, way[0].x - 30.0)
+  follow(edit game, way)
+  back_to(edit game, way[0].x - 40.0)
+  walk_to_chasm(edit game)
+  while game.outcome == :playing { cross_next(edit game) }
+  expect game.marks().all() == [true, true, true]
+}
+
+// Each stretch of play takes the way that the page shows, goes back, or leads the head at random.
+test "however a long hall is played, the cart takes the chasms in order and no joint is forgiven" {
+  set_time_limit(3m)
+  hall = long_halls[each(0..3)]
+  var rng = random.new(each(0..6)), game = Game(hall), breaks = 0, lamps = 0
+  for _ in 0..14 {
+    if game.outcome != :playing or rng.below(4) == 0 {
+      game = game.gone_back()
+      if lamps == 0 { breaks = 0 }
+      expect game.cart.chasm == lamps and game.body.chain.head().x < game.chasm().near_edge.x
+    }
+
+    is_wild = rng.below(3) == 0
+    near = game.chasm().near_edge
+    var stroke = Stroke(near + xy(-95.0, -radius))
+    for point in game.chasm().route { stroke.extend(point) }
+    if is_wild {
+      stroke = Stroke(near + xy(1400.0 * rng.float() - 900.0, 500.0 * rng.float() - 300.0))
+    }
+
+    is_clamping = not is_wild or rng.below(2) == 0
+    for _ in 0..if is_wild { rng.below(900) } else { 2000 } {
+      (was_whole, chasm) = (game.body.broken_joint() is none, game.cart.chasm)
+      if game.outcome == :won { break }
+      stroke.catch_up(game.body.chain, game.is_stalled())
+      game.tick(Input { target: stroke.target(), is_clamping })
+      breaks += Int(was_whole and game.body.broken_joint() is not none)
+      lamps = game.checkpoint
+      expect lamps == 0 or game.collapses == breaks
+      cargo = game.body.cargo else continue
+      crates = hall.depots.filter(depot => depot.x < game.chasm().near_edge.x)
+      expect cargo.weight == hall.cart_weight + crates.sum(depot => Int(depot.crate_weight))
+      expect game.cart.chasm == chasm and lamps == chasm
+    }
   }
 }

@@ -34,6 +34,11 @@ nav button[aria-current] { border-color: #ffb238; color: #ffb238 }
 .pips span { width: 6px; height: 6px; border-radius: 50%; background: #354153 }
 .pips .earned { background: #ffb238 }
 
+@container (width < 1060px) {
+  nav { gap: 3px }
+  nav button { width: 32px }
+}
+
 @media (width < 700px) and (orientation: portrait) {
   header { gap: 8px 0 }
   h1 { font-size: 0.85rem; letter-spacing: 0 }
@@ -45,9 +50,12 @@ nav button[aria-current] { border-color: #ffb238; color: #ffb238 }
 }
 
 @media (height < 520px) {
-  header { flex-wrap: nowrap; gap: 8px; padding: 2px 8px }
+  /* The bar needs more width than the hall has, and the window has it to spare. */
+  header { flex-wrap: nowrap; align-self: center; gap: 8px; width: min(100dvw, 760px); min-width: 100%; padding: 2px 8px }
+  h1, p { white-space: nowrap }
+  nav { flex: 0 1 338px }
   h1 { font-size: 0.75rem }
   p { font-size: 0.75rem }
   nav, .tools { gap: 2px }
-  nav button { width: 32px; height: 32px }
+  nav button { flex: 1; width: 0; height: 32px }
 }

@@ -27,7 +27,7 @@ test "a crossing earns marks, which are saved, and leads to the next hall" {
   expect tab.texts(css(".verdict .earned")) == ["Cart delivered", "No joint gave way"]
 
   // The worst was five robots held straight out, which is 3950 of 5200.
-  summary = "The joints held up to 76% of their limit. You have 2 of 24 marks."
+  summary = "The joints held up to 76% of their limit. You have 2 of 30 marks."
   expect reading(tab, ".verdict p") == summary
 
   tab.press("enter")
@@ -129,7 +129,7 @@ test "the Furnace leads on to the long halls" {
   wait_for_advice(tab, "The cart is across.")
   lead(tab, 1580.0, 525.0, 5s)
   expect reading(tab, ".verdict h2") == "The Furnace crossed"
-  expect reading(tab, ".verdict p").ends_with("You have 8 of 24 marks.")
+  expect reading(tab, ".verdict p").ends_with("You have 8 of 30 marks.")
 
   // Space is still down from the crossing, and letting it go mustn't press the card's button.
   tab.key_repeat("space")
@@ -233,7 +233,8 @@ test "a player with all the old marks opens at hall 8, and can start it over wit
   tab.press("r")
   leave_the_mill(tab)
   expect tab.texts(css(".verdict .earned")) == ["Cart delivered", "No joint gave way"]
-  expect reading(tab, ".verdict p").ends_with("You have 23 of 24 marks.")
+  expect reading(tab, ".verdict h2") == "Rolling Mill crossed"
+  expect reading(tab, ".verdict p").ends_with("You have 23 of 30 marks.")
 }
 
 fn fetch_the_mills_cell(tab: BrowserTab) {
@@ -260,4 +261,30 @@ test "the cell goes back with the chain, unless a lamp has lit since it was fetc
   expect tab.count(css(".cell")) == 0
   leave_the_mill(tab)
   expect tab.is_visible("Rolling Mill, 3 of 3 marks")
+}
+
+test "crossing the last hall, with all the others behind it, ends the journey" {
+  set_time_limit(6m)
+  tab = open_game()
+  var progress = Progress {}
+  for hall in halls[..9] { progress.record(hall.name, Marks { is_crossed: true }) }
+  tab.store(:local, "progress", json.encode(progress))
+  tab.reload()
+  tab.key_down("space")
+  for i, chasm in halls[9].chasms {
+    expect reading(tab, "hgroup p") == "Hall 10 · Slag Works · Chasm {i + 1} of 5"
+    walk_to(tab, chasm.near_edge.x - 95.0, chasm.near_edge.y - 15.0)
+    draw(tab, chasm.route)
+    wait(4s)
+    tab.pointer_up()
+    wait_for_crate(tab)
+  }
+
+  expect reading(tab, ".cart text") == "300 kg" and tab.count(css(".cart .crate")) == 4
+  tab.key_down("right")
+  wait(5s)
+  expect reading(tab, ".verdict h2") == "Out of the factory!"
+  expect reading(tab, ".verdict p").ends_with("You have 11 of 30 marks.")
+  tab.click("Back to the first hall")
+  expect reading(tab, "hgroup p") == "Hall 1 · Loading Bay"
 }
