@@ -7,6 +7,7 @@
 .truss { stroke: hsl(var(--hue) 18% 5%); stroke-width: 7; stroke-linejoin: round }
 .hoist { stroke-dasharray: 9 3 }
 .missing { fill: hsl(var(--hue) 85% 86% / 0.5) }
+.blade { fill: hsl(var(--hue) 20% 9%) }
 .pier { fill: hsl(var(--hue) 20% 11% / 0.75) }
 .ivy { fill: none; stroke: #1f3a2a; stroke-width: 6; stroke-dasharray: 3 7; stroke-linecap: round }
 

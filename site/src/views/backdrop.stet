@@ -1,24 +1,39 @@
 // The ruin behind the action. None of it can be touched, so it's all kept dim. Each hall has its
-// own light, and its own wreckage, which a seed makes the same on every visit.
+// own light, and its own wreckage, which a seed makes the same on every visit. A long hall has a
+// wing for each chasm, with a light and windows of its own.
 import random
 import ../hall { Chasm, Hall, height }
 
-// The hue of the daylight in each hall, from a cold dawn to the glare of the furnace.
-const daylight_hues = [190, 42, 22, 150, 215, 265, 6]
+// The hue of the daylight as each hall begins, from a cold dawn to the glare of the furnace and on.
+const daylight_hues = [190, 42, 22, 150, 215, 265, 6, 205, 330, 20]
+const hue_per_wing = 55
 
 const bay_width = 320
 const bays_per_screen = 5
 
 pub view Backdrop(hall: Hall, seed: Int) {
   live bays = hall.width.to_int_clamped().ceil_div(bay_width)
+  live first_hue = daylight_hues[seed % daylight_hues.size]
 
-  <g class="backdrop" style.--hue={daylight_hues[seed % daylight_hues.size]}>
+  // Each wing after the first begins a little before its depot.
+  live first_bays = [0] + hall.depots.map(depot => depot.x.to_int_clamped() / bay_width - 1)
+
+  <g class="backdrop" style.--hue={@first_hue}>
     <Paints/>
-    <rect width={hall.width} height={height} fill="url(#wall)"/>
+    for wing, first_bay in @first_bays key wing {
+      <g class="wing" style.--hue={@first_hue + wing * hue_per_wing}>
+        <Daylight wing={wing}/>
+        <rect x={first_bay * bay_width} width={hall.width} height={height} fill="url(#wall-{wing})"/>
+      </g>
+    }
     <rect width={hall.width} height={height} fill="url(#bricks)"/>
     for bay in 0..@bays {
-      <g transform="translate({bay * bay_width + bay_width / 2} 0)">
-        <Bay seed={seed * bays_per_screen + bay}/>
+      wing = @first_bays.count(first_bay => first_bay <= bay) - 1
+      <g
+        transform="translate({bay * bay_width + bay_width / 2} 0)"
+        style.--hue={@first_hue + wing * hue_per_wing}
+      >
+        <Bay seed={seed * bays_per_screen + bay} wing={wing}/>
       </g>
     }
     <path class="truss" d={truss(hall.width)}/>
@@ -26,21 +41,26 @@ pub view Backdrop(hall: Hall, seed: Int) {
   </g>
 }
 
-view Paints() {
+view Daylight(wing: Int) {
   <defs>
-    <linearGradient id="wall" x2="0" y2="1">
+    <linearGradient id="wall-{wing}" x2="0" y2="1">
       <stop class="shadow" offset="0"/>
       <stop class="haze" offset="0.5"/>
       <stop class="shadow" offset="0.95"/>
     </linearGradient>
-    <linearGradient id="sky" x2="0" y2="1">
+    <linearGradient id="sky-{wing}" x2="0" y2="1">
       <stop class="day" offset="0" stop-opacity="0.25"/>
       <stop class="day" offset="1" stop-opacity="0.62"/>
     </linearGradient>
-    <linearGradient id="shaft" x2="0" y2="1">
+    <linearGradient id="shaft-{wing}" x2="0" y2="1">
       <stop class="day" offset="0" stop-opacity="0.15"/>
       <stop class="day" offset="1" stop-opacity="0"/>
     </linearGradient>
+  </defs>
+}
+
+view Paints() {
+  <defs>
     <linearGradient id="melt" x2="0" y2="1">
       <stop offset="0" stop-color="#07090d" stop-opacity="0"/>
       <stop offset="0.35" stop-color="#1c0a08" stop-opacity="0.9"/>
@@ -60,16 +80,15 @@ fn pick(seed: Int, purpose: Int, count: Int) -> Int {
 }
 
 // One bay of the far wall, centered on x = 0: a window, a pier, and something left to rust.
-view Bay(seed: Int) {
+view Bay(seed: Int, wing: Int) {
   live drop = 70 + pick(seed, 0, 150)
 
-  <path d="M -70 250 v -90 a 70 70 0 0 1 140 0 v 90 z" fill="url(#sky)"/>
-  <path class="missing" d={missing_panes(seed)}/>
-  <path
-    class="frame"
-    d="M -70 250 v -90 a 70 70 0 0 1 140 0 v 90 z M -35 100 v 150 M 0 90 v 160 M 35 100 v 150 M -62 130 h 124 M -70 160 h 140 M -70 190 h 140 M -70 220 h 140"
-  />
-  <path d="M -70 250 h 140 l 210 330 h -270 z" fill="url(#shaft)"/>
+  match wing % 3 {
+    0 => <ArchedWindow seed={seed} wing={wing}/>
+    1 => <Fan seed={seed} wing={wing}/>
+    else => <Louvers wing={wing}/>
+  }
+  <path d="M -70 250 h 140 l 210 330 h -270 z" fill="url(#shaft-{wing})"/>
   <path class="pier" d="M 142 0 h 36 v {height} h -36 z M 134 262 h 52 v 14 h -52 z"/>
   <g class="wreck" transform="translate({pick(seed, 1, 80) - 40} 0)">
     match (seed + seed / bays_per_screen) % 4 {
@@ -84,6 +103,33 @@ view Bay(seed: Int) {
     <path class="hook" d="M 0 {@drop} v 10 a 9 9 0 1 1 -10 11"/>
   </g>
   <path class="ivy" d={ivy(seed)}/>
+}
+
+view ArchedWindow(seed: Int, wing: Int) {
+  <path d="M -70 250 v -90 a 70 70 0 0 1 140 0 v 90 z" fill="url(#sky-{wing})"/>
+  <path class="missing" d={missing_panes(seed)}/>
+  <path
+    class="frame"
+    d="M -70 250 v -90 a 70 70 0 0 1 140 0 v 90 z M -35 100 v 150 M 0 90 v 160 M 35 100 v 150 M -62 130 h 124 M -70 160 h 140 M -70 190 h 140 M -70 220 h 140"
+  />
+}
+
+view Fan(seed: Int, wing: Int) {
+  <rect x="-70" y="110" width="140" height="140" fill="url(#sky-{wing})"/>
+  <path class="frame" d="M -70 110 h 140 v 140 h -140 z M -66 180 a 66 66 0 1 1 0 1"/>
+  for blade in 0..5 {
+    <path
+      class="blade"
+      d="M -7 6 L -22 -56 q 22 -12 40 0 L 7 6 z"
+      transform="translate(0 180) rotate({pick(seed, 3, 72) + blade * 72})"
+    />
+  }
+}
+
+view Louvers(wing: Int) {
+  <path d="M -70 250 v -120 l 70 -46 l 70 46 v 120 z" fill="url(#sky-{wing})"/>
+  <path class="frame" d="M -70 250 v -120 l 70 -46 l 70 46 v 120 z M 0 84 v 166"/>
+  for slat in 0..6 { <rect class="blade" x="-70" y={130 + slat * 20} width="140" height="9"/> }
 }
 
 fn missing_panes(seed: Int) -> Text {

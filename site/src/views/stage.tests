@@ -148,3 +148,16 @@ test "the cart stays at its depot when the chain goes back, and the tail waits o
   // The tail is at the foot of the arch.
   expect place_of(tab, ".robot:has(+ .joint)").distance_to(xy(1730.0, 503.0)) < 10.0
 }
+
+test "a hall has a light of its own for each chasm" {
+  tab = open_game()
+  for hall in halls {
+    tab.click("{hall.name}, 0 of 3 marks")
+    expect tab.count(css(".wing")) == hall.chasms.size
+    lights = List.filled_by(
+      hall.chasms.size,
+      i => tab.attribute(css(".wing:nth-of-type({i + 1})"), "style"),
+    )
+    expect Set.of(lights).size == hall.chasms.size
+  }
+}
