@@ -194,13 +194,13 @@ const drop_forge = Hall {
         + [xy(3250.0, 465.0)],
     },
     Chasm {
-      brief: "There's nothing to clamp on this side. Step down to the hanging girder, then arch on.",
+      brief: "There's nothing to clamp on this side. Climb by way of the hanging girder.",
       near_edge: xy(4000.0, 480.0),
-      far_edge: xy(4370.0, 580.0),
+      far_edge: xy(4350.0, 400.0),
       route: run_up(xy(3980.0, 465.0))
-        + arch(xy(3980.0, 465.0), xy(4135.0, 495.0), 35.0)
-        + arch(xy(4170.0, 495.0), xy(4390.0, 565.0), 55.0)
-        + [xy(4440.0, 565.0)],
+        + arch(xy(3980.0, 465.0), xy(4135.0, 435.0), 40.0)
+        + arch(xy(4175.0, 435.0), xy(4375.0, 385.0), 55.0)
+        + [xy(4420.0, 385.0)],
     },
   ],
   depots: [
@@ -216,8 +216,8 @@ const drop_forge = Hall {
     plate(2010.0, 2150.0, 530.0),
     plate(2670.0, 2810.0, 530.0),
     steel(2960.0, 510.0, 3035.0, 2000.0),
-    steel(4120.0, 510.0, 4185.0, 534.0),
-    plate(4370.0, 4510.0, 580.0),
+    steel(4120.0, 450.0, 4190.0, 474.0),
+    plate(4350.0, 4490.0, 400.0),
   ],
   cart_weight: 80,
   cell: xy(2940.0, 690.0),
