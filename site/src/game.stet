@@ -325,13 +325,19 @@ pub fn Game.tick(edit self, input: Input) {
   if was_playing { @obey(input) }
   if @outcome == :won { @file_out() }
   if @body.is_holding() { @lose_if_below_picture() } else { @fall() }
+  spec fallen = self
   @move_cart()
+  prove if was_playing and @outcome is :lost(loss) {
+    deserves(fallen, loss) and deserves(self, loss)
+  }
+
   if can_go_on and not was_broken and @body.broken_joint() is not none { @collapses += 1 }
   if was_playing { @keep_score() }
 }
 
 fn Game.keep_score(edit self) {
-  claim identical(@body, old @body) and identical(@cart, old @cart)
+  claim identical(@body, old @body) and identical(@cart, old @cart) and identical(@hall, old @hall)
+  claim @outcome == if old @outcome == :playing and is_out(self) { :won } else { old @outcome }
 
   if @body.is_holding() {
     @peak_strain = max(@peak_strain, @body.worst_joint().percent())
@@ -500,6 +506,6 @@ fn Game.still_deck(self) -> Deck? {
 
 // The cart is across, the head is at the door, and the tail is clear of the last chasm.
 fn Game.has_left(self) -> Bool {
-  is_at_door = @body.chain.head().x > @door_x() - 20.0
+  is_at_door = @body.chain.head().x > @hall.width - (door_depth + 20.0)
   @cart.stage is :across(_) and is_at_door and @is_past(@hall.last_chasm())
 }

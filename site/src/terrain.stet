@@ -13,7 +13,7 @@ pub data Contact { point: Vector, normal: Vector, distance: F64 }
 // A surface can be stood on if it's no steeper than about 50 degrees.
 pub fn Contact.is_underfoot(self) -> Bool { @normal.y < -0.6 }
 
-// The claims about rounding are for places no farther out than this. A hall is 1,600 wide.
+// The claims about rounding are for places no farther out than this. No hall is 7,000 wide.
 pub spec fn is_modest(at: Vector) -> Bool { at.x.abs() <= 1e6 and at.y.abs() <= 1e6 }
 
 spec fn Solid.is_modest(self) -> Bool {

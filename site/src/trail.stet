@@ -8,7 +8,7 @@ import ./vector { Vector, along, xy }
 const steps_per_link = 15
 const body_steps: Int = joint_count * steps_per_link
 
-// The chain remembers this much of its path, which is enough to back across a whole hall.
+// The chain remembers this much of its path, which is enough to back across a whole screen.
 const most_points = 1200
 
 // The points are about a step apart, and the last is the head's.

@@ -23,7 +23,12 @@ pub view Backdrop(hall: Hall, seed: Int) {
     for wing, first_bay in @first_bays key wing {
       <g class="wing" style.--hue={@first_hue + wing * hue_per_wing}>
         <Daylight wing={wing}/>
-        <rect x={first_bay * bay_width} width={hall.width} height={height} fill="url(#wall-{wing})"/>
+        <rect
+          x={first_bay * bay_width}
+          width={hall.width}
+          height={height}
+          fill="url(#wall-{wing})"
+        />
       </g>
     }
     <rect width={hall.width} height={height} fill="url(#bricks)"/>
@@ -129,7 +134,9 @@ view Fan(seed: Int, wing: Int) {
 view Louvers(wing: Int) {
   <path d="M -70 250 v -120 l 70 -46 l 70 46 v 120 z" fill="url(#sky-{wing})"/>
   <path class="frame" d="M -70 250 v -120 l 70 -46 l 70 46 v 120 z M 0 84 v 166"/>
-  for slat in 0..6 { <rect class="blade" x="-70" y={130 + slat * 20} width="140" height="9"/> }
+  for slat in 0..6 {
+    <rect class="blade" x="-70" y={130 + slat * 20} width="140" height="9"/>
+  }
 }
 
 fn missing_panes(seed: Int) -> Text {
