@@ -23,7 +23,7 @@ main {
 }
 
 /* The tools keep their words only while there's room. */
-@container (width < 1280px) {
+@container (width < 1200px) {
   .tool { padding-inline: 8px }
   .tool span { display: none }
 }

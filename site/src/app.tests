@@ -261,7 +261,7 @@ test "the help explains depots and checkpoints, and can be closed on a phone" {
 
 test "in any window, all ten halls can be chosen, and the page fits" {
   set_time_limit(3m)
-  (across, down) = each((390, 800), (375, 667), (844, 390), (667, 375), (1024, 640), (1280, 720))
+  (across, down) = each((390, 800), (375, 667), (844, 390), (667, 375), (1024, 640), (1200, 760))
   tab = open_game()
   tab.resize(across, down)
   expect halls.size == 10

@@ -39,7 +39,7 @@ pub fn Camera.new(game: Game, width: F64) -> Camera {
   camera
 }
 
-// The view is of the hall, and while the head is in the hall, it's in the view.
+// While the head is in the hall, it's in the view.
 spec fn shows_head(camera: Camera, game: Game) -> Bool {
   head_x = game.body.chain.robots[0].at.x
   is_usual = 100.0 <= camera.width <= game.hall.width <= 1e6 and 0.0 <= head_x <= game.hall.width

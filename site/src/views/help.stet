@@ -28,7 +28,7 @@ pub view Help(on.close, children: view()) {
       </li>
       <li>
         <strong>"Checkpoints."</strong>
-        " A depot's lamp lights once the cart has loaded and the whole chain is across. Restart then goes back to there. A joint that gave way still counts, and a cell that was fetched since goes back."
+        " A depot's lamp lights once the cart has loaded and the whole chain is across. Restart then takes you back there. A joint that gave way still counts, and the cell is only kept if you had it when the lamp lit."
       </li>
     </ul>
     <p>

@@ -34,9 +34,9 @@ nav button[aria-current] { border-color: #ffb238; color: #ffb238 }
 .pips span { width: 6px; height: 6px; border-radius: 50%; background: #354153 }
 .pips .earned { background: #ffb238 }
 
-@container (width < 1060px) {
+@container (width < 1400px) {
   nav { gap: 3px }
-  nav button { width: 32px }
+  nav button { width: 34px }
 }
 
 @media (width < 700px) and (orientation: portrait) {
