@@ -362,14 +362,14 @@ test "all three marks can be earned at once in every long hall" {
 }
 
 // Each stretch of play takes the way that the page shows, goes back, or leads the head at random.
-test "however a long hall is played, the cart takes the chasms in order and no joint is forgiven" {
-  set_time_limit(3m)
-  hall = long_halls[each(0..3)]
-  var rng = random.new(each(0..6)), game = Game(hall), breaks = 0, lamps = 0
+// Returns how many times it went back to a lamp after a joint had given way.
+fn wander(hall: Hall, seed: Int) -> Int {
+  var rng = random.new(seed), game = Game(hall), breaks = 0, lamps = 0, returns = 0
   for _ in 0..14 {
     if game.outcome != :playing or rng.below(4) == 0 {
       game = game.gone_back()
       if lamps == 0 { breaks = 0 }
+      returns += Int(breaks > 0)
       expect game.cart.chasm == lamps and game.body.chain.head().x < game.chasm().near_edge.x
     }
 
@@ -395,5 +395,25 @@ test "however a long hall is played, the cart takes the chasms in order and no j
       expect cargo.weight == hall.cart_weight + crates.sum(depot => Int(depot.crate_weight))
       expect game.cart.chasm == chasm and lamps == chasm
     }
+  }
+
+  returns
+}
+
+test "however a long hall is played, the cart takes the chasms in order and no joint is forgiven" {
+  set_time_limit(3m)
+  hall = long_halls[each(0..3)]
+  expect List.filled_by(8, seed => wander(hall, seed)).sum() > 5
+}
+
+test "at each chasm of a long hall, falls leave the chain in one piece and out of the walls" {
+  set_time_limit(3m)
+  hall = long_halls[each(0..3)]
+  var game = at_checkpoint(hall, each(0..hall.chasms.size)), rng = random.new(each(0..3))
+  Chasm { near_edge, route, .. } = copy game.chasm()
+  follow(edit game, route[..rng.below(route.size)])
+  for _ in 0..10 {
+    target = xy(near_edge.x - 200.0 + 800.0 * rng.float(), 760.0 * rng.float())
+    play_soundly(edit game, Input { target, is_clamping: true }, 200 + rng.below(1200))
   }
 }
