@@ -91,3 +91,13 @@ pub fn forecast(body: Body, deck: Deck, weight: u16) -> Int {
 
   peak
 }
+
+// Whether the chain would neither break nor tip while a cart of this weight crossed. Unlike the
+// forecast, this sees an overhang that's strong enough but would be overbalanced.
+pub fn would_bear(body: Body, deck: Deck, weight: u16) -> Bool {
+  for robot in deck.exit..=deck.entry {
+    if not body.carrying(Cargo { weight, place: robot * 100 }).is_holding() { return false }
+  }
+
+  body.carrying(none).is_holding()
+}

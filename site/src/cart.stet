@@ -161,6 +161,11 @@ fn Cart.ride(edit self, hall: Hall, chain: Chain, place: Place, exit: Place) {
   }
 }
 
+// Puts the cart where its ride over this deck ends.
+pub fn Cart.skip_over(edit self, hall: Hall, chain: Chain, deck: Deck) {
+  @ride(hall, chain, deck.exit * 100, deck.exit * 100)
+}
+
 pub fn Cart.throw_off(edit self) {
   claim @stage is :thrown(_)
 

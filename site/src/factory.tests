@@ -348,6 +348,23 @@ test "every long hall is won by its routes, from the start and from each checkpo
   expect game.marks().all() == [true, true, false]
 }
 
+test "every hall is won with each crossing skipped, for the marks and the strain that waiting gets" {
+  set_time_limit(3m)
+  var waited = Game(halls[each(0..10)])
+  var game = copy waited
+  while waited.outcome == :playing { cross_next(edit waited, is_swept: false) }
+  for crossings, chasm in waited.hall.chasms {
+    follow(edit game, chasm.route)
+    for _ in 0..ticks_per_second { game.tick(Input { is_clamping: true }) }
+    for _ in 0..3 { game.skip_crossing() }
+    expect game.cart.crossings() == crossings + 1
+    if game.cart.stage is :across(_) { leave(edit game) } else { walk_to_chasm(edit game) }
+  }
+
+  expect is_clean_win(game) and game.marks() == waited.marks()
+  expect game.peak_strain == waited.peak_strain and game.cart.weight == waited.cart.weight
+}
+
 test "all three marks can be earned at once in every long hall" {
   (index, bank) = each((7, 1), (8, 2), (9, 3))
   way = way_to_cell(index)

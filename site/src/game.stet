@@ -1,6 +1,6 @@
 // One attempt at one hall. Time passes in fixed ticks, so the same moves always play the same way.
 import ./body { Body, is_sound, robot_weight, weigh }
-import ./bridge { Bridge, Deck, bridge_of, forecast }
+import ./bridge { Bridge, Deck, bridge_of, forecast, would_bear }
 import ./cart { Cart }
 import ./chain { Robot, robot_count }
 import ./hall { Chasm, Hall, height }
@@ -502,6 +502,28 @@ fn Game.move_cart(edit self) {
 
 fn Game.still_deck(self) -> Deck? {
   if @still_ticks >= settling_ticks and @bridge() is :ready(deck) { deck } else { none }
+}
+
+// What's left of the crossing that the cart has set out on, if the chain would bear all of it.
+fn Game.deck_to_skip(self) -> Deck? {
+  if @outcome != :playing or not @body.is_holding() { return none }
+  deck = match @cart.stage {
+    :waiting => try @still_deck()
+    :aboard(place, exit) => Deck { entry: place / 100, exit: exit / 100 }
+    else => return none
+  }
+
+  if would_bear(@body, deck, @cart.weight) { deck } else { none }
+}
+
+pub fn Game.can_skip(self) -> Bool { @deck_to_skip() is not none }
+
+// Ends the crossing at once. No time passes, so a warning stands and a drawn line isn't used up.
+pub fn Game.skip_crossing(edit self) {
+  deck = @deck_to_skip() else return
+  @peak_strain = max(@peak_strain, forecast(@body, deck, @cart.weight))
+  @cart.skip_over(@hall, @body.chain, deck)
+  @body = @body.carrying(none)
 }
 
 // The cart is across, the head is at the door, and the tail is clear of the last chasm.
