@@ -11,9 +11,10 @@ import ./views/stage { Stage }
 import ./views/topbar { TopBar }
 import ./views/verdict { Verdict }
 
-type Action = restart | route | sound | help
+type Action = skip | restart | route | sound | help
 
 const commands: List<Command<Action>> = [
+  Command { id: Action.skip, label: "Skip the wait for the cart", keys: "s" },
   Command { id: Action.restart, label: "Go back to the checkpoint, or the start", keys: "r" },
   Command { id: Action.route, label: "Show a way across", keys: "h" },
   Command { id: Action.sound, label: "Turn the sound on or off", keys: "m" },
@@ -24,6 +25,7 @@ var listener = shortcuts.Listener()
 
 fn run(action: Action) {
   match action {
+    :skip => session.skip_crossing()
     :restart => session.go_back()
     :route => session.toggle_route()
     :sound => sound.toggle()

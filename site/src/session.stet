@@ -26,6 +26,8 @@ pub var game = Game(halls[@hall_index])
 pub var shows_route = halls[@hall_index].shows_route
 pub var is_paused = false
 
+pub live can_skip = not @is_paused and @game.can_skip()
+
 // Only a long hall has one.
 pub var camera = camera_for(@game)
 
@@ -64,6 +66,13 @@ fn take_up(take attempt: Game) {
   @game = attempt
   @camera = camera_for(@game)
   controls.start_afresh()
+}
+
+pub fn skip_crossing() {
+  if not @can_skip { return }
+  before = levels(@game)
+  @game.skip_crossing()
+  for cue in cues_since(before, @game) { sound.play(cue) }
 }
 
 pub fn toggle_route() { @shows_route = not @shows_route }

@@ -28,6 +28,11 @@ dd { margin: 0; font-size: 1.5rem; line-height: 34px; font-weight: 700; font-var
 .bar .warm { background: hsl(var(--hue) 100% 58%) }
 .broken { background: #ff3d2e }
 
+.buttons { display: flex; gap: 10px }
+
+.skip { height: 54px; border: 2px solid #4f9a57; background: #122417; color: #c9f5c8; touch-action: none }
+.skip[aria-disabled="true"] { border-color: #3a4654; background: none; color: #9aa7b5; opacity: 0.65 }
+
 .switch {
   display: flex;
   justify-content: start;
@@ -50,14 +55,21 @@ dd { margin: 0; font-size: 1.5rem; line-height: 34px; font-weight: 700; font-var
   .advice { min-height: 3em; font-size: 0.95rem }
   dl { gap: 14px }
   .joints, .bracing { display: none }
-  .switch { gap: 6px; width: 164px; padding: 0 8px }
 }
 
 @media (height < 520px) {
-  footer { grid-template-columns: 1fr auto auto; align-items: center; gap: 12px; padding: 4px 8px }
+  footer { grid-template-columns: 1fr auto auto; align-items: center; gap: 8px; padding: 4px 8px }
   .advice { grid-column: auto; font-size: 0.85rem; line-height: 1.2; text-align: start }
   dl { gap: 12px }
   dd { font-size: 1.1rem; line-height: 1.2 }
   .joints, .bracing { display: none }
-  .switch { gap: 6px; width: 164px; height: 44px; padding: 0 8px }
+  .skip, .switch { height: 44px }
+}
+
+/* Where room is short, the switch gives up its icon to make way for Skip. */
+@container (width < 900px) {
+  .buttons { gap: 4px }
+  .skip { flex-direction: column; gap: 0; width: 44px; padding: 0; font-size: 0.8rem; line-height: 1.2 }
+  .switch { width: 124px; padding: 0 0 0 6px }
+  .switch :global(svg) { display: none }
 }

@@ -1,4 +1,4 @@
-// The bar under the hall: what to do next, how the joints are faring, and the clamp switch.
+// The bar under the hall: what to do next, how the joints are faring, Skip and the clamp switch.
 import icons { Icon }
 import ../advice { advice_for }
 import ../chain { joint_count }
@@ -39,7 +39,10 @@ pub view Dashboard() {
         </dd>
       </div>
     </dl>
-    <ClampSwitch count={session.game.body.chain.clamp_count()}/>
+    <div class="buttons">
+      <SkipButton/>
+      <ClampSwitch count={session.game.body.chain.clamp_count()}/>
+    </div>
   </footer>
 }
 
@@ -54,6 +57,23 @@ view JointBars(game: Game) {
       ></span>
     </span>
   }
+}
+
+// It isn't `disabled`, since it dims while it has the focus, and the keys have to go on working. It
+// acts as it's pressed, since a second finger makes no click.
+view SkipButton() {
+  <button
+    class="skip"
+    aria-disabled={not session.can_skip}
+    data-tip="Skip the wait for the cart"
+    data-tip-keys="S"
+    on.pointerdown={if event.button == 0 { session.skip_crossing() }}
+    on.click={if event.click_count == 0 { session.skip_crossing() }}
+    on.keydown={if event.repeat and event.key == "Enter" { event.prevent_default() }}
+  >
+    <Icon name={icons.skip_forward}/>
+    "Skip"
+  </button>
 }
 
 view ClampSwitch(count: Int) {

@@ -20,7 +20,7 @@ pub view Help(on.close, children: view()) {
       </li>
       <li>
         <strong>"Hold still."</strong>
-        " The cart sets out once there's a bridge and it has stopped moving. The joints bear its weight too."
+        " The cart sets out once there's a bridge and it has stopped moving. The joints bear its weight too. If they can take it, press S, or tap Skip, to put it across at once."
       </li>
       <li>
         <strong>"Depots."</strong>

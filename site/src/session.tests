@@ -1,0 +1,145 @@
+// Skipping the wait for the cart, as it's done on the page.
+import test_tabs { BrowserTab, becomes_true, css, wait }
+import ./helpers { draw, head_of, lead, open_game, open_hall, place_of, point_at, reading }
+import ./vector { Vector }
+
+with test_tabs
+
+const at_once = 200ms
+const across = "The cart is across. Follow it out of the door."
+const crossing = "Hold still. The cart is crossing."
+
+fn bridge_hall_1(tab: BrowserTab) {
+  lead(tab, 1000.0, 505.0, 3s)
+  expect reading(tab, ".forecast dd") == "76%" and tab.is_enabled("Skip")
+}
+
+fn robots_of(tab: BrowserTab) -> List<Vector> {
+  List.filled_by(20, i => place_of(tab, ".robot:nth-of-type({i + 1})"))
+}
+
+test "S puts a cart that's driving up by the head, and it drives on at its usual speed" {
+  tab = open_game()
+  bridge_hall_1(tab)
+  robots = robots_of(tab)
+  expect place_of(tab, ".cart").x < robots[19].x
+  tab.press("s")
+  expect place_of(tab, ".cart").x.is_near(head_of(tab).x, 1.0)
+  expect reading(tab, ".advice") == across and reading(tab, ".forecast dd") == "–"
+  expect tab.is_disabled("Skip") and tab.count(css(".door.open")) == 1
+  wait(1s)
+  expect place_of(tab, ".cart").x.is_near(head_of(tab).x + 240.0, 3.0) and robots_of(tab) == robots
+}
+
+test "after a click on Skip the keys still work, and the hall is won with both marks" {
+  set_time_limit(2m)
+  tab = open_game()
+  bridge_hall_1(tab)
+  wait(2s)
+  expect reading(tab, ".advice") == crossing
+  tab.click("Skip")
+  wait(at_once)
+  expect reading(tab, ".advice") == across
+  tab.press("h")
+  tab.key_down("space")
+  expect tab.count(css(".route")) == 1 and tab.attribute("Clamp", "aria-pressed") == "true"
+  tab.key_up("space")
+  tab.key_down("right")
+  wait(5s)
+  expect reading(tab, ".verdict h2") == "Loading Bay crossed"
+  expect tab.texts(css(".verdict .earned")) == ["Cart delivered", "No joint gave way"]
+  expect tab.is_disabled("Skip")
+}
+
+test "S isn't remembered for later, whether it's let go or held" {
+  set_time_limit(2m)
+  tab = open_game()
+  expect tab.is_disabled("Skip")
+  is_held = each(false, true)
+  if is_held { tab.key_down("s") } else { tab.press("s") }
+  wait(at_once)
+  expect place_of(tab, ".cart").x == 48.0
+  bridge_hall_1(tab)
+  if is_held { tab.key_repeat("s") }
+  wait(2s)
+  expect reading(tab, ".advice") == crossing
+}
+
+test "a cart that has turned back can't be skipped" {
+  set_time_limit(2m)
+  tab = open_game()
+  bridge_hall_1(tab)
+  lead(tab, 600.0, 505.0, 3s)
+  expect tab.is_disabled("Skip")
+  tab.press("s")
+  wait(at_once)
+  expect place_of(tab, ".cart").x < 740.0
+}
+
+test "a tail that's waiting for the cart walks on at once, with the pointer still pressed" {
+  set_time_limit(2m)
+  tab = open_game()
+  point_at(tab, 1570.0, 505.0)
+  tab.pointer_down()
+  wait(4s)
+  expect reading(tab, ".advice") == "The tail won't leave without the cart. Let go, and keep still."
+  waiting_at = head_of(tab)
+  tab.press("s")
+  wait(at_once)
+  expect head_of(tab).x > waiting_at.x + 20.0
+  expect becomes_true(3s, () => reading(tab, ".verdict h2") == "Loading Bay crossed")
+}
+
+test "in a long hall, S skips one crossing and no more, and leaves the clamps on" {
+  set_time_limit(2m)
+  tab = open_hall("Rolling Mill")
+  tab.key_down("space")
+  draw(tab, halls[7].chasms[0].route)
+  expect becomes_true(6s, () => tab.is_enabled("Skip"))
+  tab.pointer_up()
+  tab.press("s")
+  wait(at_once)
+  expect reading(tab, ".chasm") == "Chasm 2 of 3" and reading(tab, ".cart text") == "100 kg"
+  expect tab.attribute("Clamp", "aria-pressed") == "true" and tab.count(css(".clamp")) > 0
+  for _ in 0..5 {
+    tab.press("s")
+    wait(700ms)
+  }
+
+  expect place_of(tab, ".cart").x == 1380.0 and reading(tab, ".cart text") == "200 kg"
+  expect reading(tab, ".chasm") == "Chasm 2 of 3" and tab.count(css(".depot.lit")) == 0
+}
+
+test "the help lists S, which does nothing while it's open" {
+  set_time_limit(2m)
+  tab = open_game()
+  bridge_hall_1(tab)
+  cart = place_of(tab, ".cart")
+  tab.click("How to play")
+  expect tab.texts(css("dialog kbd kbd")) == ["S", "R", "H", "M", "?"]
+  holding_still = reading(tab, "dialog li:nth-child(4)")
+  expect holding_still.starts_with("Hold still.") and holding_still.contains("press S, or tap Skip")
+  expect tab.attribute(css(".skip"), "aria-disabled") == "true"
+  tab.press("s")
+  tab.click("Back to the factory")
+  expect place_of(tab, ".cart") == cart and tab.is_enabled("Skip")
+  wait(500ms)
+  expect cart.x < place_of(tab, ".cart").x <= cart.x + 120.0
+}
+
+test "on a phone, Skip fits beside Clamp, stays in its place, and can be tapped" {
+  set_time_limit(2m)
+  (width, height) = each((390, 800), (360, 667))
+  tab = open_game()
+  tab.resize(width, height)
+  (skip, switch) = (tab.bounding_box("Skip"), tab.bounding_box("Clamp"))
+  expect 0.0 <= skip.x and skip.x + skip.width <= switch.x and switch.x + switch.width <= F64(width)
+  expect skip.y == switch.y and skip.y + max(skip.height, switch.height) <= F64(height)
+  expect not tab.overflows_horizontally(css("html")) and not tab.overflows_horizontally("Clamp")
+
+  bridge_hall_1(tab)
+  expect tab.bounding_box("Skip") == skip and tab.bounding_box("Clamp") == switch
+  tab.tap("Skip")
+  wait(at_once)
+  expect reading(tab, ".advice") == across and tab.attribute("Clamp", "aria-pressed") == "false"
+}
