@@ -1,7 +1,7 @@
 // Skipping the wait for the cart, as it's done on the page.
-import test_tabs { BrowserTab, becomes_true, css, wait }
+import test_tabs { BrowserTab, becomes_true, css, role, wait }
 import ./helpers { draw, head_of, lead, open_game, open_hall, place_of, point_at, reading }
-import ./vector { Vector }
+import ./vector { Vector, xy }
 
 with test_tabs
 
@@ -12,6 +12,16 @@ const crossing = "Hold still. The cart is crossing."
 fn bridge_hall_1(tab: BrowserTab) {
   lead(tab, 1000.0, 505.0, 3s)
   expect reading(tab, ".forecast dd") == "76%" and tab.is_enabled("Skip")
+}
+
+// Holds Space, and follows the way that the page shows until Skip is offered.
+fn bridged_by_route(index: Int) -> BrowserTab {
+  tab = open_hall(halls[index].name)
+  tab.key_down("space")
+  draw(tab, halls[index].chasms[0].route)
+  expect becomes_true(6s, () => tab.is_enabled("Skip"))
+  tab.pointer_up()
+  tab
 }
 
 fn robots_of(tab: BrowserTab) -> List<Vector> {
@@ -92,11 +102,7 @@ test "a tail that's waiting for the cart walks on at once, with the pointer stil
 
 test "in a long hall, S skips one crossing and no more, and leaves the clamps on" {
   set_time_limit(2m)
-  tab = open_hall("Rolling Mill")
-  tab.key_down("space")
-  draw(tab, halls[7].chasms[0].route)
-  expect becomes_true(6s, () => tab.is_enabled("Skip"))
-  tab.pointer_up()
+  tab = bridged_by_route(7)
   tab.press("s")
   wait(at_once)
   expect reading(tab, ".chasm") == "Chasm 2 of 3" and reading(tab, ".cart text") == "100 kg"
@@ -142,4 +148,80 @@ test "on a phone, Skip fits beside Clamp, stays in its place, and can be tapped"
   tab.tap("Skip")
   wait(at_once)
   expect reading(tab, ".advice") == across and tab.attribute("Clamp", "aria-pressed") == "false"
+}
+
+test "a bridge that won't bear the cart can't be skipped, and still gives way" {
+  set_time_limit(2m)
+  tab = bridged_by_route(6)
+  tab.key_up("space")
+  wait(at_once)
+  expect reading(tab, ".advice").starts_with("This bridge won't bear the cart.")
+  expect tab.is_disabled("Skip")
+  tab.press("s")
+  expect becomes_true(6s, () => reading(tab, ".verdict h2") == "The bridge gave way")
+}
+
+test "S works with an arrow key held, and the key goes on leading" {
+  set_time_limit(2m)
+  tab = open_game()
+  tab.key_down("right")
+  wait(4s)
+  tab.press("s")
+  expect becomes_true(2s, () => reading(tab, ".verdict h2") == "Loading Bay crossed")
+}
+
+test "a line that's being drawn is kept, and the chain goes on along it" {
+  set_time_limit(2m)
+  tab = open_game()
+  if each(false, true) { tab.key_down("space") }
+  hump = [xy(1380.0, 470.0), xy(1420.0, 450.0), xy(1460.0, 470.0), xy(1490.0, 505.0)]
+  draw(tab, List.filled_by(17, i => xy(700.0 + 40.0 * F64(i), 505.0)) + hump)
+  wait(5s)
+  line = tab.attribute(css(".leash"), "points")
+  tab.press("s")
+  expect tab.attribute(css(".leash"), "points") == line and tab.count(css(".door.open")) == 1
+  expect becomes_true(1s, () => head_of(tab).distance_to(hump[1]) < 25.0)
+}
+
+test "a second finger can press Skip while the first leads, and the Clamp switch stays on" {
+  set_time_limit(2m)
+  tab = open_game()
+  tab.tap("Clamp")
+  tab.finger_down(role(:img, "The hall"), 1570.0, 505.0)
+  wait(5s)
+  tab.finger_down("Skip", 20.0, 20.0, finger: 2)
+  tab.finger_up(finger: 2)
+  wait(at_once)
+  expect reading(tab, ".advice") == across and tab.attribute("Clamp", "aria-pressed") == "true"
+  expect becomes_true(2s, () => reading(tab, ".verdict h2") == "Loading Bay crossed")
+}
+
+test "Enter presses Skip, but not when it has been held from before, and nor does Space" {
+  set_time_limit(2m)
+  tab = open_game()
+  tab.key_down("right")
+  wait(3500ms)
+  tab.right_click("Skip")
+  tab.focus("Skip")
+  tab.press("space")
+  expect tab.is_enabled("Skip")
+  tab.press("r")
+  tab.key_down("enter")
+  wait(3500ms)
+  tab.key_repeat("enter")
+  tab.key_up("enter")
+  expect tab.is_enabled("Skip")
+  tab.press("enter")
+  expect tab.count(css(".door.open")) == 1
+}
+
+test "the winning card counts the strain of a crossing that was skipped" {
+  set_time_limit(2m)
+
+  // In the Pipe Gallery, nothing strains the joints as much as the cart does.
+  tab = bridged_by_route(3)
+  foretold = reading(tab, ".forecast dd")
+  tab.press("s")
+  lead(tab, 1580.0, 505.0, 5s)
+  expect reading(tab, ".verdict p").starts_with("The joints held up to {foretold} of")
 }
