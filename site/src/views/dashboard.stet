@@ -69,7 +69,6 @@ view SkipButton() {
     data-tip-keys="S"
     on.pointerdown={if event.button == 0 { session.skip_crossing() }}
     on.click={if event.click_count == 0 { session.skip_crossing() }}
-    on.keydown={if event.repeat and event.key == "Enter" { event.prevent_default() }}
   >
     <Icon name={icons.skip_forward}/>
     "Skip"
