@@ -1,7 +1,8 @@
 // Whether the chain is a bridge that the cart could use, and how it would bear the crossing.
-import ./body { Body, Cargo, Place }
+import ./body { Body, Cargo, Place, weigh }
 import ./chain { Chain, joint_count, radius }
 import ./hall { Hall }
+import ./strength { first_to_give, is_balanced, survey }
 import ./terrain { clearance }
 import ./vector { Vector, along, xy }
 
@@ -92,10 +93,29 @@ pub fn forecast(body: Body, deck: Deck, weight: u16) -> Int {
   peak
 }
 
+spec fn can_carry(chain: Chain, cargo: Cargo?) -> Bool {
+  first_to_give(survey(weigh(chain, cargo))) is none and is_balanced(weigh(chain, cargo))
+}
+
+// No joint is overloaded and nothing tips, with the cart over each robot of the deck or off it.
+pub spec fn is_borne(body: Body, deck: Deck, weight: u16) -> Bool {
+  can_carry(body.chain, none) and every robot in deck.exit..=deck.entry {
+    can_carry(body.chain, Cargo { weight, place: robot * 100 })
+  }
+}
+
 // Whether the chain would neither break nor tip while a cart of this weight crossed. Unlike the
 // forecast, this sees an overhang that's strong enough but would be overbalanced.
 pub fn would_bear(body: Body, deck: Deck, weight: u16) -> Bool {
+  claim if body.is_holding() { result == is_borne(body, deck, weight) }
+
   for robot in deck.exit..=deck.entry {
+    invariant if body.is_holding() {
+      every passed in deck.exit..robot {
+        can_carry(body.chain, Cargo { weight, place: passed * 100 })
+      }
+    }
+
     if not body.carrying(Cargo { weight, place: robot * 100 }).is_holding() { return false }
   }
 

@@ -1,6 +1,6 @@
 // One attempt at one hall. Time passes in fixed ticks, so the same moves always play the same way.
 import ./body { Body, is_sound, robot_weight, weigh }
-import ./bridge { Bridge, Deck, bridge_of, forecast, would_bear }
+import ./bridge { Bridge, Deck, bridge_of, cart_at, forecast, is_borne, would_bear }
 import ./cart { Cart }
 import ./chain { Robot, robot_count }
 import ./hall { Chasm, Hall, height }
@@ -516,10 +516,44 @@ fn Game.deck_to_skip(self) -> Deck? {
   if would_bear(@body, deck, @cart.weight) { deck } else { none }
 }
 
-pub fn Game.can_skip(self) -> Bool { @deck_to_skip() is not none }
+// The robots that the cart has yet to ride over, from when it sets out until it's off the chain.
+spec fn ride_ahead(game: Game) -> Deck? {
+  if game.cart.stage is :aboard(place, exit) {
+    return Deck { entry: place / 100, exit: exit / 100 }
+  }
+
+  has_set_out = game.cart.stage is :waiting and game.still_ticks >= 60
+  :ready(deck) = bridge_of(game.hall, game.cart.chasm, game.body.chain) else return none
+  if has_set_out { deck } else { none }
+}
+
+pub fn Game.can_skip(self) -> Bool {
+  claim result
+    == (@outcome == :playing
+      and @body.is_holding()
+      and ride_ahead(self) is some(deck)
+      and is_borne(@body, deck, @cart.weight))
+
+  @deck_to_skip() is not none
+}
 
 // Ends the crossing at once. No time passes, so a warning stands and a drawn line isn't used up.
 pub fn Game.skip_crossing(edit self) {
+  // A press that isn't offered does nothing. One that is gets the cart over just one chasm, to the
+  // end of its ride, and a second press then does nothing.
+  claim if not (old self).can_skip() { identical(self, old self) }
+  claim @cart.crossings() == old @cart.crossings() + Int((old self).can_skip())
+  claim if (old self).can_skip() and ride_ahead(old self) is some(deck) {
+    identical(@cart.at, cart_at(@body.chain, deck.exit * 100).0)
+  }
+
+  claim not @can_skip()
+
+  // It moves no robot, changes no clamp, loads no crate, and neither costs nor earns a mark.
+  claim identical(@body.chain, old @body.chain) and @body.is_holding() == old @body.is_holding()
+  claim @cart.weight == old @cart.weight and @peak_strain >= old @peak_strain
+  claim identical(self, Game { ..old self, body: @body, cart: @cart, peak_strain: @peak_strain })
+
   deck = @deck_to_skip() else return
   @peak_strain = max(@peak_strain, forecast(@body, deck, @cart.weight))
   @cart.skip_over(@hall, @body.chain, deck)
