@@ -66,3 +66,66 @@ Places are in the hall's units. To "lead" is to hold the pointer at a place, and
   and with the cart aboard, Skip was offered just when it then got across. No robot sank into a wall,
   no chain that was holding was unable to move, and nothing panicked.
 - Not tried: other browsers, a real phone, and the sound.
+
+## 2027-01-09, a second look (4f91185)
+
+This looks where the review above didn't. No code has changed since, so its findings stand. Each bug
+here was seen on the built page in Chromium.
+
+### Bugs, worst first
+
+**1. A press on the hall can hit an invisible button, and wipe the checkpoints.**
+
+- Input: in hall 8, cross the first chasm, light the lamp, and press R. With the clamps off, hold the
+  right and down arrows until the attempt is lost. Within 0.3 s of the loss, tap the hall at
+  (1845, 310) in a window of 390 by 800. That's where an arch over the second chasm would be drawn.
+  At 844 by 390 the place is (1700, 240), and with a mouse at 1440 by 860 it's (1760, 185).
+- Right answer: the lamp stays lit. README.md has a fresh attempt begin on "Start the hall over", and
+  the player can't have chosen a button that wasn't showing.
+- What it did: the card was still wholly transparent, but its "Start the hall over" took the press. The
+  top bar went from "Chasm 2 of 3" to "Chasm 1 of 3", the card never showed, and there's no way back to
+  the lamp. It did so in all three windows. The moment is short, but the target is large on a phone:
+  about 260 by 75 of the hall's units upright, and 330 by 110 on its side.
+
+**2. The help opens at its end, past how to play.**
+
+- Input: open the page in a window of 390 by 664, and tap "How to play".
+- Right answer: the help starts at its title, and with how to lead and clamp.
+- What it did: it opened scrolled down by 544 px, at "Depots". The title, "Lead", "Clamp", "Curve" and
+  "Hold still" were all above the view. At 844 by 390, a phone's player sees only a line on marks and a
+  list of keys. A laptop at 1366 by 650 starts at "Curve". It was also scrolled at 390 by 800 and
+  1536 by 730, and was right at 1440 by 860. Scrolling up shows the rest.
+
+**3. Under open air, the advice says that the cart won't fit, and to keep lower.**
+
+- Input: in hall 1, hold Space. Lead to (820, 450) for 2 s, and to (900, 540) for 2 s. That's a low arch
+  which lands a little short, with the head clamped to the far corner.
+- Right answer: advice that fits the hall, such as to land on top of the bank. Hall 1 has nothing
+  overhead, and the head is too low already.
+- What it did: it said "The cart won't fit under there. Back up and keep lower.", and went on saying so.
+  It did the same with (815, 445) then (900, 545), and in hall 2 with (1150, 560) then (810, 610).
+  Random games of the rules also got it in halls 3, 5 and 8, which have no roof either.
+
+### For the owner to decide
+
+- **One click on the current hall's number wipes its checkpoints,** with no question and no way back.
+  So does a reload. README.md says both, but the help says neither, and in hall 10 that's up to four
+  chasms of play.
+- **With a touch screen, there's no sound until the first finger lifts.** Hold a finger at (1570, 505)
+  as the first touch in hall 1, and the hall is won in silence. Its two tones were still queued when
+  the next sound, in hall 2, started the audio.
+
+### What else was tried, and was right
+
+- The page: R, H, M and Space with the help open, and closing it with Enter held. Letting go of the
+  pointer outside the hall. Wins in two tabs, which both kept their marks. Storage that's blocked, which
+  the page reports. Tones start for clamps and a skip with a mouse, though nobody listened to them.
+- In nine windows, a change of advice or hall moved the picture by 13 px at most. Hall 10 ran at 60
+  frames a second in a phone's window, and at 36 or more with the processor slowed four times.
+- In the rules, each of the 19 chasms can be bridged for its cart by the arrow keys and the clamps alone.
+- In 2,000 random games, from every start and checkpoint, the advice was compared with what came next.
+  "Clamp now" saved the attempt 570 times of 571. No bridge that was called too weak got the cart over,
+  and no link or cart went through a wall.
+- README.md says that a chain that's called wedged can creep free. In 9,000 more games, one of 103 did,
+  after 0.6 s of that advice, which is too brief to do much harm.
+- Not tried: other browsers, a real phone, and a screen reader.
