@@ -1,6 +1,6 @@
-import test_tabs { BrowserTab, css, role, wait }
+import test_tabs { BoundingBox, BrowserTab, css, role, wait }
 import ./factory { halls }
-import ./helpers { head_of, lead, open_game, point_at, reading }
+import ./helpers { head_of, is_inside, lead, open_game, open_in_window, point_at, reading }
 
 with test_tabs
 
@@ -271,5 +271,38 @@ test "in any window, all ten halls can be chosen, and the page fits" {
     (switch, help) = (tab.bounding_box("Clamp"), tab.bounding_box("How to play"))
     expect not tab.overflows_horizontally(css("html")) and help.x + help.width <= F64(across)
     expect switch.y + switch.height <= F64(down)
+  }
+}
+
+// These are all wholly in the window, none covers another, and the page scrolls neither way.
+fn expect_in_view(tab: BrowserTab, width: Int, height: Int, parts: [Str]) {
+  window = BoundingBox { x: 0.0, y: 0.0, width: F64(width), height: F64(height) }
+  expect is_inside(tab.bounding_box(css("html")), window)
+  expect not tab.overflows_horizontally(css("html"))
+  boxes = tab.bounding_boxes(css(parts.join(", ")))
+  expect boxes.size == parts.size
+  for i, box in boxes {
+    expect is_inside(box, window) and not boxes[..i].any(other => other.overlaps(box))
+  }
+}
+
+test "on a small phone or a short laptop, everything is in view and Clamp can be pressed" {
+  set_time_limit(3m)
+  (width, height, is_touch) = each(
+    (375, 553, true),
+    (320, 568, true),
+    (320, 480, true),
+    (667, 331, true),
+    (568, 320, true),
+    (1280, 560, false),
+    (720, 540, false),
+  )
+
+  tab = open_in_window(width, height, is_touch)
+  for hall in [0, 6, 9] {
+    tab.click("{halls[hall].name}, 0 of 3 marks")
+    expect_in_view(tab, width, height, ["header", ".stage", ".advice", ".skip", ".switch"])
+    if is_touch { tab.tap("Clamp") } else { tab.click("Clamp") }
+    expect tab.attribute("Clamp", "aria-pressed") == "true"
   }
 }

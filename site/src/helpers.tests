@@ -1,11 +1,20 @@
 // Steps and readings that the page tests share. Places are in the hall's own units.
-import test_tabs { BrowserTab, becomes_true, css, open_tab, role, wait }
+import test_tabs { BoundingBox, BrowserTab, becomes_true, css, open_blank_tab, open_tab, role, wait }
 import ./factory { halls, leap }
 import ./hall { Chasm }
 import ./vector { Vector, xy }
 
 pub fn open_game() -> BrowserTab {
   tab = open_tab("/")
+  tab.set_frame_rate(10)
+  tab
+}
+
+pub fn open_in_window(width: Int, height: Int, is_touch: Bool) -> BrowserTab {
+  tab = open_blank_tab()
+  if is_touch { tab.add_touch_screen() }
+  tab.resize(width, height)
+  tab.visit("/")
   tab.set_frame_rate(10)
   tab
 }
@@ -37,6 +46,14 @@ pub fn place_of(tab: BrowserTab, selector: Str) -> Vector {
 pub fn head_of(tab: BrowserTab) -> Vector { place_of(tab, ".robot:has(.skull)") }
 
 pub fn reading(tab: BrowserTab, selector: Str) -> Text { tab.texts(css(selector)).join(" ") }
+
+// This allows for half a pixel of rounding.
+pub fn is_inside(inner: BoundingBox, outer: BoundingBox) -> Bool {
+  inner.x > outer.x - 0.5
+    and inner.y > outer.y - 0.5
+    and inner.x + inner.width < outer.x + outer.width + 0.5
+    and inner.y + inner.height < outer.y + outer.height + 0.5
+}
 
 pub fn wait_for_advice(tab: BrowserTab, words: Str) {
   expect becomes_true(12s, () => reading(tab, ".advice").starts_with(words))
