@@ -1,6 +1,9 @@
-import test_tabs { BoundingBox, BrowserTab, css, role, wait }
+import test_tabs { BrowserTab, css, role, wait }
 import ./factory { halls }
-import ./helpers { head_of, is_inside, lead, open_game, open_in_window, point_at, reading }
+import ./helpers {
+  head_of, is_inside, lead, loop_back, open_game, open_in_window, point_at, reading, view_of,
+  window_box, windows,
+}
 
 with test_tabs
 
@@ -276,7 +279,7 @@ test "in any window, all ten halls can be chosen, and the page fits" {
 
 // These are all wholly in the window, none covers another, and the page scrolls neither way.
 fn expect_in_view(tab: BrowserTab, width: Int, height: Int, parts: [Str]) {
-  window = BoundingBox { x: 0.0, y: 0.0, width: F64(width), height: F64(height) }
+  window = window_box(width, height)
   expect is_inside(tab.bounding_box(css("html")), window)
   expect not tab.overflows_horizontally(css("html"))
   boxes = tab.bounding_boxes(css(parts.join(", ")))
@@ -304,5 +307,28 @@ test "on a small phone or a short laptop, everything is in view and Clamp can be
     expect_in_view(tab, width, height, ["header", ".stage", ".advice", ".skip", ".switch"])
     if is_touch { tab.tap("Clamp") } else { tab.click("Clamp") }
     expect tab.attribute("Clamp", "aria-pressed") == "true"
+  }
+}
+
+test "in every window from the smallest up, all of the page is in view, and so is its share of hall" {
+  set_time_limit(5m)
+  tab = open_game()
+
+  // The first has the longest advice, and the others have the longest headings.
+  index = each(0, 7, 9)
+  if index == 0 { loop_back(tab) } else { tab.click("{halls[index].name}, 0 of 3 marks") }
+  for (width, height) in windows() {
+    tab.resize(width, height)
+    parts = ["hgroup", "nav", ".tools", ".stage", ".advice", "footer dl", ".skip", ".switch"]
+    expect_in_view(tab, width, height, parts)
+    expect not tab.overflows_horizontally(
+      css("hgroup, nav, nav button, footer, footer dl, .switch")
+    )
+
+    (left, right) = view_of(tab, halls[index].width)
+    expect (right - left).is_near(if width < 700 and width <= height { 672.0 } else { 1600.0 }, 2.0)
+    (stage, hall) = (tab.bounding_box(css(".stage")), tab.bounding_box(role(:img, "The hall")))
+    expect hall.y.is_near(stage.y, 0.5) and hall.height.is_near(stage.height, 0.5)
+    expect stage.height > 200.0
   }
 }

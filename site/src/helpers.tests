@@ -1,4 +1,5 @@
 // Steps and readings that the page tests share. Places are in the hall's own units.
+import random
 import test_tabs { BoundingBox, BrowserTab, becomes_true, css, open_blank_tab, open_tab, role, wait }
 import ./factory { halls, leap }
 import ./hall { Chasm }
@@ -17,6 +18,22 @@ pub fn open_in_window(width: Int, height: Int, is_touch: Bool) -> BrowserTab {
   tab.visit("/")
   tab.set_frame_rate(10)
   tab
+}
+
+// The smallest windows that README.md gives, those on each side of where the layout changes, and
+// some others at random.
+pub fn windows() -> List<(Int, Int)> {
+  var sizes = List<(Int, Int)>(), rng = random.new(1)
+  for width in [320, 369, 370, 567, 568, 699, 700, 900, 1400] {
+    for height in [320, 480, 519, 520, 599, 600, 800] { sizes.push((width, height)) }
+  }
+
+  for _ in 0..30 { sizes.push((320 + rng.below(1200), 320 + rng.below(600))) }
+  sizes.filter(((width, height)) => width >= 568 or height >= 480)
+}
+
+pub fn window_box(width: Int, height: Int) -> BoundingBox {
+  BoundingBox { x: 0.0, y: 0.0, width: F64(width), height: F64(height) }
 }
 
 pub fn open_hall(name: Str) -> BrowserTab {
@@ -64,6 +81,15 @@ pub fn view_of(tab: BrowserTab, hall_width: F64) -> (F64, F64) {
   (stage, hall) = (tab.bounding_box(css(".stage")), tab.bounding_box(role(:img, "The hall")))
   left = (stage.x - hall.x) * hall_width / hall.width
   (left, left + stage.width * hall_width / hall.width)
+}
+
+// Loops the head back to the first hall's near bank, which gets the longest advice that there is.
+pub fn loop_back(tab: BrowserTab) {
+  tab.key_down("space")
+  lead(tab, 900.0, 550.0, 2s)
+  lead(tab, 1100.0, 400.0, 1s)
+  lead(tab, 550.0, 550.0, 3s)
+  wait(2s)
 }
 
 // Presses at the head, and draws a line in one quick sweep.

@@ -1,5 +1,5 @@
 import test_tabs { BrowserTab, becomes_true, css, wait }
-import ../helpers { head_of, lead, open_game, open_hall, place_of, point_at, reading }
+import ../helpers { head_of, lead, loop_back, open_game, open_hall, place_of, point_at, reading }
 
 with test_tabs
 
@@ -129,11 +129,7 @@ test "with the clamps off, the joint that would break glows, and the player is o
 test "a chain that has looped back to the near bank is told which way to face" {
   set_time_limit(2m)
   tab = open_game()
-  tab.key_down("space")
-  lead(tab, 900.0, 550.0, 2s)
-  lead(tab, 1100.0, 400.0, 1s)
-  lead(tab, 550.0, 550.0, 3s)
-  wait(2s)
+  loop_back(tab)
   expect head_of(tab).x < 740.0 and place_of(tab, ".cart").x == 48.0
   expect reading(tab, ".advice")
     == "The cart can't cross. The head has to be toward the far bank, and the tail toward the near one."
