@@ -5,15 +5,15 @@
 body { background: #0b0e13 }
 
 main {
-  /* The hall is as wide as it can be while the bars above and below it still fit the window. */
+  /* The page is as wide as the hall can be, if the bars above and below it are their usual height. */
   --bars: 178px;
   width: min(100%, max((100dvh - var(--bars)) * 1600 / 760, 560px));
-  min-height: 100dvh;
+  height: 100dvh;
   margin: 0 auto;
   padding: 0;
   display: flex;
   flex-direction: column;
-  justify-content: center;
+  justify-content: safe center;
   background: none;
   container-type: inline-size;
 }
@@ -28,4 +28,18 @@ main {
   .tool span { display: none }
 }
 
-.stage { position: relative; overflow: clip; background: #141b24 }
+/* The bars take the height that they need, and the hall shrinks to fit the room that's left. */
+.room { --shape: 1600 / 760; position: relative; aspect-ratio: var(--shape); min-height: 160px; container-type: size }
+
+.stage {
+  position: relative;
+  width: min(100%, 100cqh * var(--shape));
+  margin: 0 auto;
+  overflow: clip;
+  background: #141b24;
+}
+
+/* An upright phone shows a share of the hall's width, as in stage.css. */
+@media (orientation: portrait) and (width < 700px) {
+  .room { --shape: 672 / 760 }
+}

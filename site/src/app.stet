@@ -66,8 +66,8 @@ view Page() {
       />
       <Tool label="How to play" keys="?" icon={icons.circle_question_mark} on.click={run(:help)}/>
     </TopBar>
-    <div class="stage">
-      <Stage/>
+    <div class="room">
+      <div class="stage"><Stage/></div>
       <Verdict/>
     </div>
     <Dashboard/>

@@ -332,3 +332,26 @@ test "in every window from the smallest up, all of the page is in view, and so i
     expect stage.height > 200.0
   }
 }
+
+fn hall_height_in(tab: BrowserTab, width: Int, height: Int) -> F64 {
+  tab.resize(width, height)
+  tab.bounding_box(css(".stage")).height
+}
+
+test "in every window, the hall keeps its size as the advice changes, and the winning card fits" {
+  set_time_limit(5m)
+  tab = open_game()
+  loop_back(tab)
+  heights = windows().map(((width, height)) => hall_height_in(tab, width, height))
+  tab.resize(1280, 800)
+  tab.key_up("space")
+  tab.press("r")
+  lead(tab, 1570.0, 505.0, 13s)
+  expect reading(tab, ".verdict h2") == "Loading Bay crossed" and reading(tab, ".advice") == ""
+  for i, (width, height) in windows() {
+    expect hall_height_in(tab, width, height).is_near(heights[i], 0.5)
+    card = tab.bounding_box(css(".verdict"))
+    expect is_inside(card, window_box(width, height))
+    expect tab.bounding_boxes(css(".verdict > *")).all(part => is_inside(part, card))
+  }
+}

@@ -50,20 +50,39 @@ dd { margin: 0; font-size: 1.5rem; line-height: 34px; font-weight: 700; font-var
 .switch span { display: grid; line-height: 1.2 }
 .switch small { color: inherit }
 
-@media (width < 700px) and (orientation: portrait) {
+/* There's room for the longest advice, so that the hall keeps its size as the advice changes. */
+@container (width < 940px) {
+  .advice { min-height: 2lh }
+}
+
+@media (width < 568px) or ((width < 700px) and (height >= 520px)) {
   footer { gap: 6px 12px; padding: 8px 12px }
-  .advice { min-height: 3em; font-size: 0.95rem }
+  .advice { font-size: 0.95rem; line-height: 1.25 }
   dl { gap: 14px }
   .joints, .bracing { display: none }
 }
 
-@media (height < 520px) {
+@media (width < 440px) {
+  .advice { min-height: 3lh }
+}
+
+@media (width < 370px) {
+  dl { display: grid; justify-content: start; align-content: center; gap: 0 }
+  .strain, .forecast { display: grid; grid-template-columns: 76px auto; align-items: baseline }
+  dd { font-size: 1rem; line-height: 1.5 }
+}
+
+@media (width >= 568px) and (height < 520px) {
   footer { grid-template-columns: 1fr auto auto; align-items: center; gap: 8px; padding: 4px 8px }
-  .advice { grid-column: auto; font-size: 0.85rem; line-height: 1.2; text-align: start }
+  .advice { grid-column: auto; align-content: center; min-height: 3lh; font-size: 0.85rem; line-height: 1.2; text-align: start }
   dl { gap: 12px }
   dd { font-size: 1.1rem; line-height: 1.2 }
   .joints, .bracing { display: none }
   .skip, .switch { height: 44px }
+
+  @container (width < 620px) {
+    .advice { min-height: 4lh }
+  }
 }
 
 /* Where room is short, the switch gives up its icon to make way for Skip. */

@@ -39,7 +39,7 @@ nav button[aria-current] { border-color: #ffb238; color: #ffb238 }
   nav button { width: 34px }
 }
 
-@media (width < 700px) and (orientation: portrait) {
+@media (width < 568px) or ((width < 700px) and (height >= 520px)) {
   header { gap: 8px 0 }
   h1 { font-size: 0.85rem; letter-spacing: 0 }
   hgroup { flex: 1 }
@@ -49,13 +49,29 @@ nav button[aria-current] { border-color: #ffb238; color: #ffb238 }
   .tools { gap: 0 }
 }
 
-@media (height < 520px) {
+@media (width < 370px) {
+  header { gap: 4px 0; padding: 4px 8px }
+  h1, p { font-size: 0.7rem }
+  nav { gap: 2px }
+  nav button { height: 36px }
+}
+
+@media (width >= 568px) and (height < 520px) {
   /* The bar needs more width than the hall has, and the window has it to spare. */
   header { flex-wrap: nowrap; align-self: center; gap: 8px; width: min(100dvw, 760px); min-width: 100%; padding: 2px 8px }
   h1, p { white-space: nowrap }
-  nav { flex: 0 1 338px }
+  hgroup { flex: none }
+  nav { flex: 0 1 338px; min-width: 0 }
   h1 { font-size: 0.75rem }
   p { font-size: 0.75rem }
   nav, .tools { gap: 2px }
   nav button { flex: 1; width: 0; height: 32px }
+}
+
+@media (568px <= width < 640px) and (height < 520px) {
+  header { gap: 4px; padding-inline: 4px }
+  h1, p { font-size: 0.7rem; letter-spacing: 0 }
+  .tools { gap: 0 }
+  .pips { gap: 1px }
+  .pips span { width: 5px; height: 5px }
 }

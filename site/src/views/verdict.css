@@ -41,7 +41,7 @@ li :global(svg) { width: 24px; height: 24px }
 .earned { border: 1px solid #ffb23888; background: #ffb2381c; color: #ffd27a }
 .choices { display: flex; flex-wrap: wrap; justify-content: center; gap: 10px }
 
-@media (height < 520px) {
+@container (height < 380px) {
   .verdict { top: 3%; gap: 6px; max-height: 94%; padding: 8px 14px; font-size: 0.85rem }
   h2 { font-size: 1.15rem }
   li { display: flex; justify-content: center; align-items: center; padding: 4px }

@@ -22,4 +22,6 @@ text { font: 700 12px system-ui, sans-serif; fill: #fff4e2; text-anchor: middle 
 
 .marker.left { left: 6px }
 .marker.right { right: 6px; flex-direction: row-reverse }
-.likeness { width: 62px }
+
+/* It shrinks with a small hall, so that it stays under the lowest bank and hides no robots. */
+.likeness { width: min(62px, 15cqh) }
