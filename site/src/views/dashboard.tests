@@ -1,5 +1,7 @@
 import test_tabs { BrowserTab, becomes_true, css, wait }
-import ../helpers { head_of, lead, loop_back, open_game, open_hall, place_of, point_at, reading }
+import ../helpers {
+  head_of, lead, loop_back, open_game, open_hall, place_of, point_at, reading, wait_for_advice,
+}
 
 with test_tabs
 
@@ -133,4 +135,57 @@ test "a chain that has looped back to the near bank is told which way to face" {
   expect head_of(tab).x < 740.0 and place_of(tab, ".cart").x == 48.0
   expect reading(tab, ".advice")
     == "The cart can't cross. The head has to be toward the far bank, and the tail toward the near one."
+}
+
+const crossing = "Hold still. The cart is crossing."
+
+// The advice, "With the cart", and whether Skip is offered.
+fn outlook(tab: BrowserTab) -> (Text, Text, Bool) {
+  (reading(tab, ".advice"), reading(tab, ".forecast dd"), tab.is_enabled("Skip"))
+}
+
+// The arch's far foot is clamped to a corner where it couldn't stand, and then lets go.
+fn let_go_of_an_arch_under_the_cart() -> BrowserTab {
+  tab = open_game()
+  tab.key_down("space")
+  lead(tab, 790.0, 415.0, 2s)
+  lead(tab, 903.0, 534.0, 2s)
+  wait_for_advice(tab, crossing)
+  expect outlook(tab) == (crossing, "14%", true)
+  tab.key_up("space")
+  wait(200ms)
+  expect outlook(tab) == ("This bridge will tip under the cart. Clamp now!", "Tips", false)
+  tab
+}
+
+test "a bridge that the cart will tip is called out at once, and the card says that it tipped" {
+  set_time_limit(2m)
+  tab = let_go_of_an_arch_under_the_cart()
+  expect tab.count(css(".forecast.hot")) == 1
+  wait(2500ms)
+  expect reading(tab, ".verdict h2") == "The bridge tipped over"
+  expect reading(tab, ".verdict p")
+    == "A bridge needs a firm footing on both banks. Keep the clamps on until the cart is across."
+}
+
+test "clamping again saves a bridge that would tip" {
+  set_time_limit(2m)
+  tab = let_go_of_an_arch_under_the_cart()
+  wait(300ms)
+  tab.key_down("space")
+  wait(200ms)
+  expect outlook(tab) == (crossing, "14%", true)
+  wait_for_advice(tab, "The cart is across.")
+}
+
+test "a bridge that's too weak gets a figure, and the card says that it gave way" {
+  set_time_limit(2m)
+  tab = open_hall("Boiler Walk")
+  tab.key_down("space")
+  lead(tab, 1020.0, 505.0, 3s)
+  tab.key_up("space")
+  wait(200ms)
+  warning = "This bridge won't bear the cart. Clamp both ends, or arch higher."
+  expect outlook(tab) == (warning, "124%", false)
+  expect becomes_true(8s, () => reading(tab, ".verdict h2") == "The bridge gave way")
 }
