@@ -1,10 +1,17 @@
 // The one sentence that the player most needs right now.
-import ./game { Danger, Game }
+import ./bridge { is_borne }
+import ./game { Danger, Game, ride_to_come }
 
 pub type Tone = plain | good | urgent
 pub data Advice { tone: Tone, text: Text }
 
 pub fn advice_for(game: Game) -> Advice {
+  // A bridge that would break or tip in the rest of the ride always gets a warning, and so never
+  // gets good news.
+  claim if game.outcome == :playing and ride_to_come(game) is some(deck) {
+    result.tone == :urgent or is_borne(game.body, deck, game.hall.weight_with(game.cart.chasm))
+  }
+
   if game.outcome != :playing { return plain("") }
   if not game.body.is_holding() { return falling_advice(game) }
   advice = crossing_advice(game)

@@ -1,7 +1,8 @@
+import random
 import ./body { Body }
 import ./bridge { long_hall }
-import ./factory { halls }
-import ./game { Input, at_first_lamp, cross_gap, play_at_random, toward }
+import ./factory { arch, halls }
+import ./game { Input, at_checkpoint, at_first_lamp, cross_gap, play_at_random, toward }
 import ./hall { Hall }
 import ./stroke { Stroke }
 import ./vector { Vector, xy }
@@ -116,6 +117,72 @@ test "at every point of a crossing, a bridge is called too weak just if it then 
   }
 
   expect checks > 3
+}
+
+// The game once the cart is off the chain, if the player keeps still and leaves the clamps alone.
+fn kept_still(before: Game) -> Game {
+  var game = copy before
+  while game.outcome == :playing and game.cart.crossings() == before.cart.crossings() {
+    expect game.ticks < before.ticks + 2000
+    game.tick(Input { is_clamping: before.body.chain.is_clamping })
+  }
+
+  game
+}
+
+// An arch of any height over a chasm with steel edges, for a cart of any weight. It ends around the
+// far corner, or else goes on until the tail is on the near one, so a foot may need its clamp.
+fn arch_at_random(seed: Int) -> Game {
+  var rng = random.new(seed)
+  (index, bank) = [(0, 0), (1, 0), (2, 0), (7, 0), (7, 2), (8, 0)][seed % 6]
+  var game = at_checkpoint(Hall { ..halls[index], cart_weight: u16(10 + rng.below(150)) }, bank)
+  (near, far) = (game.chasm().near_edge, game.chasm().far_edge)
+  landing = far + xy(25.0 * rng.float() - 15.0, 30.0 * rng.float() - 10.0)
+  var stroke = Stroke(game.body.chain.head())
+  for point in arch(near + xy(-30.0, -15.0), landing, 40.0 + 100.0 * rng.float()) {
+    stroke.extend(point)
+  }
+
+  goes_on = rng.below(4) == 0
+  for _ in 0..700 {
+    if game.bridge() != :missing {
+      if not goes_on or game.danger is not none { break }
+      stroke = Stroke(far + xy(600.0, -15.0))
+    }
+
+    stroke.catch_up(game.body.chain, game.is_stalled())
+    game.tick(Input { target: stroke.target(), is_clamping: true })
+  }
+
+  game
+}
+
+test "whatever the bridge, and whenever the clamps let go, the advice foretells how the ride ends" {
+  set_time_limit(4m)
+  var deliveries = 0, tips = 0, breaks = 0
+  for seed in 0..48 {
+    var game = arch_at_random(seed)
+    while game.bridge() is :ready(_) {
+      for _ in 0..130 { game.tick(Input { is_clamping: true }) }
+      if game.cart.stage is not :waiting | :aboard(_, _) { break }
+      var trial = copy game
+      trial.tick(Input {})
+      if trial.cart_forecast() is none { continue }
+      (advice, end) = (advice_for(trial), kept_still(trial))
+      if end.outcome == :playing and end.body.is_holding() {
+        expect advice.tone == :good
+        deliveries += 1
+      } else if advice.text.starts_with("This bridge won't bear the cart.") {
+        breaks += 1
+      } else {
+        expect advice.text == "This bridge will tip under the cart. Clamp now!"
+        expect end.outcome != :lost(:bridge_failed)
+        tips += 1
+      }
+    }
+  }
+
+  expect deliveries > 10 and tips > 10 and breaks > 10
 }
 
 test "however it's played, no warning speaks of clamping while the clamps are on" {

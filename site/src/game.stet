@@ -129,6 +129,16 @@ pub fn Game.bridge(self) -> Bridge {
   if @body.is_holding() { bridge_of(@hall, @cart.chasm, @body.chain) } else { :missing }
 }
 
+// The robots that the cart will ride over if the chain keeps still, whether or not it has set out.
+pub spec fn ride_to_come(game: Game) -> Deck? {
+  if game.cart.stage is :aboard(place, exit) {
+    return Deck { entry: place / 100, exit: exit / 100 }
+  }
+
+  :ready(deck) = bridge_of(game.hall, game.cart.chasm, game.body.chain) else return none
+  if game.cart.stage is :waiting | :fetching(_) { deck } else { none }
+}
+
 // The highest percent of its limit that a joint will reach in what's left of the cart's crossing,
 // if there's a crossing to come. That counts a crate that it has yet to load.
 pub fn Game.cart_forecast(self) -> Int? {
