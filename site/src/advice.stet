@@ -1,6 +1,6 @@
 // The one sentence that the player most needs right now.
 import ./bridge { is_borne }
-import ./game { Danger, Game, ride_to_come }
+import ./game { Danger, Forecast, Game, ride_to_come }
 
 pub type Tone = plain | good | urgent
 pub data Advice { tone: Tone, text: Text }
@@ -19,7 +19,10 @@ pub fn advice_for(game: Game) -> Advice {
 
   // Waiting for the cart is no use if the bridge won't do for it.
   if danger == :stranding_cart and advice.tone == :urgent { return advice }
-  warning_of(game, danger)
+  warning = warning_of(game, danger)
+
+  // Nor is keeping still, if the bridge will tip.
+  if game.cart_forecast() == :tips { urgent("{advice.text} {warning.text}") } else { warning }
 }
 
 fn falling_advice(game: Game) -> Advice {
@@ -52,7 +55,7 @@ fn crossing_advice(game: Game) -> Advice {
     return good("The cart is across. Follow it out of the door.")
   }
 
-  if game.cart_forecast() is some(percent) { return bridge_advice(game, percent) }
+  if game.cart_forecast() is some(forecast) { return bridge_advice(game, forecast) }
   match game.bridge() {
     :too_steep => urgent("That's too steep for the cart. Back up and make a gentler curve.")
     :too_low => urgent("The cart won't fit under there. Back up and keep lower.")
@@ -82,16 +85,16 @@ fn warning_of(game: Game, danger: Danger) -> Advice {
   }
 }
 
-fn bridge_advice(game: Game, forecast: Int) -> Advice {
-  if forecast > 100 {
-    next = if game.cart.is_aboard() {
-      restart = if game.checkpoint > 0 {
-        "Go back to the checkpoint, and arch higher."
-      } else {
-        "Start the hall again, and arch higher."
-      }
+fn bridge_advice(game: Game, forecast: Forecast) -> Advice {
+  restart = if game.checkpoint > 0 { "Go back to the checkpoint" } else { "Start the hall again" }
+  :strain(percent) = forecast else {
+    next = remedy(game, off: "Clamp now!", on: "{restart}, and land on both banks.")
+    return urgent("This bridge will tip under the cart. {next}")
+  }
 
-      remedy(game, off: "Clamp now!", on: restart)
+  if percent > 100 {
+    next = if game.cart.is_aboard() {
+      remedy(game, off: "Clamp now!", on: "{restart}, and arch higher.")
     } else {
       remedy(
         game,

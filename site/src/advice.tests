@@ -2,7 +2,9 @@ import random
 import ./body { Body }
 import ./bridge { long_hall }
 import ./factory { arch, halls }
-import ./game { Input, at_checkpoint, at_first_lamp, cross_gap, play_at_random, toward }
+import ./game {
+  Input, aboard_an_overhang, at_checkpoint, at_first_lamp, cross_gap, play_at_random, toward,
+}
 import ./hall { Hall }
 import ./stroke { Stroke }
 import ./vector { Vector, xy }
@@ -160,7 +162,7 @@ fn arch_at_random(seed: Int) -> Game {
 test "whatever the bridge, and whenever the clamps let go, the advice foretells how the ride ends" {
   set_time_limit(4m)
   var deliveries = 0, tips = 0, breaks = 0
-  for seed in 0..48 {
+  for seed in 0..150 {
     var game = arch_at_random(seed)
     while game.bridge() is :ready(_) {
       for _ in 0..130 { game.tick(Input { is_clamping: true }) }
@@ -176,13 +178,25 @@ test "whatever the bridge, and whenever the clamps let go, the advice foretells 
         breaks += 1
       } else {
         expect advice.text == "This bridge will tip under the cart. Clamp now!"
-        expect end.outcome != :lost(:bridge_failed)
+        expect end.outcome == :lost(:bridge_tipped) or end.cart.crossings() > trial.cart.crossings()
         tips += 1
       }
     }
   }
 
   expect deliveries > 10 and tips > 10 and breaks > 10
+}
+
+test "the warning of a tip says what's left to do, and isn't hidden by the one to keep still" {
+  (input, rest) = each(
+    (Input {}, "Clamp now!"),
+    (Input { is_clamping: true }, "Start the hall again, and land on both banks."),
+    (toward(500.0), "Clamp now! Keep still, or you'll throw the cart off!"),
+  )
+
+  var game = aboard_an_overhang(90)
+  game.tick(input)
+  expect advice_for(game) == urgent("This bridge will tip under the cart. {rest}")
 }
 
 test "however it's played, no warning speaks of clamping while the clamps are on" {

@@ -82,15 +82,47 @@ pub fn cart_at(chain: Chain, place: Place) -> (Vector, F64) {
   (center + xy(0.0, -radius - cart_height / 2.0).rotated(slope), slope)
 }
 
-// The highest percent of its limit that any joint would reach while a cart of this weight crossed.
-// The load peaks when the cart is right over a robot, so those are the only places to try.
+spec fn overloads(chain: Chain, cargo: Cargo?) -> Bool {
+  first_to_give(survey(weigh(chain, cargo))) is not none
+}
+
+// Some joint is over its limit, with the cart over some robot of the deck or off it.
+pub spec fn is_too_weak(body: Body, deck: Deck, weight: u16) -> Bool {
+  overloads(body.chain, none) or any robot in deck.exit..=deck.entry {
+    overloads(body.chain, Cargo { weight, place: robot * 100 })
+  }
+}
+
+// The highest percent of its limit that any joint would reach as a cart of this weight crossed and
+// got off. The load peaks when the cart is right over a robot, so those are the only places to try.
 pub fn forecast(body: Body, deck: Deck, weight: u16) -> Int {
-  var peak = 0
+  claim (result > 100) == is_too_weak(body, deck, weight)
+
+  var peak = body.carrying(none).worst_joint().percent()
   for robot in deck.exit..=deck.entry {
+    invariant (peak > 100)
+      == (overloads(body.chain, none) or any passed in deck.exit..robot {
+        overloads(body.chain, Cargo { weight, place: passed * 100 })
+      })
+
     peak = max(peak, body.carrying(Cargo { weight, place: robot * 100 }).worst_joint().percent())
   }
 
   peak
+}
+
+// Whether the chain would be off balance as a cart of this weight crossed, or once it got off.
+pub fn would_tip(chain: Chain, deck: Deck, weight: u16) -> Bool {
+  claim result
+    == not (is_balanced(weigh(chain, none)) and every robot in deck.exit..=deck.entry {
+      is_balanced(weigh(chain, Cargo { weight, place: robot * 100 }))
+    })
+
+  for robot in deck.exit..=deck.entry {
+    if not is_balanced(weigh(chain, Cargo { weight, place: robot * 100 })) { return true }
+  }
+
+  not is_balanced(weigh(chain, none))
 }
 
 spec fn can_carry(chain: Chain, cargo: Cargo?) -> Bool {
@@ -104,8 +136,7 @@ pub spec fn is_borne(body: Body, deck: Deck, weight: u16) -> Bool {
   }
 }
 
-// Whether the chain would neither break nor tip while a cart of this weight crossed. Unlike the
-// forecast, this sees an overhang that's strong enough but would be overbalanced.
+// Whether the chain would neither break nor tip while a cart of this weight crossed.
 pub fn would_bear(body: Body, deck: Deck, weight: u16) -> Bool {
   claim if body.is_holding() { result == is_borne(body, deck, weight) }
 

@@ -1,6 +1,8 @@
 // One attempt at one hall. Time passes in fixed ticks, so the same moves always play the same way.
 import ./body { Body, is_sound, robot_weight, weigh }
-import ./bridge { Bridge, Deck, bridge_of, cart_at, forecast, is_borne, would_bear }
+import ./bridge {
+  Bridge, Deck, bridge_of, cart_at, forecast, is_borne, is_too_weak, would_bear, would_tip,
+}
 import ./cart { Cart }
 import ./chain { Robot, robot_count }
 import ./hall { Chasm, Hall, height }
@@ -28,8 +30,12 @@ pub data Input { target: Vector? = none, is_clamping: Bool = false }
 // Why the chain is hanging back from its next step.
 pub type Danger = overload(joint: Size) | tipping | throwing_cart | stranding_cart
 
-pub type Loss = chain_fell | chain_wedged | cart_thrown | bridge_failed
+pub type Loss = chain_fell | chain_wedged | cart_thrown | bridge_failed | bridge_tipped
 pub type Outcome = playing | won | lost(Loss)
+
+// How the chain would fare under the cart: the highest percent of its limit that a joint would
+// reach, or else that no joint would be over its limit and the chain would tip.
+pub type Forecast = strain(percent: Int) | tips
 
 pub type Game {
   pub readonly hall: Hall,
@@ -139,9 +145,20 @@ pub spec fn ride_to_come(game: Game) -> Deck? {
   if game.cart.stage is :waiting | :fetching(_) { deck } else { none }
 }
 
-// The highest percent of its limit that a joint will reach in what's left of the cart's crossing,
-// if there's a crossing to come. That counts a crate that it has yet to load.
-pub fn Game.cart_forecast(self) -> Int? {
+// How the chain will fare in what's left of the cart's crossing, if there's a crossing to come.
+// That counts a crate that it has yet to load.
+pub fn Game.cart_forecast(self) -> Forecast? {
+  claim (result is none) == (not @body.is_holding() or ride_to_come(self) is none)
+  claim if result is some(outlook) and ride_to_come(self) is some(deck) {
+    laden = @hall.weight_with(@cart.chasm)
+    match outlook {
+      :tips => not is_too_weak(@body, deck, laden) and not is_borne(@body, deck, laden)
+      :strain(percent) => {
+        if percent > 100 { is_too_weak(@body, deck, laden) } else { is_borne(@body, deck, laden) }
+      }
+    }
+  }
+
   if not @body.is_holding() { return none }
   ahead = match @cart.stage {
     :waiting | :fetching(_) => if @bridge() is :ready(deck) { deck } else { return none }
@@ -149,7 +166,9 @@ pub fn Game.cart_forecast(self) -> Int? {
     else => return none
   }
 
-  max(@body.worst_joint().percent(), forecast(@body, ahead, @hall.weight_with(@cart.chasm)))
+  weight = @hall.weight_with(@cart.chasm)
+  peak = max(@body.worst_joint().percent(), forecast(@body, ahead, weight))
+  if peak <= 100 and would_tip(@body.chain, ahead, weight) { :tips } else { :strain(peak) }
 }
 
 // The percent of its limit that a joint is shown at, on the chain and in the bars. One that the
@@ -211,7 +230,7 @@ spec fn deserves(game: Game, loss: Loss) -> Bool {
         and not is_sound(game.body)
         and not is_sound(game.body.with_clamps(true))
     }
-    :cart_thrown | :bridge_failed => game.cart.stage is :thrown(_)
+    :cart_thrown | :bridge_failed | :bridge_tipped => game.cart.stage is :thrown(_)
   }
 }
 
@@ -474,7 +493,13 @@ fn Game.fall(edit self) {
   claim keeps_still_or_throws(old self, self)
   claim if old @outcome == :playing and @outcome is :lost(loss) { deserves(self, loss) }
 
-  @disturb(:bridge_failed)
+  // A cart that a fall throws is lost to a tip just if no joint has given way in that fall.
+  claim if old @outcome == :playing and old @cart.is_aboard() {
+    @outcome
+      == :lost(if old @body.broken_joint() is none { :bridge_tipped } else { :bridge_failed })
+  }
+
+  @disturb(if @body.broken_joint() is none { :bridge_tipped } else { :bridge_failed })
   @body = @body.fallen_further()
   @lose_if_below_picture()
   if @body.motion is :falling(fall) and fall.is_overdue() and not @body.could_hold_clamped() {
@@ -528,13 +553,8 @@ fn Game.deck_to_skip(self) -> Deck? {
 
 // The robots that the cart has yet to ride over, from when it sets out until it's off the chain.
 spec fn ride_ahead(game: Game) -> Deck? {
-  if game.cart.stage is :aboard(place, exit) {
-    return Deck { entry: place / 100, exit: exit / 100 }
-  }
-
   has_set_out = game.cart.stage is :waiting and game.still_ticks >= 60
-  :ready(deck) = bridge_of(game.hall, game.cart.chasm, game.body.chain) else return none
-  if has_set_out { deck } else { none }
+  if has_set_out or game.cart.stage is :aboard(_, _) { ride_to_come(game) } else { none }
 }
 
 pub fn Game.can_skip(self) -> Bool {

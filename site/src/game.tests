@@ -312,7 +312,7 @@ test "with the next bridge ready, the cart loads first, and the forecast counts 
     peak = max(peak, game.body.worst_joint().percent())
   }
 
-  expect foretold == peak
+  expect foretold == :strain(peak)
 }
 
 test "the tail waits on the cart's bank, and not on the one before" {
@@ -495,20 +495,20 @@ test "however it's played, a skip ends as waiting would, and is refused if waiti
 test "a bridge that won't bear the cart can't be skipped until it's clamped" {
   var game = Game(heavy_hall)
   game.run(each(2.5, 3.5), input: toward(940.0))
-  expect not game.cart.is_parked() and game.cart_forecast() is some(101..=200)
+  expect not game.cart.is_parked() and game.cart_forecast() is some(:strain(101..=200))
   expect is_skip_refused(game)
   game.tick(Input { is_clamping: true })
   expect_skip_to_match_waiting(game)
 }
 
-test "an overhang that the cart would tip can't be skipped, though its joints are strong enough" {
-  // An arch of eight robots has only one foot, at the edge of the near bank.
+// The cart has just boarded an arch of eight robots, whose only foot is at the near bank's edge.
+// There's no steel.
+pub fn aboard_an_overhang(cart_weight: u16) -> Game {
   var places: List<Vector> = [xy(879.6, 485.0)]
   for i, slope in [60, 50, 30, 10, -10, -30, -50, -60].map(n => F64(n)) + List.filled(11, 0.0) {
     places.push(places[i] - along(slope.to_radians()) * 30.0)
   }
 
-  (cart_weight, is_borne) = each((u16(30), true), (u16(90), false))
   var game = Game(Hall { ..wide_hall, cart_weight })
   chain = Chain(wide_hall.solids(), places)
   while not game.cart.is_aboard() {
@@ -516,8 +516,28 @@ test "an overhang that the cart would tip can't be skipped, though its joints ar
   }
 
   game.body = Body(chain).carrying(game.cart.cargo())
-  expect game.cart_forecast() is some(0..=100) and game.can_skip() == is_borne
-  expect waited_out(game).outcome == if is_borne { :playing } else { :lost(:bridge_failed) }
+  game
+}
+
+test "an overhang that the cart would tip can't be skipped, though its joints are strong enough" {
+  (cart_weight, is_borne) = each((u16(30), true), (u16(90), false))
+  game = aboard_an_overhang(cart_weight)
+  expect (game.cart_forecast() is some(:strain(0..=100))) == is_borne
+    and game.can_skip() == is_borne
+  expect (game.cart_forecast() == :tips) == not is_borne
+  expect waited_out(game).outcome == if is_borne { :playing } else { :lost(:bridge_tipped) }
+}
+
+test "a bridge that would both break and tip keeps its figure, and the loss is whichever is first" {
+  game = aboard_an_overhang(600)
+  expect would_tip(game.body.chain, Deck { entry: 19, exit: 0 }, 600)
+  expect game.cart_forecast() is some(:strain(101..))
+  expect waited_out(game).outcome == :lost(:bridge_tipped)
+}
+
+test "a joint that gave way in an earlier fall doesn't make a tip a break" {
+  game = Game { ..aboard_an_overhang(90), collapses: 1 }
+  expect waited_out(game).outcome == :lost(:bridge_tipped)
 }
 
 test "a cart that has turned back or been thrown can't be skipped, nor one in a lost attempt" {

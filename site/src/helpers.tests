@@ -1,6 +1,8 @@
 // Steps and readings that the page tests share. Places are in the hall's own units.
 import random
-import test_tabs { BoundingBox, BrowserTab, becomes_true, css, open_blank_tab, open_tab, role, wait }
+import test_tabs {
+  BoundingBox, BrowserTab, becomes_true, css, open_blank_tab, open_tab, role, wait,
+}
 import ./factory { halls, leap }
 import ./hall { Chasm }
 import ./vector { Vector, xy }

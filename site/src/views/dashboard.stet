@@ -32,10 +32,14 @@ pub view Dashboard() {
           if @is_holding { "×{@worst.bracing().to_fixed(1)}" } else { "–" }
         </dd>
       </div>
-      <div class="forecast" class.hot={(@with_cart else 0) > 100}>
+      <div class="forecast" class.hot={@with_cart is some(:tips | :strain(101..))}>
         <dt>"With the cart"</dt>
         <dd>
-          if @with_cart is some(percent) { "{percent}%" } else { "–" }
+          match @with_cart {
+            some(:strain(percent)) => "{percent}%"
+            some(:tips) => "Tips"
+            none => "–"
+          }
         </dd>
       </div>
     </dl>

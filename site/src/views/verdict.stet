@@ -10,6 +10,7 @@ table title_of(loss: Loss) -> Str {
   :chain_wedged  => "Wedged fast"
   :cart_thrown   => "The cart was thrown"
   :bridge_failed => "The bridge gave way"
+  :bridge_tipped => "The bridge tipped over"
 }
 
 table lesson_of(loss: Loss) -> Str {
@@ -17,6 +18,7 @@ table lesson_of(loss: Loss) -> Str {
   :chain_wedged  => "The chain came to rest in a shape that it can't hold."
   :cart_thrown   => "Don't lead the head while the cart is aboard."
   :bridge_failed => "Keep both ends clamped and arch higher, until “With the cart” is under 100%."
+  :bridge_tipped => "A bridge needs a firm footing on both banks. Keep the clamps on until the cart is across."
 }
 
 pub view Verdict() {
