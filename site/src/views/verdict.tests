@@ -1,12 +1,12 @@
 import json
 import test_tabs { BrowserTab, becomes_true, css, wait }
 import ../helpers {
-  arch_by, draw, forecast_of, walk_to, head_of, lead, open_game, open_hall, place_of, point_at,
-  reading, wait_for_advice, wait_for_crate,
+  arch_by, draw, forecast_of, walk_to, head_of, lead, open_game, open_hall, open_in_window,
+  place_of, point_at, reading, wait_for_advice, wait_for_crate,
 }
 import ../factory { leap }
 import ../progress { Marks, Progress }
-import ../vector { xy }
+import ../vector { Vector, xy }
 
 with test_tabs
 
@@ -287,4 +287,60 @@ test "crossing the last hall, with all the others behind it, ends the journey" {
   expect reading(tab, ".verdict p").ends_with("You have 11 of 30 marks.")
   tab.click("Back to the first hall")
   expect reading(tab, "hgroup p") == "Hall 1 · Loading Bay"
+}
+
+// Returns within a tenth of a second of the card's coming, which is before it can be seen.
+fn hold_until_decided(tab: BrowserTab, keys: [Str]) {
+  for held in keys { tab.key_down(held) }
+  while tab.count(css(".verdict")) == 0 { wait(100ms) }
+  for held in keys { tab.key_up(held) }
+}
+
+fn fall_in(tab: BrowserTab) { hold_until_decided(tab, ["right", "down"]) }
+
+// The middle of a button, in pixels from the corner of the hall's room.
+fn spot_of(tab: BrowserTab, label: Str) -> Vector {
+  (room, button) = (tab.bounding_box(css(".room")), tab.bounding_box(label))
+  xy(button.x - room.x + button.width / 2.0, button.y - room.y + button.height / 2.0)
+}
+
+// Presses whatever is at a spot.
+fn press_at(tab: BrowserTab, spot: Vector, is_touch: Bool, held_for: Duration = 0ms) {
+  if is_touch {
+    tab.finger_down(css(".room"), spot.x, spot.y)
+  } else {
+    tab.point_at(css(".room"), spot.x, spot.y)
+    tab.pointer_down()
+  }
+
+  wait(held_for)
+  if is_touch { tab.finger_up() } else { tab.pointer_up() }
+}
+
+fn open_at_the_first_lamp(width: Int, height: Int, is_touch: Bool) -> BrowserTab {
+  tab = open_in_window(1280, 800, is_touch)
+  tab.click("Rolling Mill, 0 of 3 marks")
+  reach_the_first_lamp(tab)
+  tab.key_up("space")
+  tab.resize(width, height)
+  tab.press("r")
+  tab
+}
+
+test "a press just after a loss doesn't start the hall over, and one a second later does" {
+  set_time_limit(5m)
+  (width, height, is_touch) = each((1440, 860, false), (390, 800, true))
+  tab = open_at_the_first_lamp(width, height, is_touch)
+  fall_in(tab)
+  spot = spot_of(tab, "Start the hall over")
+  press_at(tab, spot, is_touch)
+  wait(1s)
+  expect reading(tab, ".chasm") == "Chasm 2 of 3" and tab.is_visible("Start the hall over")
+  press_at(tab, spot_of(tab, "Try again"), is_touch)
+  expect standing(tab) == (1685.0, "200 kg", 1, 1)
+
+  fall_in(tab)
+  wait(1s)
+  press_at(tab, spot, is_touch)
+  expect reading(tab, ".chasm") == "Chasm 1 of 3"
 }
