@@ -344,3 +344,42 @@ test "a press just after a loss doesn't start the hall over, and one a second la
   press_at(tab, spot, is_touch)
   expect reading(tab, ".chasm") == "Chasm 1 of 3"
 }
+
+// Ends an attempt in a small window, which is quicker to draw.
+fn just_decided(is_won: Bool, is_touch: Bool) -> BrowserTab {
+  tab = open_in_window(568, 320, is_touch)
+  if is_won {
+    lead(tab, 1570.0, 505.0, 4s)
+    tab.press("s")
+    hold_until_decided(tab, ["right"])
+  } else {
+    tab.click("Casting Floor, 0 of 3 marks")
+    fall_in(tab)
+  }
+
+  tab
+}
+
+test "no button of any card takes a press that began before it could be seen, however long it's held" {
+  set_time_limit(5m)
+  (is_won, label) = each((true, "Cross it again"), (true, "Next hall"), (false, "Try again"))
+  (is_touch, held_for) = (each(false, true), each(400ms, 1s))
+  tab = just_decided(is_won, is_touch)
+  (card, spot) = (reading(tab, ".verdict"), spot_of(tab, label))
+  for time in [0ms, 100ms, held_for] {
+    press_at(tab, spot, is_touch, held_for: time)
+    expect reading(tab, ".verdict") == card
+  }
+
+  wait(500ms)
+  press_at(tab, spot, is_touch)
+  expect tab.count(css(".verdict")) == 0 and head_of(tab).x == 645.0
+}
+
+test "Enter and R don't wait for the card to be seen" {
+  set_time_limit(3m)
+  (is_won, pressed, hall) = each((true, "enter", 2), (false, "enter", 3), (false, "r", 3))
+  tab = just_decided(is_won, false)
+  tab.press(pressed)
+  expect tab.count(css(".verdict")) == 0 and reading(tab, "hgroup p").starts_with("Hall {hall} ")
+}
