@@ -17,6 +17,9 @@
   animation: arrive 0.35s 0.3s backwards;
 }
 
+/* An early press mustn't move the focus either, or Enter would go to another button. */
+.unseen { pointer-events: none }
+
 @keyframes arrive {
   from { opacity: 0 }
 }

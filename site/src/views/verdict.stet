@@ -5,6 +5,9 @@ import ../factory { halls }
 import ../game { Game, Loss }
 import ../session
 
+// The card has half faded in after this long, as in verdict.css.
+const unseen_ms = 400
+
 table title_of(loss: Loss) -> Str {
   :chain_fell    => "Into the melt"
   :chain_wedged  => "Wedged fast"
@@ -35,9 +38,9 @@ view Defeat(loss: Loss) {
     <p>{lesson_of(loss)}</p>
     <div class="choices">
       if session.game.checkpoint > 0 {
-        <button on.click={session.start_over()}>"Start the hall over"</button>
+        <Choice on.choose={session.start_over()}>"Start the hall over"</Choice>
       }
-      <button class="primary" autofocus on.click={session.go_back()}>"Try again"</button>
+      <Choice class="primary" autofocus on.choose={session.go_back()}>"Try again"</Choice>
     </div>
   </section>
 }
@@ -75,12 +78,35 @@ view Victory(game: Game) {
       "The joints held up to {game.peak_strain}% of their limit. You have {@total} of {3 * halls.size} marks."
     </p>
     <div class="choices">
-      <button on.click={session.start_over()}>"Cross it again"</button>
-      <button class="primary" autofocus on.click={session.enter(@next % halls.size)}>
+      <Choice on.choose={session.start_over()}>"Cross it again"</Choice>
+      <Choice class="primary" autofocus on.choose={session.enter(@next % halls.size)}>
         if @next < halls.size { "Next hall" } else { "Back to the first hall" }
-      </button>
+      </Choice>
     </div>
   </section>
+}
+
+// A card's button, which takes no press that began before it could be seen. It isn't enough to let
+// early presses through, since a finger's click goes to whatever is under it as it lifts. A click
+// that a key makes always counts.
+view Choice(on.choose, children: view(), ...button) {
+  var seen_at: F64? = none
+  var is_pressed = false
+
+  task fade_in {
+    drawn_at = await Window.next_frame()
+    await sleep(Duration.from_ms(unseen_ms))
+    @seen_at = drawn_at + F64(unseen_ms)
+  }
+
+  <button
+    class.unseen={@seen_at is none}
+    on.pointerdown={@is_pressed = @seen_at is some(time) and event.time_stamp >= time}
+    on.click={if @is_pressed or event.click_count == 0 { on.choose() }}
+    ...
+  >
+    children()
+  </button>
 }
 
 view Mark(is_earned: Bool, icon: icons.Drawing, earned: Str, missed: Str) {
