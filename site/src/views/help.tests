@@ -1,0 +1,31 @@
+import test_tabs { BrowserTab, css }
+import ../helpers { is_inside, open_in_window }
+
+with test_tabs
+
+// Whether something is in the part of the help that shows, and clear of its button.
+fn is_readable(tab: BrowserTab, selector: Str) -> Bool {
+  box = tab.bounding_box(css("dialog {selector}"))
+  is_inside(box, tab.bounding_box(css("dialog")))
+    and not box.overlaps(tab.bounding_box(css("dialog footer")))
+}
+
+fn is_at_its_title(tab: BrowserTab) -> Bool {
+  is_readable(tab, "h2") and is_readable(tab, "li:first-child strong")
+}
+
+test "the help opens at its title every time, scrolls to its end, and closes" {
+  set_time_limit(2m)
+  (width, height) = each((390, 664), (844, 390), (1366, 650))
+  tab = open_in_window(width, height, false)
+  tab.click("How to play")
+  expect is_at_its_title(tab)
+  tab.scroll_by(css("dialog"), 0.0, 3000.0)
+  expect not is_readable(tab, "h2") and is_readable(tab, ":has(+ footer) > :last-child")
+  tab.click("Back to the factory")
+  expect tab.count(css("dialog")) == 0
+  tab.press("?")
+  expect is_at_its_title(tab)
+  tab.press("escape")
+  expect tab.count(css("dialog")) == 0
+}
