@@ -1,5 +1,5 @@
 import test_tabs { BrowserTab, css }
-import ../helpers { is_inside, open_in_window }
+import ../helpers { is_inside, open_game, open_in_window, window_box, windows }
 
 with test_tabs
 
@@ -28,4 +28,18 @@ test "the help opens at its title every time, scrolls to its end, and closes" {
   expect is_at_its_title(tab)
   tab.press("escape")
   expect tab.count(css("dialog")) == 0
+}
+
+test "in every window, the help opens with both its title and the button that Enter presses in view" {
+  set_time_limit(5m)
+  tab = open_game()
+  for (width, height) in windows() {
+    tab.resize(width, height)
+    tab.press("?")
+    help = tab.bounding_box(css("dialog"))
+    expect is_inside(help, window_box(width, height)) and is_at_its_title(tab)
+    expect is_inside(tab.bounding_box("Back to the factory"), help)
+    tab.press("enter")
+    expect tab.count(css("dialog")) == 0
+  }
 }
