@@ -47,5 +47,9 @@ li :global(svg) { width: 24px; height: 24px }
 @container (height < 380px) {
   .verdict { top: 3%; gap: 6px; max-height: 94%; padding: 8px 14px; font-size: 0.85rem }
   h2 { font-size: 1.15rem }
-  li { display: flex; justify-content: center; align-items: center; padding: 4px }
+  li { padding: 4px }
+}
+
+@container (height < 380px) and (width >= 500px) {
+  li { display: flex; justify-content: center; align-items: center }
 }
