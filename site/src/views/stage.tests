@@ -1,10 +1,10 @@
-import test_tabs { css, role, wait }
+import test_tabs { BrowserTab, css, role, wait }
 import ../helpers {
-  arch_by, draw, forecast_of, head_of, open_game, open_hall, place_of, point_at, reading, view_of,
-  wait_for_crate, walk_to,
+  arch_by, draw, forecast_of, head_of, lead, open_game, open_hall, place_of, point_at, reading,
+  view_of, wait_for_crate, walk_to,
 }
 import ../terrain { Solid }
-import ../vector { xy }
+import ../vector { Vector, xy }
 
 with test_tabs
 
@@ -160,4 +160,47 @@ test "a hall has a light of its own for each chasm" {
     )
     expect Set.of(lights).size == hall.chasms.size
   }
+}
+
+// The robots' places, from the line that's drawn through them.
+fn spine_of(tab: BrowserTab) -> List<Vector> {
+  points = tab.attribute(css(".spine"), "points") else panic("there's no spine")
+  points.words().list().map(point => {
+    [x, y] = point.split(',').list().filter_map(part => part.to_float()) else panic("not a place")
+    xy(x, y)
+  })
+}
+
+test "after a few tips, every robot is still 12 to 40 from its neighbors, and the chain can move" {
+  set_time_limit(3m)
+  tab = open_hall("Casting Floor")
+  moves = [
+    (560.0, 160.0, 4),
+    (450.0, 250.0, 2),
+    (1100.0, 400.0, 6),
+    (1130.0, 250.0, 4),
+    (490.0, 540.0, 7),
+    (670.0, 100.0, 5),
+    (740.0, 460.0, 2),
+  ]
+
+  for i, (x, y, seconds) in moves {
+    if i == 6 { tab.key_down("space") }
+    point_at(tab, x, y)
+    tab.pointer_down()
+    for _ in 0..10 * seconds {
+      wait(100ms)
+      places = spine_of(tab)
+      for robot in 1..20 {
+        expect 12.0 <= places[robot].distance_to(places[robot - 1]) <= 40.0
+      }
+    }
+
+    tab.pointer_up()
+  }
+
+  wait(3s)
+  places = spine_of(tab)
+  lead(tab, places[4].x, places[4].y, 1s)
+  expect head_of(tab).distance_to(places[0]) > 30.0 and tab.count(css(".verdict")) == 0
 }
