@@ -34,6 +34,8 @@ pub type Body {
   claim if @motion is :holding(_) { is_balanced(weigh(@chain, @cargo)) }
   // While it holds, the robots lie along the trail in the order of their numbers.
   claim if @motion is :holding(trail) { lies_along(@chain, trail) }
+  // Holding or falling, every robot is 12 to 40 from its neighbors.
+  claim @chain.is_spaced()
 
 spec fn lies_along(chain: Chain, trail: Trail) -> Bool {
   every i, robot in chain.robots { trail.has_robot_at(i, robot.at, 0) }

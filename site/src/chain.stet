@@ -62,6 +62,10 @@ pub spec fn Chain.keeps_clamps_of(self, before: Chain) -> Bool {
   }
 }
 
+pub spec fn Chain.is_spaced(self) -> Bool {
+  every i in 0..joint_count { 12.0 <= @robots[i].at.distance_to(@robots[i + 1].at) <= 40.0 }
+}
+
 // `places` runs from the head to the tail.
 pub fn Chain.new(solids: [Solid], places: [Vector], is_clamping: Bool = false) -> Chain {
   require places.size == robot_count

@@ -5,6 +5,7 @@ import ./game { Game, Input, at_checkpoint, ticks_per_second }
 import ./steering { least_room }
 import ./stroke { Stroke }
 import ./terrain { clearance }
+import ./trail { can_be_crawled }
 
 // Drags the pointer along a route, just ahead of the head.
 fn follow(edit game: Game, route: [Vector], is_clamping: Bool = true) {
@@ -433,4 +434,41 @@ test "at each chasm of a long hall, falls leave the chain in one piece and out o
     target = xy(near_edge.x - 200.0 + 800.0 * rng.float(), 760.0 * rng.float())
     play_soundly(edit game, Input { target, is_clamping: true }, 200 + rng.below(1200))
   }
+}
+
+fn can_move(body: Body) -> Bool {
+  ways = List.filled_by(8, i => xy(90.0, 0.0).rotated(F64(45 * i).to_radians()))
+  ways.any(way => body.led_toward(body.chain.head() + way) is not none)
+}
+
+// Leads the head in loops, mostly with the clamps off, which often catch it as it falls. A lost
+// attempt is watched for a while too. Returns how many falls the chain recovered from.
+fn tumble(hall: Hall, seed: Int) -> Int {
+  var rng = random.new(seed), recoveries = 0
+  var game = at_checkpoint(hall, rng.below(hall.chasms.size))
+  for _ in 0..24 {
+    target = game.body.chain.head() + xy(400.0 * rng.float() - 200.0, 400.0 * rng.float() - 270.0)
+    var is_clamping = rng.below(5) == 0
+    for _ in 0..100 + rng.below(500) {
+      was_falling = not game.body.is_holding()
+      if was_falling and rng.below(150) == 0 { is_clamping = true }
+      game.tick(Input { target, is_clamping })
+      places = game.body.chain.places()
+      for i in 1..robot_count { expect 12.0 <= places[i].distance_to(places[i - 1]) <= 40.0 }
+      if was_falling and game.body.motion is :holding(trail) {
+        expect can_be_crawled(trail) and can_move(game.body)
+        recoveries += 1
+      }
+    }
+
+    if game.outcome != :playing { game = game.gone_back() }
+  }
+
+  recoveries
+}
+
+test "in every hall, through any number of tips and breaks, the chain stays spaced and can move" {
+  set_time_limit(4m)
+  index = each(0..10)
+  expect List.filled_by(4, i => tumble(halls[index], 10 * i + index)).sum() > 30
 }
