@@ -3,6 +3,7 @@
 import ./chain { Chain, Robot, joint_count, robot_count }
 import ./fall { Fall }
 import ./loads { Mass }
+import ./spacing { allowed }
 import ./strength {
   Joint, clamps_lower_no_limit, first_to_give, is_balanced, most_strained, survey,
 }
@@ -93,6 +94,7 @@ fn mass_of(robot: Robot) -> Mass {
 }
 
 pub fn Body.new(chain: Chain) -> Body {
+  require allowed.are_kept_by(chain.places())
   claim identical(result.chain, chain) and result.cargo is none
   claim breaks_worst_first(result)
 
@@ -112,6 +114,7 @@ pub spec fn is_sound(body: Body) -> Bool {
 // didn't crawl into this shape has no trail, and is given one if it holds.
 fn judged(take chain: Chain, take trail: Trail?, cargo: Cargo?) -> Body {
   proved require if trail is some(path) { lies_along(chain, path) }
+  proved require chain.is_spaced()
   claim identical(result.chain, chain) and result.cargo == cargo
   claim breaks_worst_first(result)
 
@@ -159,7 +162,9 @@ pub fn Body.led_toward(self, target: Vector) -> Body? {
 
   :holding(trail) = @motion else return none
   next = try trail.led_toward(@chain.solids, target)
-  judged(@chain.moved_to(next.places()), next, @cargo)
+  places = next.places()
+  if not allowed.are_kept_by(places) { return none }
+  judged(@chain.moved_to(places), next, @cargo)
 }
 
 pub fn Body.with_clamps(self, is_clamping: Bool) -> Body {

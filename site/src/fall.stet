@@ -1,6 +1,7 @@
 // How the chain moves once it can't hold its shape. It's a string of weights, each of which keeps
 // its speed and is then nudged until the links, the stiff joints and the walls are all satisfied.
-import ./chain { Chain, joint_count, link_length, radius, robot_count }
+import ./chain { Chain, link_length, radius, robot_count }
+import ./spacing { Gaps, allowed, easy, most_passes, open_bends, safe }
 import ./terrain { Solid }
 import ./vector { Vector, xy }
 
@@ -17,6 +18,10 @@ const ticks_per_neighbor = 4
 
 // A limp chain still can't fold tighter than this across two links.
 const tightest_bend = 46.0
+const limp_gaps = Gaps { least: link_length, most: link_length }
+
+// A stiff piece can't keep a bend that's tighter than this.
+const tightest_stiff_bend = 34.0
 
 // After this many ticks, a chain holds the shape that it's in, waits for its clamps, or is wedged.
 const longest_fall = 900
@@ -33,7 +38,15 @@ pub type Fall {
 pub fn Fall.new(chain: Chain, broken: Size?) -> Fall {
   claim result.broken == broken and result.ticks == 0
 
-  Fall { broken, shape: chain.places(), previous: chain.places() }
+  // Crawling on from a fall cuts the corners of the shape that it left, which shortens the links.
+  // So each fall eases what has got too tight or too slack, or that would add up.
+  var shape = chain.places()
+  for _ in 0..passes {
+    open_bends(edit shape, tightest_stiff_bend)
+    easy.nudge(edit shape)
+  }
+
+  Fall { broken, shape, previous: chain.places() }
 }
 
 pub fn Fall.has_settled(self) -> Bool { @calm_ticks >= 20 }
@@ -63,23 +76,39 @@ pub fn Fall.advance(edit self, chain: Chain) -> Chain {
   // A robot that's clamped stays where it is, and stays clamped.
   claim result.keeps_setting_of(chain) and result.keeps_clamps_of(chain)
   claim @broken == old @broken and @ticks == old @ticks + 1
+  claim if chain.is_spaced() { result.is_spaced() }
 
   start = chain.places()
   var places = List.filled_by(robot_count, i => {
     start[i] + (start[i] - @previous[i]) * speed_kept + xy(0.0, gravity)
   })
 
-  for _ in 0..passes {
+  for pass in 0..passes {
+    invariant pass == 0 or keeps_pins(chain, places)
+
     for (from, to) in @stiff_pieces() { keep_shape(edit places[from..to], @shape[from..to]) }
 
     // A tipping chain is all one stiff piece. Pulling its links to another length would fight with
     // its shape, hard enough to hold it up.
-    if @broken is not none { keep_links(edit places) }
-    for i, robot in chain.robots {
-      is_pinned = robot.footing == :clamped
-      places[i] = if is_pinned { robot.at } else { slid(chain.solids, robot.at, places[i]) }
+    if @broken is not none {
+      open_bends(edit places, tightest_bend)
+      limp_gaps.nudge(edit places)
     }
+
+    hold_back(chain, edit places)
   }
+
+  // A hard landing or a sudden clamp can be too much for those passes. If even more of them don't
+  // mend it, the links stop the chain short.
+  for _ in 0..most_passes {
+    invariant keeps_pins(chain, places)
+
+    if safe.are_kept_by(places) { break }
+    easy.nudge(edit places)
+    hold_back(chain, edit places)
+  }
+
+  if not allowed.are_kept_by(places) { places = start }
 
   speeds = List.filled_by(robot_count, i => places[i].distance_to(start[i]))
   is_calm = speeds.all(speed => speed < resting_speed)
@@ -107,21 +136,18 @@ fn center_of(places: [Vector]) -> Vector {
   xy(places.sum(at => at.x), places.sum(at => at.y)) / F64(places.size)
 }
 
-fn keep_links(edit places: [Vector]) {
-  for i in 0..joint_count - 1 {
-    if places[i].distance_to(places[i + 2]) < tightest_bend {
-      set_apart(edit places, i, i + 2, tightest_bend)
-    }
-  }
-
-  for i in 0..joint_count { set_apart(edit places, i, i + 1, link_length) }
+spec fn keeps_pins(chain: Chain, places: [Vector]) -> Bool {
+  every i, robot in chain.robots { robot.footing != :clamped or identical(places[i], robot.at) }
 }
 
-fn set_apart(edit places: [Vector], a: Int, b: Int, distance: F64) {
-  gap = places[b] - places[a]
-  nudge = (gap - gap.with_length(distance)) / 2.0
-  places[a] = places[a] + nudge
-  places[b] = places[b] - nudge
+// A clamped robot stays put, and any other is stopped by the solids.
+fn hold_back(chain: Chain, edit places: [Vector]) {
+  claim keeps_pins(chain, places)
+
+  for i, robot in chain.robots {
+    is_pinned = robot.footing == :clamped
+    places[i] = if is_pinned { robot.at } else { slid(chain.solids, robot.at, places[i]) }
+  }
 }
 
 // Where a robot ends up if it tries to move. The harder it presses on a solid, the less it slides.

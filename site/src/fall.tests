@@ -1,3 +1,4 @@
+import ./chain { joint_count }
 import ./terrain { clearance }
 
 // A floor that ends at 600, with steel in its last 100.

@@ -16,7 +16,8 @@ const most_swerves = 17
 // lying on a floor has room to move.
 pub const least_room: F64 = radius - 0.3
 
-// Two neighbors never come nearer than this, which stops the chain from folding on itself.
+// A tip never steers nearer to its neighbor than this, which stops the chain from folding on
+// itself.
 pub const tightest_link = 20.0
 
 // A target this near to a floor or to steel is taken to mean "crawl along it".
@@ -26,8 +27,9 @@ const look_ahead = 36.0
 // The tip aims this far into such a surface, so that it lands and doesn't hover just above.
 const press_depth = 9.0
 
-// An end of the chain. `neck` is where the next robot will be after this step.
-pub data Tip { at: Vector, heading: F64, neck: Vector }
+// An end of the chain. `neck` is where the next robot will be after this step, and `gap` is how
+// far away it is now.
+pub data Tip { at: Vector, heading: F64, neck: Vector, gap: F64 }
 
 pub type Course = onward | backward | stay
 
@@ -65,9 +67,10 @@ pub fn Tip.step_toward(self, solids: [Solid], target: Vector) -> Vector? {
 }
 
 fn Tip.can_reach(self, solids: [Solid], place: Vector) -> Bool {
-  // A fall can leave the tip pressed into a solid, and it still has to be able to get out.
+  // A fall can leave the tip pressed into a solid or close to its neighbor, and it still has to be
+  // able to get out.
   room = min(least_room, clearance(solids, @at))
-  clearance(solids, place) >= room and place.distance_to(@neck) >= tightest_link
+  clearance(solids, place) >= room and place.distance_to(@neck) >= min(tightest_link, @gap)
 }
 
 // Nobody holds a pointer at exactly the height of a robot's feet. So while the target and the way

@@ -1,6 +1,7 @@
 // The path that the head has taken. Every robot follows it, so a curve that the head draws stays
 // where it is while the body flows through it.
 import ./chain { joint_count, link_length, robot_count }
+import ./spacing { easy, most_passes, safe }
 import ./steering { Course, Tip, least_room }
 import ./terrain { Solid, pushed_out }
 import ./vector { Vector, along, xy }
@@ -35,14 +36,31 @@ pub fn Trail.through(solids: [Solid], places: [Vector]) -> Trail {
   require places.size == robot_count
   claim every i, at in places { result.has_robot_at(i, at, 0) }
 
+  crawled = List.filled_by(steps_per_link - 1, i => crawled_along(solids, places, i + 1))
   points = List.filled_by(body_steps + 1, step => {
     behind = joint_count - step / steps_per_link
     if step % steps_per_link == 0 { return places[behind] }
-    share = F64(step % steps_per_link) / F64(steps_per_link)
-    pushed_out(solids, places[behind].mix(places[behind - 1], share), least_room)
+    crawled[step % steps_per_link - 1][behind - 1]
   })
 
   Trail { points }
+}
+
+// Where the robots behind the head will be once each has taken these steps toward the one ahead.
+// They have to be well spaced there too, or the chain could never crawl past that step.
+fn crawled_along(solids: [Solid], places: [Vector], steps: Int) -> List<Vector> {
+  share = F64(steps) / F64(steps_per_link)
+  var followers = List.filled_by(joint_count, i => {
+    pushed_out(solids, places[i + 1].mix(places[i], share), least_room)
+  })
+
+  for _ in 0..most_passes {
+    if safe.are_kept_by(followers) { break }
+    easy.nudge(edit followers)
+    for edit place in followers { place = pushed_out(solids, place, least_room) }
+  }
+
+  followers
 }
 
 pub fn Trail.places(self) -> List<Vector> {
@@ -76,12 +94,13 @@ fn Trail.course_to(self, solids: [Solid], target: Vector) -> Course {
   @head().course_to(solids, target, is_on_body)
 }
 
-fn Trail.head(self) -> Tip {
-  tip(@behind_head(0), @behind_head(1), @behind_head(steps_per_link - 1))
-}
+fn Trail.head(self) -> Tip { tip(steps => @behind_head(steps)) }
 
-fn tip(at: Vector, previous: Vector, neck: Vector) -> Tip {
-  Tip { at, heading: (at - previous).angle(), neck }
+// `inward` gives the point that's some steps in from this end of the chain.
+fn tip(inward: fn(Int) -> Vector) -> Tip {
+  at = inward(0)
+  gap = at.distance_to(inward(steps_per_link))
+  Tip { at, heading: (at - inward(1)).angle(), neck: inward(steps_per_link - 1), gap }
 }
 
 fn Trail.extended_to(self, head: Vector) -> Trail {
@@ -94,7 +113,7 @@ fn Trail.backed_up(self, solids: [Solid]) -> Trail? {
   if kept.size > body_steps { return Trail { points: kept } }
 
   // The tail is at the start of the trail, so it feels its own way: onward and a little down.
-  tail = tip(@points[0], @points[1], @points[steps_per_link - 1])
+  tail = tip(steps => @points[steps])
   target = tail.at + along(tail.heading) * 60.0 + xy(0.0, 20.0)
   Trail { points: [try tail.step_toward(solids, target)] + kept }
 }

@@ -98,3 +98,26 @@ test "a trail goes around a corner that two neighbors straddle" {
   expect trail.places() == places
   expect trail.points.all(at => clearance(block, at) > radius - 1.0)
 }
+
+test "a chain that a fall has stretched around a corner can still crawl over it" {
+  places = List.filled_by(robot_count, i => {
+    if i < 10 {
+      xy(815.0, 312.0 + 38.0 * F64(9 - i))
+    } else {
+      xy(788.0 - 38.0 * F64(i - 10), 285.0)
+    }
+  })
+
+  block = room[2..]
+  trail = Trail.through(block, places)
+  expect trail.places() == places and can_be_crawled(trail)
+  expect trail.points.all(at => clearance(block, at) > radius - 1.0)
+}
+
+test "a head that a fall has left close to its neighbor can still go on" {
+  var places = lying().places()
+  places[0].x -= 14.0
+  var trail = Trail.through(room, places)
+  lead(edit trail, xy(800.0, 485.0))
+  expect trail.places()[0].x > 780.0
+}

@@ -201,6 +201,6 @@ test "after a few tips, every robot is still 12 to 40 from its neighbors, and th
 
   wait(3s)
   places = spine_of(tab)
-  lead(tab, places[4].x, places[4].y, 1s)
+  lead(tab, places[0].x + 100.0, 505.0, 1s)
   expect head_of(tab).distance_to(places[0]) > 30.0 and tab.count(css(".verdict")) == 0
 }
