@@ -1,5 +1,8 @@
 # Reviews
 
+Since these were written, the first review's three bugs and the second's first two have been fixed, and
+the owner has agreed that Skip is dimmed over a bridge that would fail. Their other points are open.
+
 ## 2027-01-09, after Skip (947f6f2)
 
 Places are in the hall's units. To "lead" is to hold the pointer at a place, and then let go.
