@@ -189,3 +189,27 @@ test "a bridge that's too weak gets a figure, and the card says that it gave way
   expect outlook(tab) == (warning, "124%", false)
   expect becomes_true(8s, () => reading(tab, ".verdict h2") == "The bridge gave way")
 }
+
+test "a bridge with no room under the slab is called too low, and gets no forecast" {
+  set_time_limit(2m)
+  tab = open_hall("Pipe Gallery")
+  tab.key_down("space")
+  for (x, y) in [(780.0, 460.0), (895.0, 540.0), (1010.0, 470.0), (1150.0, 505.0)] {
+    lead(tab, x, y, 2s)
+  }
+
+  expect outlook(tab) == ("The cart won't fit under there. Back up and keep lower.", "–", false)
+}
+
+test "when a joint gives way, the advice names it and says what's left to do" {
+  (is_clamping, advice) = each(
+    (false, "The joint behind robot 6 gave way! Clamp to any steel you can."),
+    (true, "The joint behind robot 7 gave way! Hang on until the chain settles."),
+  )
+
+  tab = open_hall("Casting Floor")
+  if is_clamping { tab.key_down("space") }
+  tab.key_down("right")
+  expect becomes_true(5s, () => tab.count(css(".joint.broken")) == 1)
+  expect reading(tab, ".advice") == advice
+}

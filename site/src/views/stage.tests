@@ -1,6 +1,6 @@
 import test_tabs { BrowserTab, css, role, wait }
 import ../helpers {
-  arch_by, draw, forecast_of, head_of, lead, open_game, open_hall, place_of, point_at, reading,
+  arch_by, draw, forecast_of, head_of, lead, open_game, open_hall, open_in_window, place_of, point_at, reading,
   view_of, wait_for_crate, walk_to,
 }
 import ../terrain { Solid }
@@ -126,6 +126,14 @@ test "while the cart is out of view, a marker at that side gives its weight" {
   expect reading(tab, ".marker.right text") == "200 kg" and tab.count(css(".marker .crate")) == 1
   marker = tab.bounding_box(css(".marker"))
   expect 370.0 < marker.x + marker.width <= 390.0
+}
+
+test "on a phone, a short hall has no marker for a cart that's out of view" {
+  tab = open_in_window(390, 800, true)
+  tab.click("Casting Floor, 0 of 3 marks")
+  wait(1s)
+  cart = tab.bounding_box(css(".cart"))
+  expect cart.x + cart.width < 0.0 and tab.count(css(".marker")) == 0
 }
 
 test "the cart stays at its depot when the chain goes back, and the tail waits on its bank" {

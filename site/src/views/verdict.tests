@@ -383,3 +383,13 @@ test "Enter and R don't wait for the card to be seen" {
   tab.press(pressed)
   expect tab.count(css(".verdict")) == 0 and reading(tab, "hgroup p").starts_with("Hall {hall} ")
 }
+
+test "a chain that falls in gets a card that says to clamp, with only Try again" {
+  set_time_limit(2m)
+  tab = open_hall("Casting Floor")
+  fall_in(tab)
+  expect reading(tab, ".verdict h2") == "Into the melt"
+  expect reading(tab, ".verdict p")
+    == "Keep some robots clamped to steel, and a fall can't drag the rest in."
+  expect tab.texts(css(".verdict button")) == ["Try again"]
+}
