@@ -1,6 +1,6 @@
 // The one sentence that the player most needs right now.
-import ./bridge { is_borne }
-import ./game { Danger, Forecast, Game, ride_to_come }
+import ./bridge { Forecast, is_borne }
+import ./game { Danger, Game, ride_to_come }
 
 pub type Tone = plain | good | urgent
 pub data Advice { tone: Tone, text: Text }
@@ -14,7 +14,8 @@ pub fn advice_for(game: Game) -> Advice {
 
   if game.outcome != :playing { return plain("") }
   if not game.body.is_holding() { return falling_advice(game) }
-  advice = crossing_advice(game)
+  forecast = game.cart_forecast()
+  advice = crossing_advice(game, forecast)
   danger = game.danger else return advice
 
   // Waiting for the cart is no use if the bridge won't do for it.
@@ -22,7 +23,7 @@ pub fn advice_for(game: Game) -> Advice {
   warning = warning_of(game, danger)
 
   // Nor is keeping still, if the bridge will tip.
-  if game.cart_forecast() == :tips { urgent("{advice.text} {warning.text}") } else { warning }
+  if forecast == :tips { urgent("{advice.text} {warning.text}") } else { warning }
 }
 
 fn falling_advice(game: Game) -> Advice {
@@ -44,7 +45,7 @@ fn falling_advice(game: Game) -> Advice {
   urgent("The chain is tipping over!")
 }
 
-fn crossing_advice(game: Game) -> Advice {
+fn crossing_advice(game: Game, forecast: Forecast?) -> Advice {
   // A chain that's on both banks is either told that all is well, or told what's wrong.
   spec robots = game.body.chain.robots
   spec is_on_near_bank = any robot in robots { game.is_on_near_bank(robot) }
@@ -55,7 +56,7 @@ fn crossing_advice(game: Game) -> Advice {
     return good("The cart is across. Follow it out of the door.")
   }
 
-  if game.cart_forecast() is some(forecast) { return bridge_advice(game, forecast) }
+  if forecast is some(outlook) { return bridge_advice(game, outlook) }
   match game.bridge() {
     :too_steep => urgent("That's too steep for the cart. Back up and make a gentler curve.")
     :too_low => urgent("The cart won't fit under there. Back up and keep lower.")

@@ -2,7 +2,7 @@
 import ./body { Body, Cargo, Place, weigh }
 import ./chain { Chain, joint_count, radius }
 import ./hall { Hall }
-import ./strength { first_to_give, is_balanced, survey }
+import ./strength { first_to_give, is_balanced, most_strained, survey }
 import ./terrain { clearance }
 import ./vector { Vector, along, xy }
 
@@ -82,8 +82,47 @@ pub fn cart_at(chain: Chain, place: Place) -> (Vector, F64) {
   (center + xy(0.0, -radius - cart_height / 2.0).rotated(slope), slope)
 }
 
-spec fn overloads(chain: Chain, cargo: Cargo?) -> Bool {
-  first_to_give(survey(weigh(chain, cargo))) is not none
+// How a chain would fare under the cart: the highest percent of its limit that a joint would
+// reach, or else that no joint would be over its limit and the chain would tip.
+pub type Forecast = strain(percent: Int) | tips
+
+pub fn Forecast.is_failure(self) -> Bool { self is :tips | :strain(101..) }
+
+// Tries a cart of this weight over each robot of the deck, and off the chain. The load peaks when
+// the cart is right over a robot, so those are the only places to try.
+pub fn forecast(body: Body, deck: Deck, weight: u16) -> Forecast {
+  claim (result is :strain(101..)) == is_too_weak(body, deck, weight)
+  claim result.is_failure() == not is_borne(body, deck, weight)
+
+  var (peak, is_steady) = trial(body.chain, none)
+  for robot in deck.exit..=deck.entry {
+    invariant (peak > 100)
+      == (overloads(body.chain, none) or any passed in deck.exit..robot {
+        overloads(body.chain, Cargo { weight, place: passed * 100 })
+      })
+
+    invariant is_steady
+      == (is_balanced(weigh(body.chain, none)) and every passed in deck.exit..robot {
+        is_balanced(weigh(body.chain, Cargo { weight, place: passed * 100 }))
+      })
+
+    (strain, is_upright) = trial(body.chain, Cargo { weight, place: robot * 100 })
+    prove (strain > 100) == overloads(body.chain, Cargo { weight, place: robot * 100 })
+    peak = max(peak, strain)
+    is_steady = is_steady and is_upright
+  }
+
+  if peak > 100 or is_steady { :strain(peak) } else { :tips }
+}
+
+// The worst joint's percent of its limit under this cargo, and whether the chain is balanced.
+fn trial(chain: Chain, cargo: Cargo?) -> (Int, Bool) {
+  claim (result.0 > 100) == overloads(chain, cargo)
+  claim result.1 == is_balanced(weigh(chain, cargo))
+
+  masses = weigh(chain, cargo)
+  joints = survey(masses)
+  (joints[most_strained(joints)].percent(), is_balanced(masses))
 }
 
 // Some joint is over its limit, with the cart over some robot of the deck or off it.
@@ -93,42 +132,6 @@ pub spec fn is_too_weak(body: Body, deck: Deck, weight: u16) -> Bool {
   }
 }
 
-// The highest percent of its limit that any joint would reach as a cart of this weight crossed and
-// got off. The load peaks when the cart is right over a robot, so those are the only places to try.
-pub fn forecast(body: Body, deck: Deck, weight: u16) -> Int {
-  claim (result > 100) == is_too_weak(body, deck, weight)
-
-  var peak = body.carrying(none).worst_joint().percent()
-  for robot in deck.exit..=deck.entry {
-    invariant (peak > 100)
-      == (overloads(body.chain, none) or any passed in deck.exit..robot {
-        overloads(body.chain, Cargo { weight, place: passed * 100 })
-      })
-
-    peak = max(peak, body.carrying(Cargo { weight, place: robot * 100 }).worst_joint().percent())
-  }
-
-  peak
-}
-
-// Whether the chain would be off balance as a cart of this weight crossed, or once it got off.
-pub fn would_tip(chain: Chain, deck: Deck, weight: u16) -> Bool {
-  claim result
-    == not (is_balanced(weigh(chain, none)) and every robot in deck.exit..=deck.entry {
-      is_balanced(weigh(chain, Cargo { weight, place: robot * 100 }))
-    })
-
-  for robot in deck.exit..=deck.entry {
-    if not is_balanced(weigh(chain, Cargo { weight, place: robot * 100 })) { return true }
-  }
-
-  not is_balanced(weigh(chain, none))
-}
-
-spec fn can_carry(chain: Chain, cargo: Cargo?) -> Bool {
-  first_to_give(survey(weigh(chain, cargo))) is none and is_balanced(weigh(chain, cargo))
-}
-
 // No joint is overloaded and nothing tips, with the cart over each robot of the deck or off it.
 pub spec fn is_borne(body: Body, deck: Deck, weight: u16) -> Bool {
   can_carry(body.chain, none) and every robot in deck.exit..=deck.entry {
@@ -136,19 +139,10 @@ pub spec fn is_borne(body: Body, deck: Deck, weight: u16) -> Bool {
   }
 }
 
-// Whether the chain would neither break nor tip while a cart of this weight crossed.
-pub fn would_bear(body: Body, deck: Deck, weight: u16) -> Bool {
-  claim if body.is_holding() { result == is_borne(body, deck, weight) }
+spec fn overloads(chain: Chain, cargo: Cargo?) -> Bool {
+  first_to_give(survey(weigh(chain, cargo))) is not none
+}
 
-  for robot in deck.exit..=deck.entry {
-    invariant if body.is_holding() {
-      every passed in deck.exit..robot {
-        can_carry(body.chain, Cargo { weight, place: passed * 100 })
-      }
-    }
-
-    if not body.carrying(Cargo { weight, place: robot * 100 }).is_holding() { return false }
-  }
-
-  body.carrying(none).is_holding()
+spec fn can_carry(chain: Chain, cargo: Cargo?) -> Bool {
+  first_to_give(survey(weigh(chain, cargo))) is none and is_balanced(weigh(chain, cargo))
 }

@@ -73,7 +73,7 @@ test "the forecast is the highest strain of any place on the deck" (weight: u8) 
     body.carrying(Cargo { weight, place: i * 20 }).worst_joint().percent()
   })
 
-  expect forecast(body, Deck { entry: 19, exit: 0 }, weight) == strains.max()
+  expect forecast(body, Deck { entry: 19, exit: 0 }, weight) == :strain(try strains.max())
 }
 
 test "a bridge over one chasm is no bridge over another" {

@@ -1,8 +1,6 @@
 // One attempt at one hall. Time passes in fixed ticks, so the same moves always play the same way.
 import ./body { Body, is_sound, robot_weight, weigh }
-import ./bridge {
-  Bridge, Deck, bridge_of, cart_at, forecast, is_borne, is_too_weak, would_bear, would_tip,
-}
+import ./bridge { Bridge, Deck, Forecast, bridge_of, cart_at, forecast, is_borne, is_too_weak }
 import ./cart { Cart }
 import ./chain { Robot, robot_count }
 import ./hall { Chasm, Hall, height }
@@ -32,10 +30,6 @@ pub type Danger = overload(joint: Size) | tipping | throwing_cart | stranding_ca
 
 pub type Loss = chain_fell | chain_wedged | cart_thrown | bridge_failed | bridge_tipped
 pub type Outcome = playing | won | lost(Loss)
-
-// How the chain would fare under the cart: the highest percent of its limit that a joint would
-// reach, or else that no joint would be over its limit and the chain would tip.
-pub type Forecast = strain(percent: Int) | tips
 
 pub type Game {
   pub readonly hall: Hall,
@@ -145,8 +139,18 @@ pub spec fn ride_to_come(game: Game) -> Deck? {
   if game.cart.stage is :waiting | :fetching(_) { deck } else { none }
 }
 
-// How the chain will fare in what's left of the cart's crossing, if there's a crossing to come.
-// That counts a crate that it has yet to load.
+// What's left of the cart's crossing, if the chain is holding and there's a crossing to come.
+fn Game.deck_ahead(self) -> Deck? {
+  if not @body.is_holding() { return none }
+  match @cart.stage {
+    :waiting | :fetching(_) => if @bridge() is :ready(deck) { deck } else { none }
+    :aboard(place, exit) => Deck { entry: place / 100, exit: exit / 100 }
+    :across(_) | :thrown(_) => none
+  }
+}
+
+// How the rest of the ride will go, counting a crate that the cart has yet to load. The dashboard,
+// the advice and Skip all go by this.
 pub fn Game.cart_forecast(self) -> Forecast? {
   claim (result is none) == (not @body.is_holding() or ride_to_come(self) is none)
   claim if result is some(outlook) and ride_to_come(self) is some(deck) {
@@ -159,16 +163,11 @@ pub fn Game.cart_forecast(self) -> Forecast? {
     }
   }
 
-  if not @body.is_holding() { return none }
-  ahead = match @cart.stage {
-    :waiting | :fetching(_) => if @bridge() is :ready(deck) { deck } else { return none }
-    :aboard(place, exit) => Deck { entry: place / 100, exit: exit / 100 }
-    else => return none
+  match forecast(@body, try @deck_ahead(), @hall.weight_with(@cart.chasm)) {
+    // A cart that's between two robots may be straining a joint more than it will again.
+    :strain(percent) => :strain(max(percent, @body.worst_joint().percent()))
+    :tips => :tips
   }
-
-  weight = @hall.weight_with(@cart.chasm)
-  peak = max(@body.worst_joint().percent(), forecast(@body, ahead, weight))
-  if peak <= 100 and would_tip(@body.chain, ahead, weight) { :tips } else { :strain(peak) }
 }
 
 // The percent of its limit that a joint is shown at, on the chain and in the bars. One that the
@@ -539,16 +538,13 @@ fn Game.still_deck(self) -> Deck? {
   if @still_ticks >= settling_ticks and @bridge() is :ready(deck) { deck } else { none }
 }
 
-// What's left of the crossing that the cart has set out on, if the chain would bear all of it.
-fn Game.deck_to_skip(self) -> Deck? {
-  if @outcome != :playing or not @body.is_holding() { return none }
-  deck = match @cart.stage {
-    :waiting => try @still_deck()
-    :aboard(place, exit) => Deck { entry: place / 100, exit: exit / 100 }
-    else => return none
-  }
-
-  if would_bear(@body, deck, @cart.weight) { deck } else { none }
+// The deck that a skip would pass over and the strain that riding it would cause, if the cart has
+// set out and the forecast is good.
+fn Game.ride_to_skip(self) -> (Deck, Int)? {
+  has_set_out = @cart.is_aboard() or (@cart.stage is :waiting and @still_ticks >= settling_ticks)
+  if @outcome != :playing or not has_set_out { return none }
+  some(:strain(percent)) = @cart_forecast() else return none
+  if percent > 100 { none } else { (try @deck_ahead(), percent) }
 }
 
 // The robots that the cart has yet to ride over, from when it sets out until it's off the chain.
@@ -564,7 +560,7 @@ pub fn Game.can_skip(self) -> Bool {
       and ride_ahead(self) is some(deck)
       and is_borne(@body, deck, @cart.weight))
 
-  @deck_to_skip() is not none
+  @ride_to_skip() is not none
 }
 
 // Ends the crossing at once. No time passes, so a warning stands and a drawn line isn't used up.
@@ -584,8 +580,8 @@ pub fn Game.skip_crossing(edit self) {
   claim @cart.weight == old @cart.weight and @peak_strain >= old @peak_strain
   claim identical(self, Game { ..old self, body: @body, cart: @cart, peak_strain: @peak_strain })
 
-  deck = @deck_to_skip() else return
-  @peak_strain = max(@peak_strain, forecast(@body, deck, @cart.weight))
+  (deck, strain) = @ride_to_skip() else return
+  @peak_strain = max(@peak_strain, strain)
   @cart.skip_over(@hall, @body.chain, deck)
   @body = @body.carrying(none)
 }

@@ -1,8 +1,10 @@
 import random
+import ./body { Cargo }
 import ./bridge { level_chain, long_hall, test_hall }
 import ./chain { Chain }
 import ./factory { halls }
 import ./hall { plate }
+import ./strength { is_balanced }
 import ./stroke { Stroke }
 import ./vector { along }
 
@@ -530,7 +532,10 @@ test "an overhang that the cart would tip can't be skipped, though its joints ar
 
 test "a bridge that would both break and tip keeps its figure, and the loss is whichever is first" {
   game = aboard_an_overhang(600)
-  expect would_tip(game.body.chain, Deck { entry: 19, exit: 0 }, 600)
+  expect any robot in 0..robot_count {
+    not is_balanced(weigh(game.body.chain, Cargo { weight: 600, place: robot * 100 }))
+  }
+
   expect game.cart_forecast() is some(:strain(101..))
   expect waited_out(game).outcome == :lost(:bridge_tipped)
 }

@@ -26,7 +26,11 @@ pub var game = Game(halls[@hall_index])
 pub var shows_route = halls[@hall_index].shows_route
 pub var is_paused = false
 
-pub live can_skip = not @is_paused and @game.can_skip()
+pub live forecast = @game.cart_forecast()
+pub live would_bridge_fail = @forecast is some(outlook) and outlook.is_failure()
+
+// The game would refuse a bridge that fails too, but only after working out the forecast again.
+pub live can_skip = not @is_paused and not @would_bridge_fail and @game.can_skip()
 
 // Only a long hall has one.
 pub var camera = camera_for(@game)

@@ -11,7 +11,6 @@ pub view Dashboard() {
   live advice = advice_for(session.game)
   live worst = session.game.body.worst_joint()
   live is_holding = session.game.body.is_holding()
-  live with_cart = session.game.cart_forecast()
 
   <footer>
     <p class="advice {@advice.tone.name}" role="status">{@advice.text}</p>
@@ -32,10 +31,10 @@ pub view Dashboard() {
           if @is_holding { "×{@worst.bracing().to_fixed(1)}" } else { "–" }
         </dd>
       </div>
-      <div class="forecast" class.hot={@with_cart is some(:tips | :strain(101..))}>
+      <div class="forecast" class.hot={session.would_bridge_fail}>
         <dt>"With the cart"</dt>
         <dd>
-          match @with_cart {
+          match session.forecast {
             some(:strain(percent)) => "{percent}%"
             some(:tips) => "Tips"
             none => "–"

@@ -1,7 +1,7 @@
 import test_tabs { BrowserTab, css, role, wait }
 import ../helpers {
-  arch_by, draw, forecast_of, head_of, lead, open_game, open_hall, open_in_window, place_of, point_at, reading,
-  view_of, wait_for_crate, walk_to,
+  arch_by, draw, forecast_of, head_of, lead, open_game, open_hall, open_in_window, place_of,
+  point_at, reading, view_of, wait_for_crate, walk_to,
 }
 import ../terrain { Solid }
 import ../vector { Vector, xy }
