@@ -1,6 +1,7 @@
 // The one sentence that the player most needs right now.
 import ./bridge { Forecast, is_borne }
-import ./game { Danger, Game, ride_to_come }
+import ./game { Game, ride_to_come }
+import ./hesitation { Danger }
 
 pub type Tone = plain | good | urgent
 pub data Advice { tone: Tone, text: Text }
@@ -16,7 +17,7 @@ pub fn advice_for(game: Game) -> Advice {
   if not game.body.is_holding() { return falling_advice(game) }
   forecast = game.cart_forecast()
   advice = crossing_advice(game, forecast)
-  danger = game.danger else return advice
+  danger = game.danger() else return advice
 
   // Waiting for the cart is no use if the bridge won't do for it.
   if danger == :stranding_cart and advice.tone == :urgent { return advice }

@@ -50,8 +50,8 @@ const heavy_hall = Hall { ..halls[0], cart_weight: 130 }
 
 test "a weak bridge is called out even while the head is still being led on" {
   var game = Game(heavy_hall)
-  while game.danger is none { game.tick(Input { target: xy(1500.0, 505.0) }) }
-  expect game.danger == :stranding_cart
+  while game.danger() is none { game.tick(Input { target: xy(1500.0, 505.0) }) }
+  expect game.danger() == :stranding_cart
   expect advice_for(game).text.starts_with("This bridge won't bear the cart.")
 }
 
@@ -112,7 +112,7 @@ test "at every point of a crossing, a bridge is called too weak just if it then 
       var trial = copy game
       trial.tick(Input { target, is_clamping })
       if not trial.body.is_holding() or trial.cart.stage is :across(_) | :thrown(_) { continue }
-      if trial.danger is some(danger) and danger != :stranding_cart { continue }
+      if trial.danger() is some(danger) and danger != :stranding_cart { continue }
       expect advice_for(trial).text.contains("won't bear") == not is_delivered(trial)
       checks += 1
     }
@@ -148,7 +148,7 @@ fn arch_at_random(seed: Int) -> Game {
   goes_on = rng.below(4) == 0
   for _ in 0..700 {
     if game.bridge() != :missing {
-      if not goes_on or game.danger is not none { break }
+      if not goes_on or game.danger() is not none { break }
       stroke = Stroke(far + xy(600.0, -15.0))
     }
 

@@ -16,7 +16,7 @@ pub table Cue | from: F64 | to: F64 | length: F64 | volume: F64 | is_harsh: Bool
 fn level_of(cue: Cue, game: Game) -> Int {
   match cue {
     :clamp => game.body.chain.clamp_count()
-    :creak => Int(game.danger is some(:overload(_) | :tipping | :throwing_cart))
+    :creak => Int(game.danger() is some(:overload(_) | :tipping | :throwing_cart))
     :snap => game.collapses
     :cell => Int(game.has_cell)
     :delivery => game.cart.crossings()

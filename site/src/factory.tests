@@ -201,7 +201,7 @@ test "a chain that tips and lands at once is warned again before its next harmfu
   var game = Game(halls[5]), falls = 0
   follow(edit game, halls[5].chasms[0].route[..11], is_clamping: false)
   for _ in 0..6 * ticks_per_second {
-    (was_holding, warning) = (game.body.is_holding(), game.danger)
+    (was_holding, warning) = (game.body.is_holding(), game.danger())
     game.tick(Input { target: xy(950.0, 400.0) })
     if was_holding and not game.body.is_holding() {
       expect warning is not none

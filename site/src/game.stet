@@ -4,6 +4,7 @@ import ./bridge { Bridge, Deck, Forecast, bridge_of, cart_at, forecast, is_borne
 import ./cart { Cart }
 import ./chain { Robot, robot_count }
 import ./hall { Chasm, Hall, height }
+import ./hesitation { Danger, Hesitation }
 import ./loads { load_on }
 import ./progress { Marks }
 import ./vector { Vector, xy }
@@ -12,9 +13,6 @@ pub const ticks_per_second = 120
 
 // The cart sets out once the chain has been still for this long.
 const settling_ticks = 60
-
-// The chain hangs back this long from a step that would end badly, to give the player a chance.
-const hesitation_ticks = 100
 
 // How near the head has to come to the power cell.
 const cell_reach = 30.0
@@ -25,9 +23,6 @@ const door_depth = 70.0
 // What the player is doing. There's no target while they aren't leading the head anywhere.
 pub data Input { target: Vector? = none, is_clamping: Bool = false }
 
-// Why the chain is hanging back from its next step.
-pub type Danger = overload(joint: Size) | tipping | throwing_cart | stranding_cart
-
 pub type Loss = chain_fell | chain_wedged | cart_thrown | bridge_failed | bridge_tipped
 pub type Outcome = playing | won | lost(Loss)
 
@@ -36,7 +31,6 @@ pub type Game {
   pub readonly body: Body,
   pub readonly cart: Cart,
   pub readonly outcome: Outcome = :playing,
-  pub readonly danger: Danger? = none,
   pub readonly has_cell: Bool = false,
   pub readonly collapses: Int = 0,
   // The bank to go back to, which is also how many lamps are lit. The start is 0.
@@ -46,9 +40,7 @@ pub type Game {
   pub readonly peak_strain: Int = 0,
   pub readonly ticks: Int = 0,
   still_ticks: Int = 0,
-  hesitated_ticks: Int = 0,
-  // The joint that would have broken on the last step that was weighed.
-  next_to_break: Size? = none,
+  hesitation: Hesitation = Hesitation(),
 }
   // Whenever the cart is on the chain, the joints are bearing it, and at no other time.
   claim @body.cargo == @cart.cargo()
@@ -85,7 +77,7 @@ pub fn Game.new(hall: Hall) -> Game {
   claim identical(result.hall, hall)
     and result.outcome == :playing
     and result.cart.stage is :waiting
-  claim result.still_ticks == 0 and result.hesitated_ticks == 0
+  claim result.still_ticks == 0 and result.hesitation.ticks == 0
   claim result.collapses == 0 and not result.has_cell
   claim result.checkpoint == 0 and result.cart.chasm == 0
 
@@ -170,22 +162,24 @@ pub fn Game.cart_forecast(self) -> Forecast? {
   }
 }
 
+// Why the chain is hanging back from its next step, if it is.
+pub fn Game.danger(self) -> Danger? { @hesitation.danger }
+
 // The percent of its limit that a joint is shown at, on the chain and in the bars. One that the
 // next step would break may bear nothing until then, and is shown at its limit.
 pub fn Game.shown_percent(self, joint: Size) -> Int {
-  claim if @danger == :overload(joint) { result == 100 }
-  claim if @danger != :overload(joint) and @danger != :throwing_cart and @body.is_holding() {
+  claim if @danger() == :overload(joint) { result == 100 }
+  claim if @danger() != :overload(joint) and @danger() != :throwing_cart and @body.is_holding() {
     result == @body.joints[joint].percent()
   }
 
-  if @danger == :overload(joint) { return 100 }
-  if @danger == :throwing_cart and @next_to_break == joint { return 100 }
+  if @hesitation.threatens(joint) { return 100 }
   if @body.is_limp(joint) { 0 } else { @body.joints[joint].percent() }
 }
 
 // Whether the chain has missed a step, beyond the one tick in three that clamps cost it. One that's
 // hanging back has a step to take, and isn't stalled.
-pub fn Game.is_stalled(self) -> Bool { @still_ticks > 1 and @danger is none }
+pub fn Game.is_stalled(self) -> Bool { @still_ticks > 1 and @danger() is none }
 
 spec fn is_unmoved(before: Body, after: Body) -> Bool {
   every i in 0..robot_count {
@@ -275,9 +269,9 @@ pub fn Game.tick(edit self, input: Input) {
   }
 
   // Hesitating only counts the ticks for which the present warning has been showing.
-  claim if harm_foretold(@danger) is some(harm) {
-    @hesitated_ticks
-      <= 1 + if harm == harm_foretold(old @danger) { old @hesitated_ticks } else { 0 }
+  claim if harm_foretold(@danger()) is some(harm) {
+    @hesitation.ticks
+      <= 1 + if harm == harm_foretold(old @danger()) { old @hesitation.ticks } else { 0 }
   }
 
   // The cart boards only a bridge that has been still for half a second. It's thrown off one that
@@ -406,18 +400,18 @@ fn Game.obey(edit self, input: Input) {
   // A step breaks the chain, tips it or throws the cart only after 100 ticks of warning of that
   // very harm.
   spec keeps_clamps = input.is_clamping == old @body.chain.is_clamping
-  claim if keeps_clamps and old @hesitated_ticks < 100 {
+  claim if keeps_clamps and old @hesitation.ticks < 100 {
     @body.is_holding() == old @body.is_holding() and @cart.is_aboard() == old @cart.is_aboard()
   }
 
   claim if keeps_clamps and old @body.is_holding() {
     harm = harm_done(old self, self)
-    harm is none or harm == harm_foretold(old @danger)
+    harm is none or harm == harm_foretold(old @danger())
   }
 
-  claim if @hesitated_ticks != 0 and @hesitated_ticks != old @hesitated_ticks {
-    (@hesitated_ticks == 1 or @hesitated_ticks == old @hesitated_ticks + 1)
-      and (@hesitated_ticks > 100 or @danger is some(:overload(_) | :tipping | :throwing_cart))
+  claim if @hesitation.ticks != 0 and @hesitation.ticks != old @hesitation.ticks {
+    (@hesitation.ticks == 1 or @hesitation.ticks == old @hesitation.ticks + 1)
+      and (@hesitation.ticks > 100 or @danger() is some(:overload(_) | :tipping | :throwing_cart))
   }
 
   // No step takes a bridge off the near bank before the cart has crossed.
@@ -430,12 +424,14 @@ fn Game.obey(edit self, input: Input) {
   // Clamped robots hand the steel from one to the next, which takes one tick in three.
   if @body.chain.clamp_count() > 0 and @ticks % 3 == 0 { return }
 
-  next = if input.target is some(target) { @body.led_toward(@within_hall(target)) } else { none }
-  danger = if next is some(body) { @danger_of(body) } else { none }
-  if not is_same_warning(@danger, danger) { @hesitated_ticks = 0 }
-  @danger = danger
-  @next_to_break = if next is some(body) { body.broken_joint() } else { none }
-  if next is some(body) and @dares_step() { @step_to(body) }
+  step = if input.target is some(target) { @body.led_toward(@within_hall(target)) } else { none }
+  next = step else {
+    @hesitation = Hesitation()
+    return
+  }
+
+  @hesitation.face(@danger_of(next), next.broken_joint())
+  if @hesitation.dares_step() { @step_to(next) }
 }
 
 fn Game.within_hall(self, target: Vector) -> Vector {
@@ -461,23 +457,6 @@ fn Game.danger_of(self, next: Body) -> Danger? {
   if @cart.is_aboard() { return :throwing_cart }
   if next.broken_joint() is some(joint) { return :overload(joint) }
   if next.is_holding() { none } else { :tipping }
-}
-
-// Which joint would break can change as the pointer wavers, and that isn't a new warning.
-fn is_same_warning(before: Danger?, now: Danger?) -> Bool {
-  match before {
-    some(:overload(_)) => now is some(:overload(_))
-    some(danger) => now == danger
-    none => false
-  }
-}
-
-// The player can insist on any step, except one that would leave the cart with no way across.
-// Waiting for the cart is no warning of harm, so it doesn't count as hesitating.
-fn Game.dares_step(edit self) -> Bool {
-  danger = @danger else return true
-  @hesitated_ticks = if danger == :stranding_cart { 0 } else { @hesitated_ticks + 1 }
-  @hesitated_ticks > hesitation_ticks
 }
 
 fn Game.step_to(edit self, next: Body) {
@@ -513,7 +492,7 @@ fn Game.lose_if_below_picture(edit self) {
 // The chain has moved, and the cart can't stay on a chain that moves.
 fn Game.disturb(edit self, loss: Loss) {
   @still_ticks = 0
-  @danger = none
+  @hesitation = Hesitation()
   if not @cart.is_aboard() { return }
   @lose(loss)
   @cart.throw_off()

@@ -79,7 +79,7 @@ test "the chain bridges the chasm, the cart crosses, and the chain follows it ou
 test "the chain hesitates at its limit, and gives way if the player insists" {
   var game = Game(wide_hall)
   game.run(1.2, input: toward(1200.0))
-  expect game.danger == :overload(5) and game.body.is_holding()
+  expect game.danger() == :overload(5) and game.body.is_holding()
   game.run(0.7, input: toward(1200.0))
   expect game.body.broken_joint() == 5 and game.collapses == 1
 }
@@ -91,7 +91,7 @@ test "a player who lets go in time comes to no harm" {
     game.run(0.1)
   }
 
-  expect game.danger is none and game.collapses == 0
+  expect game.danger() is none and game.collapses == 0
 }
 
 test "a chain that's led down the chasm is lost" {
@@ -103,7 +103,7 @@ test "a chain that's led down the chasm is lost" {
 test "the chain won't leave the cart behind" {
   var game = Game(test_hall)
   game.run(4.0, input: toward(1590.0))
-  expect game.danger == :stranding_cart
+  expect game.danger() == :stranding_cart
   game.run(14.0, input: toward(1590.0))
   expect game.outcome == :won
 }
@@ -112,7 +112,7 @@ test "a twitch is forgiven while the cart is aboard, but a move throws it off" {
   var game = with_cart_aboard(test_hall)
   before = game.body.chain
   game.run(0.5, input: toward(1200.0))
-  expect game.danger == :throwing_cart and game.body.chain == before
+  expect game.danger() == :throwing_cart and game.body.chain == before
   game.run(0.5, input: toward(1200.0))
   expect game.outcome == :lost(:cart_thrown) and game.body.cargo is none
 }
@@ -163,9 +163,9 @@ test "a joint that gives way costs a mark, even if the chain recovers" {
 test "time spent waiting for the cart doesn't use up the warning before a harmful step" {
   var game = Game(test_hall)
   while not game.cart.is_aboard() { game.tick(toward(1590.0)) }
-  expect game.danger == :stranding_cart
+  expect game.danger() == :stranding_cart
   game.run(0.5, input: toward(500.0))
-  expect game.danger == :throwing_cart and game.cart.is_aboard()
+  expect game.danger() == :throwing_cart and game.cart.is_aboard()
   game.run(0.5, input: toward(500.0))
   expect game.outcome == :lost(:cart_thrown)
 }
@@ -174,14 +174,14 @@ test "a warning about a joint doesn't use up the warning about throwing the cart
   var game = Game(test_hall)
   game.run(2.0, input: toward(900.0))
   upward = Input { target: xy(1200.0, 380.0) }
-  while game.danger is none { game.tick(upward) }
-  expect game.danger is some(:overload(_))
+  while game.danger() is none { game.tick(upward) }
+  expect game.danger() is some(:overload(_))
 
   // The player lets go, and presses again 80 ticks before the cart boards.
   while game.cart.at.x < game.body.chain.robots[19].at.x - 160.0 { game.tick(Input {}) }
   while not game.cart.is_aboard() { game.tick(upward) }
   game.run(0.5, input: upward)
-  expect game.danger == :throwing_cart and game.cart.is_aboard()
+  expect game.danger() == :throwing_cart and game.cart.is_aboard()
   game.run(0.5, input: upward)
   expect game.outcome == :lost(:cart_thrown)
 }
@@ -233,12 +233,12 @@ test "a joint glows if the step that would throw the cart would also break it" {
   var game = Game(test_hall)
   game.run(2.0, input: toward(900.0))
   upward = Input { target: xy(1200.0, 380.0) }
-  while game.danger is none { game.tick(upward) }
-  some(:overload(joint)) = game.danger else panic("no joint is in danger")
+  while game.danger() is none { game.tick(upward) }
+  some(:overload(joint)) = game.danger() else panic("no joint is in danger")
   while not game.cart.is_aboard() { game.tick(Input {}) }
   expect game.shown_percent(joint) < 100
   game.run(0.5, input: upward)
-  expect game.danger == :throwing_cart and game.shown_percent(joint) == 100
+  expect game.danger() == :throwing_cart and game.shown_percent(joint) == 100
   game.run(0.5, input: upward)
   expect game.body.broken_joint() == joint
 }
@@ -320,8 +320,8 @@ test "with the next bridge ready, the cart loads first, and the forecast counts 
 test "the tail waits on the cart's bank, and not on the one before" {
   var game = Game(long_hall)
   cross_gap(edit game)
-  while game.danger is none { game.tick(toward(3190.0)) }
-  expect game.danger == :stranding_cart and game.body.chain.robots[19].at.x.is_near(1510.0, 5.0)
+  while game.danger() is none { game.tick(toward(3190.0)) }
+  expect game.danger() == :stranding_cart and game.body.chain.robots[19].at.x.is_near(1510.0, 5.0)
 }
 
 // Crosses the long hall's first gap, and brings the whole chain onto the second bank.
@@ -577,11 +577,11 @@ test "after a skip, a step that would break a joint still gets its whole warning
   var game = Game(test_hall)
   game.run(2.0, input: toward(900.0))
   upward = Input { target: xy(1200.0, 380.0) }
-  while game.danger is none { game.tick(upward) }
+  while game.danger() is none { game.tick(upward) }
   while not game.cart.is_aboard() { game.tick(Input {}) }
   game.run(0.8, input: upward)
   game.skip_crossing()
   game.run(0.8, input: upward)
-  expect game.cart.stage is :across(_) and game.danger is some(:overload(_))
+  expect game.cart.stage is :across(_) and game.danger() is some(:overload(_))
   expect game.collapses == 0
 }

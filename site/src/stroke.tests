@@ -54,7 +54,7 @@ test "in any hall, no part of the line is lost while the chain hangs back" {
   way_out = List.filled_by(8, i => xy(1290.0 + 30.0 * F64(i), game.chasm().far_edge.y))
   var stroke = drawn((game.chasm().route + way_out).map(at => at - xy(0.0, lift)))
   while ticks_warned < 50 and game.outcome == :playing {
-    (is_warned, before) = (game.danger is not none, copy stroke)
+    (is_warned, before) = (game.danger() is not none, copy stroke)
     stroke.catch_up(game.body.chain, game.is_stalled())
     if is_warned {
       expect stroke == before

@@ -86,7 +86,7 @@ view Guides(game: Game) {
   live is_untouched = @chain.head() == game.hall.arriving_chain().head()
 
   if game.body.broken_joint() is some(joint) { <Sparks chain={@chain} joint={joint}/> }
-  if game.danger is some(:overload(joint)) { <Warning chain={@chain} joint={joint}/> }
+  if game.danger() is some(:overload(joint)) { <Warning chain={@chain} joint={joint}/> }
   if game.outcome == :playing and controls.drag is some(drag) {
     <Leash from={@chain.head()} stroke={drag.stroke}/>
   } else if session.hall_index == 0 and @is_untouched {
