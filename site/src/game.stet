@@ -77,98 +77,24 @@ pub fn Game.bridge(self) -> Bridge {
 }
 
 pub fn Game.tick(edit self, input: Input) {
-  // The cart only stays aboard a chain that's holding still.
-  claim if old @cart.is_aboard() and @cart.is_aboard() { is_unmoved(old @body, @body) }
+  // Each of these is spelled out in game/promises.stet.
+  claim obeys_the_clamps(old self, self, input)
+  claim counts_only_the_present_warning(old self, self)
+  claim bears_the_cart_only_when_still(old self, self)
+  claim takes_the_chasms_in_turn(old self, self)
+  claim decides_fairly(old self, self)
+  claim lights_lamps_on_arrival(old self, self)
+  claim keeps_a_true_score(old self, self)
+  claim identical(@hall, old @hall)
 
   // Short of a fall, the robots either stay where they are or take one step in single file.
   claim if Game.fall never called {
     is_unmoved(old @body, @body) or @body.has_crawled_from(old @body)
   }
 
-  // The clamps do as the player says, and in a fall a robot that's kept clamped stays put.
-  claim identical(@hall, old @hall)
-  claim if old @outcome == :playing { @body.chain.is_clamping == input.is_clamping }
-  claim if not old @body.is_holding() and input.is_clamping {
-    @body.chain.keeps_clamps_of(old @body.chain)
-  }
-
-  // A chain that has been waiting for its clamps holds as soon as they're turned on.
-  claim if old @outcome == :playing and old @body.cargo is none and input.is_clamping {
-    is_overdue = old @body.motion is :falling(fall) and fall.is_overdue()
-    if is_overdue and not old @body.chain.is_clamping and (old @body).could_hold_clamped() {
-      @body.is_holding()
-    }
-  }
-
-  // Hesitating only counts the ticks for which the present warning has been showing.
-  claim if harm_foretold(@danger()) is some(harm) {
-    @hesitation.ticks
-      <= 1 + if harm == harm_foretold(old @danger()) { old @hesitation.ticks } else { 0 }
-  }
-
-  // The cart boards only a bridge that has been still for half a second. It's thrown off one that
-  // has failed, and so can't get across it.
-  claim if old @cart.stage is :waiting and @cart.stage is not :waiting {
-    @cart.is_aboard()
-      and @still_ticks >= 60
-      and bridge_of(@hall, @cart.chasm, @body.chain) is :ready(_)
-  }
-
-  claim if @still_ticks > 0 {
-    @still_ticks == old @still_ticks + 1 and is_unmoved(old @body, @body)
-  }
-
-  claim if old @cart.is_aboard() and not old @body.is_holding() { @cart.stage is :thrown(_) }
-  claim if @cart.stage is :across(_) { old @cart.stage is :across(_) | :aboard(_, _) }
-
-  // It gets past one chasm at a time, and only by riding over it.
-  claim @cart.crossings() == old @cart.crossings()
-    or (@cart.crossings() == old @cart.crossings() + 1 and old @cart.is_aboard())
-
-  claim if @cart.is_aboard() { old @cart.stage is :waiting | :aboard(_, _) }
-
-  // Nothing but a step or a fall throws it, so it rides on if the bridge only loses a foot.
+  // Nothing but a step or a fall throws the cart, so it rides on if the bridge only loses a foot.
   claim if old @cart.is_aboard() and Game.step_to never called and Game.fall never called {
     @cart.stage is :aboard(_, _) | :fetching(_) | :across(_)
-  }
-
-  // An attempt is won just when the cart is across and the chain is out, and is decided only once.
-  claim if old @outcome != :playing { @outcome == old @outcome }
-  claim if old @outcome == :playing and @outcome is not :lost(_) {
-    (@outcome == :won) == is_out(self)
-  }
-
-  claim if old @outcome == :playing and @outcome is :lost(loss) { deserves(self, loss) }
-
-  // No attempt goes on with every robot below the picture, however they came to be there.
-  claim if old @outcome == :playing and is_below_picture(self) {
-    @outcome == :lost(:chain_fell) or @cart.stage is :thrown(_)
-  }
-
-  // A lamp lights just when the cart and the chain have arrived, and it never goes out. What it
-  // keeps of the cell is settled then.
-  claim if @checkpoint == old @checkpoint {
-    @had_cell_at_checkpoint == old @had_cell_at_checkpoint
-  } else {
-    @checkpoint > old @checkpoint
-      and has_arrived(self, @checkpoint)
-      and @had_cell_at_checkpoint == @has_cell
-  }
-
-  claim if @outcome == :playing and has_arrived(self, @cart.crates()) {
-    @checkpoint == @cart.crates()
-  }
-
-  // Every joint that gives way is counted, even after a loss that there's a checkpoint to go back
-  // from. The cell is only had by reaching it.
-  claim @collapses >= old @collapses
-  claim if old @outcome == :playing or (old @outcome is :lost(_) and old @checkpoint > 0) {
-    has_given_way = old @body.broken_joint() is none and @body.broken_joint() is not none
-    @collapses == old @collapses + Int(has_given_way)
-  }
-
-  claim if @has_cell != old @has_cell {
-    @has_cell and @body.chain.head().distance_to(@hall.cell) < 30.0
   }
 
   was_broken = @body.broken_joint() is not none
