@@ -1,11 +1,11 @@
 import random
 import ./body { Body }
-import ./bridge { long_hall }
 import ./factory { arch, halls }
 import ./game {
   Input, aboard_an_overhang, at_checkpoint, at_first_lamp, cross_gap, play_at_random, toward,
 }
 import ./hall { Hall }
+import ./helpers/scenes { long_hall }
 import ./stroke { Stroke }
 import ./vector { Vector, xy }
 
@@ -45,18 +45,18 @@ test "a head that's down the chasm is told how to get out" {
   expect first_advice(halls[0], [xy(760.0, 505.0), xy(790.0, 700.0)]).starts_with("To back out")
 }
 
-// A cart that the first hall's straight bridge bears only while it's clamped.
-const heavy_hall = Hall { ..halls[0], cart_weight: 130 }
+// The Loading Bay, with a cart that a straight bridge bears only while it's clamped.
+const overladen_bay = Hall { ..halls[0], cart_weight: 130 }
 
 test "a weak bridge is called out even while the head is still being led on" {
-  var game = Game(heavy_hall)
+  var game = Game(overladen_bay)
   while game.danger() is none { game.tick(Input { target: xy(1500.0, 505.0) }) }
   expect game.danger() == :stranding_cart
   expect advice_for(game).text.starts_with("This bridge won't bear the cart.")
 }
 
 test "a bridge isn't called weak once the cart is past the worst of it" {
-  var game = Game(heavy_hall)
+  var game = Game(overladen_bay)
   for _ in 0..300 {
     game.tick(Input { target: xy(1000.0, 505.0), is_clamping: true })
   }

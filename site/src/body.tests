@@ -1,44 +1,33 @@
 import random
-import ./chain { link_length }
+import ./helpers/scenes { ledge, overhanging }
 import ./terrain { Solid }
 import ./vector { xy }
 
-// A floor that ends at 600, with steel in its last 100.
-const ledge: List<Solid> = [
-  Solid { material: :concrete, left: -900.0, top: 500.0, right: 600.0, bottom: 2000.0 },
-  Solid { material: :steel, left: 500.0, top: 500.0, right: 600.0, bottom: 520.0 },
-]
-
-fn overhanging(count: Int, is_clamping: Bool = false) -> Body {
-  places = List.filled_by(robot_count, i => xy(590.0 + link_length * F64(count - i), 485.0))
-  Body(Chain(ledge, places, is_clamping: is_clamping))
-}
-
 test "five robots hold straight out, and a sixth breaks the joint at the edge" {
-  expect overhanging(5).is_holding()
-  expect overhanging(6).broken_joint() == 5
+  expect Body(overhanging(5)).is_holding()
+  expect Body(overhanging(6)).broken_joint() == 5
 }
 
 test "letting go of the clamps can be too much" {
-  body = overhanging(6, is_clamping: true)
+  body = Body(overhanging(6, is_clamping: true))
   expect body.is_holding()
   expect body.with_clamps(false).broken_joint() == 5
 }
 
 test "cargo loads the joints that are between it and the footing" {
   // Three robots put 190, 680 and 1470 on the joints. The 40 kg is 15 and 45 out from the last two.
-  body = overhanging(3).carrying(Cargo { weight: 40, place: 100 })
+  body = Body(overhanging(3)).carrying(Cargo { weight: 40, place: 100 })
   expect body.joints[..4].map(joint => joint.load) == [190, 680 + 40 * 19, 1470 + 40 * 49, 0]
-  expect overhanging(3).carrying(Cargo { weight: 60, place: 0 }).broken_joint() == 2
+  expect Body(overhanging(3)).carrying(Cargo { weight: 60, place: 0 }).broken_joint() == 2
 }
 
 test "cargo between two robots rests more on the nearer" {
-  masses = weigh(overhanging(0).chain, Cargo { weight: 100, place: 225 })
+  masses = weigh(overhanging(0), Cargo { weight: 100, place: 225 })
   expect masses[1..5].map(mass => mass.weight) == [10, 85, 35, 10]
 }
 
 test "a chain that has dangled to rest can be backed up again" {
-  var body = overhanging(6)
+  var body = Body(overhanging(6))
   for _ in 0..400 { body = body.fallen_further() }
   expect body.is_holding() and body.chain.head().y > 600.0
   for _ in 0..300 { body = body.led_toward(xy(450.0, 485.0)) else body }
@@ -59,7 +48,7 @@ test "a chain that drops flat onto the floor holds again, with no joint broken" 
 // Leads the head about at random, taking no step that breaks a joint, until a step tips the chain.
 fn tipped_on_open_floor(seed: Int) -> Body {
   floor = Solid { material: :concrete, left: -9e4, top: 500.0, right: 9e4, bottom: 2000.0 }
-  var body = Body(Chain([floor], overhanging(0).chain.places())), rng = random.new(seed)
+  var body = Body(Chain([floor], overhanging(0).places())), rng = random.new(seed)
   loop {
     target = body.chain.head() + xy(300.0 * rng.float() - 150.0, 300.0 * rng.float() - 200.0)
     for _ in 0..40 {

@@ -1,28 +1,6 @@
-import ./chain { Robot, robot_count }
-import ./hall { Chasm, Depot, concrete }
-
-pub const test_hall = Hall {
-  name: "Test",
-  chasms: [Chasm { brief: "", near_edge: xy(700.0, 500.0), far_edge: xy(850.0, 500.0) }],
-  fixtures: [],
-  cart_weight: 60,
-}
-
-// Three gaps like the test hall's. The second depot is so far along that the chain can bridge the
-// last gap before the cart gets there.
-pub const long_hall = Hall {
-  ..test_hall,
-  width: 3200.0,
-  chasms: List.filled_by(3, i => {
-    x = 700.0 + 800.0 * F64(i)
-    Chasm { brief: "Gap {i + 1}", near_edge: xy(x, 500.0), far_edge: xy(x + 150.0, 500.0) }
-  }),
-  depots: [Depot { x: 1200.0, crate_weight: 7 }, Depot { x: 2280.0, crate_weight: 20 }],
-}
-
-pub fn level_chain(hall: Hall, head_x: F64) -> Chain {
-  Chain(hall.solids(), List.filled_by(robot_count, i => xy(head_x - 30.0 * F64(i), 485.0)))
-}
+import ./chain { Robot }
+import ./hall { concrete }
+import ./helpers/scenes { level_chain, long_hall, test_hall }
 
 test "there's a bridge only while the chain has a foot on each bank" {
   expect bridge_of(test_hall, 0, level_chain(test_hall, 830.0)) == :missing

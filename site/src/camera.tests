@@ -1,6 +1,6 @@
 import random
-import ./bridge { long_hall }
 import ./game { Input, at_first_lamp, cross_gap, toward }
+import ./helpers/scenes { long_hall }
 import ./vector { xy }
 
 // A phone's view, and any other screen's.

@@ -1,4 +1,4 @@
-import ./bridge { level_chain, test_hall }
+import ./helpers/scenes { level_chain, test_hall }
 
 const deck = Deck { entry: 19, exit: 0 }
 

@@ -1,7 +1,7 @@
-import ./bridge { long_hall }
 import ./factory { halls }
 import ./game { Input }
 import ./hall { Hall }
+import ./helpers/scenes { long_hall }
 import ./vector { xy }
 
 fn heard(hall: Hall, seconds: Int) -> List<Cue> {

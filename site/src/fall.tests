@@ -1,16 +1,6 @@
 import ./chain { joint_count }
+import ./helpers/scenes { ledge, overhanging }
 import ./terrain { clearance }
-
-// A floor that ends at 600, with steel in its last 100.
-const ledge: List<Solid> = [
-  Solid { material: :concrete, left: -900.0, top: 500.0, right: 600.0, bottom: 2000.0 },
-  Solid { material: :steel, left: 500.0, top: 500.0, right: 600.0, bottom: 520.0 },
-]
-
-fn overhanging(count: Int, is_clamping: Bool = false) -> Chain {
-  places = List.filled_by(robot_count, i => xy(590.0 + link_length * F64(count - i), 485.0))
-  Chain(ledge, places, is_clamping: is_clamping)
-}
 
 fn after(ticks: Int, start: Chain, broken: Size?) -> (Chain, Fall) {
   var chain = start, fall = Fall(start, broken)

@@ -1,12 +1,11 @@
 import random
 import ./body { Cargo }
-import ./bridge { level_chain, long_hall, test_hall }
 import ./chain { Chain }
 import ./factory { halls }
 import ./hall { plate }
+import ./helpers/scenes { heavy_hall, level_chain, long_hall, test_hall, wide_hall }
 import ./strength { is_balanced }
 import ./stroke { Stroke }
-import ./vector { along }
 
 fn Game.run(edit self, seconds: F64, input: Input = Input {}) {
   for _ in 0..(seconds * F64(ticks_per_second)).to_int_clamped() { @tick(input) }
@@ -14,11 +13,6 @@ fn Game.run(edit self, seconds: F64, input: Input = Input {}) {
 
 pub fn toward(x: F64, is_clamping: Bool = false) -> Input {
   Input { target: xy(x, 485.0), is_clamping }
-}
-
-// An attempt that has gone back to the checkpoint on this bank.
-pub fn at_checkpoint(hall: Hall, bank: Size) -> Game {
-  Game { ..Game(hall), cart: Cart(hall, chasm: bank), checkpoint: bank }.gone_back()
 }
 
 // Plays a short hall with a cart of any weight, first some way along its route and then at random.
@@ -45,18 +39,6 @@ pub fn play_at_random(seed: Int, watch: fn(Game, Game)) {
       watch(before, game)
     }
   }
-}
-
-const wide_hall = Hall {
-  ..test_hall,
-  chasms: [Chasm { ..test_hall.chasms[0], far_edge: xy(1100.0, 500.0) }],
-}
-
-// A cart that the bridge bears only while it's clamped.
-const heavy_hall = Hall {
-  ..test_hall,
-  cart_weight: 140,
-  fixtures: [plate(600.0, 700.0, 500.0), plate(850.0, 950.0, 500.0)],
 }
 
 fn with_cart_aboard(hall: Hall, is_clamping: Bool = false) -> Game {
@@ -207,6 +189,7 @@ test "a limp chain that's still swinging from its clamps when time is up isn't l
   })
 
   var game = Game { ..Game(hall), body: Body(Chain(hall.solids(), places, is_clamping: true)) }
+
   game.run(7.4, input: Input { is_clamping: true })
   expect game.body.broken_joint() is not none
   game.run(0.2, input: Input { is_clamping: true })
@@ -501,24 +484,6 @@ test "a bridge that won't bear the cart can't be skipped until it's clamped" {
   expect is_skip_refused(game)
   game.tick(Input { is_clamping: true })
   expect_skip_to_match_waiting(game)
-}
-
-// The cart has just boarded an arch of eight robots, whose only foot is at the near bank's edge.
-// There's no steel.
-pub fn aboard_an_overhang(cart_weight: u16) -> Game {
-  var places: List<Vector> = [xy(879.6, 485.0)]
-  for i, slope in [60, 50, 30, 10, -10, -30, -50, -60].map(n => F64(n)) + List.filled(11, 0.0) {
-    places.push(places[i] - along(slope.to_radians()) * 30.0)
-  }
-
-  var game = Game(Hall { ..wide_hall, cart_weight })
-  chain = Chain(wide_hall.solids(), places)
-  while not game.cart.is_aboard() {
-    game.cart.advance(game.hall, chain, Deck { entry: 19, exit: 0 })
-  }
-
-  game.body = Body(chain).carrying(game.cart.cargo())
-  game
 }
 
 test "an overhang that the cart would tip can't be skipped, though its joints are strong enough" {

@@ -1,4 +1,4 @@
-import ./chain { link_length, radius }
+import ./chain { radius }
 import ./steering { tightest_link }
 import ./terrain { clearance }
 
@@ -11,17 +11,6 @@ const room: List<Solid> = [
 
 fn lying() -> Trail {
   Trail.through(room, List.filled_by(robot_count, i => xy(600.0 - link_length * F64(i), 485.0)))
-}
-
-// Whether neighbors would be well apart wherever they were along the trail. If not, the chain could
-// only keep its spacing by never crawling that far.
-pub fn can_be_crawled(trail: Trail) -> Bool {
-  for i in steps_per_link..trail.points.size {
-    gap = trail.points[i].distance_to(trail.points[i - steps_per_link])
-    if not (12.0 <= gap <= 40.0) { return false }
-  }
-
-  true
 }
 
 fn lead(edit trail: Trail, target: Vector) {
