@@ -1,21 +1,20 @@
 import random
 import ./body { Body }
 import ./factory { arch, halls }
-import ./game {
-  Input, aboard_an_overhang, at_checkpoint, at_first_lamp, cross_gap, play_at_random, toward,
-}
+import ./game { Input, aboard_an_overhang, at_checkpoint }
 import ./hall { Hall }
+import ./helpers/playing {
+  at_first_lamp, cross_gap, drawn, play, play_at_random, pull, toward, waited_out,
+}
 import ./helpers/scenes { long_hall }
 import ./stroke { Stroke }
 import ./vector { Vector, xy }
 
 // Drags along a line until there's advice other than the hall's brief.
 fn first_advice(hall: Hall, line: [Vector], is_clamping: Bool = false) -> Text {
-  var game = Game(hall), stroke = Stroke(line[0])
-  for point in line[1..] { stroke.extend(point) }
+  var game = Game(hall), stroke = drawn(line)
   for _ in 0..600 {
-    stroke.catch_up(game.body.chain, game.is_stalled())
-    game.tick(Input { target: stroke.target(), is_clamping })
+    pull(edit game, edit stroke, is_clamping: is_clamping)
     if advice_for(game).text != game.chasm().brief { break }
   }
 
@@ -83,28 +82,12 @@ test "a player who lets go of the far bank with the cart aboard is told to clamp
   expect advice_for(game).text == "This bridge won't bear the cart. Clamp now!"
 }
 
-// Whether the cart gets across if the player lets go of the head, and leaves the clamps alone.
-fn is_delivered(take game: Game) -> Bool {
-  input = Input { is_clamping: game.body.chain.is_clamping }
-  for _ in 0..1000 {
-    game.tick(input)
-    if game.cart.stage is :across(_) | :thrown(_) { break }
-  }
-
-  game.cart.stage is :across(_)
-}
-
 test "at every point of a crossing, a bridge is called too weak just if it then fails" {
   set_time_limit(2m)
   hall = Hall { ..halls[each(0, 2, 5)], cart_weight: each(60, 130, 400, 900) }
   target = if each(false, true) { some(xy(1500.0, hall.chasms[0].far_edge.y)) } else { none }
-  var game = Game(hall), stroke = Stroke(hall.chasms[0].route[0]), checks = 0
-  for point in hall.chasms[0].route[1..] { stroke.extend(point) }
-  while game.bridge() is not :ready(_) {
-    stroke.catch_up(game.body.chain, game.is_stalled())
-    game.tick(Input { target: stroke.target(), is_clamping: true })
-  }
-
+  var game = Game(hall), stroke = drawn(hall.chasms[0].route), checks = 0
+  while game.bridge() is not :ready(_) { pull(edit game, edit stroke) }
   while game.cart.stage is :waiting | :aboard(_, _) {
     game.tick(Input { target, is_clamping: true })
     if game.ticks % 50 != 1 { continue }
@@ -113,23 +96,13 @@ test "at every point of a crossing, a bridge is called too weak just if it then 
       trial.tick(Input { target, is_clamping })
       if not trial.body.is_holding() or trial.cart.stage is :across(_) | :thrown(_) { continue }
       if trial.danger() is some(danger) and danger != :stranding_cart { continue }
-      expect advice_for(trial).text.contains("won't bear") == not is_delivered(trial)
+      is_delivered = waited_out(trial).cart.stage is :across(_)
+      expect advice_for(trial).text.contains("won't bear") == not is_delivered
       checks += 1
     }
   }
 
   expect checks > 3
-}
-
-// The game once the cart is off the chain, if the player keeps still and leaves the clamps alone.
-fn kept_still(before: Game) -> Game {
-  var game = copy before
-  while game.outcome == :playing and game.cart.crossings() == before.cart.crossings() {
-    expect game.ticks < before.ticks + 2000
-    game.tick(Input { is_clamping: before.body.chain.is_clamping })
-  }
-
-  game
 }
 
 // An arch of any height over a chasm with steel edges, for a cart of any weight. It ends around the
@@ -140,11 +113,8 @@ fn arch_at_random(seed: Int) -> Game {
   var game = at_checkpoint(Hall { ..halls[index], cart_weight: u16(10 + rng.below(150)) }, bank)
   (near, far) = (game.chasm().near_edge, game.chasm().far_edge)
   landing = far + xy(25.0 * rng.float() - 15.0, 30.0 * rng.float() - 10.0)
-  var stroke = Stroke(game.body.chain.head())
-  for point in arch(near + xy(-30.0, -15.0), landing, 40.0 + 100.0 * rng.float()) {
-    stroke.extend(point)
-  }
-
+  line = arch(near + xy(-30.0, -15.0), landing, 40.0 + 100.0 * rng.float())
+  var stroke = drawn([game.body.chain.head()] + line)
   goes_on = rng.below(4) == 0
   for _ in 0..700 {
     if game.bridge() != :missing {
@@ -152,8 +122,7 @@ fn arch_at_random(seed: Int) -> Game {
       stroke = Stroke(far + xy(600.0, -15.0))
     }
 
-    stroke.catch_up(game.body.chain, game.is_stalled())
-    game.tick(Input { target: stroke.target(), is_clamping: true })
+    pull(edit game, edit stroke)
   }
 
   game
@@ -170,7 +139,7 @@ test "whatever the bridge, and whenever the clamps let go, the advice foretells 
       var trial = copy game
       trial.tick(Input {})
       if trial.cart_forecast() is none { continue }
-      (advice, end) = (advice_for(trial), kept_still(trial))
+      (advice, end) = (advice_for(trial), waited_out(trial))
       if end.outcome == :playing and end.body.is_holding() {
         expect advice.tone == :good
         deliveries += 1
@@ -218,12 +187,6 @@ test "however it's played, no warning speaks of clamping while the clamps are on
   expect heard.count(text => text.contains("won't bear")) == 2
 }
 
-// The game after a while in which the player does nothing, but for keeping the clamps on or off.
-fn left_alone(take game: Game, ticks: Int, is_clamping: Bool) -> Game {
-  for _ in 0..ticks { game.tick(Input { is_clamping }) }
-  game
-}
-
 test "in a fall, the advice says to clamp whenever that would hold, and warns of being wedged" {
   set_time_limit(2m)
   var offers = 0, wedges = 0
@@ -231,7 +194,9 @@ test "in a fall, the advice says to clamp whenever that would hold, and warns of
     play_at_random(seed, (before, game) => {
       if game.outcome == :lost(:chain_wedged) {
         expect advice_for(before).text.contains("wedged")
-        expect left_alone(before, 1000, true).outcome is :lost(_)
+        var clamped = copy before
+        for _ in 0..1000 { clamped.tick(Input { is_clamping: true }) }
+        expect clamped.outcome is :lost(_)
         wedges += 1
       }
 
@@ -257,7 +222,11 @@ test "a chain that's only slow to tip isn't called wedged" {
       if game.body.is_holding() { return }
       if has_settled(before) and not has_settled(game) { slow_starts += 1 }
       if advice_for(game).text.contains("wedged") and advice_for(before) != advice_for(game) {
-        later = left_alone(game, 901, game.body.chain.is_clamping)
+        var later = copy game
+        for _ in 0..901 {
+          later.tick(Input { is_clamping: game.body.chain.is_clamping })
+        }
+
         expect later.body.chain.head().distance_to(game.body.chain.head()) < 10.0
       }
     })
@@ -271,7 +240,7 @@ test "after a crossing, the advice is about the next chasm, and only speaks of t
   for brief in ["Gap 2", "Gap 3"] {
     cross_gap(edit game)
     expect advice_for(game).text == "The cart is across. It's fetching a crate."
-    game = left_alone(game, 360, false)
+    play(edit game, 3.0)
     expect advice_for(game).text == brief
   }
 
@@ -282,7 +251,7 @@ test "after a crossing, the advice is about the next chasm, and only speaks of t
 test "a chain that has backed off the cart's bank is sent on to it, and not further back" {
   var game = Game(long_hall)
   cross_gap(edit game)
-  for _ in 0..360 { game.tick(toward(600.0)) }
+  play(edit game, 3.0, input: toward(600.0))
   expect advice_for(game).text == "The cart is up ahead, at the depot. Lead the chain across to it."
 }
 

@@ -1,5 +1,6 @@
 import random
-import ./game { Input, at_first_lamp, cross_gap, toward }
+import ./game { Input }
+import ./helpers/playing { at_first_lamp, cross_gap, toward }
 import ./helpers/scenes { long_hall }
 import ./vector { xy }
 

@@ -2,6 +2,7 @@ import random
 import ./body { Body, robot_weight, weigh }
 import ./chain { Chain, Footing, link_length, radius, reach, robot_count }
 import ./game { Game, Input, at_checkpoint, ticks_per_second }
+import ./helpers/playing { drawn, pull, waited_out }
 import ./steering { least_room }
 import ./stroke { Stroke }
 import ./terrain { clearance }
@@ -14,13 +15,6 @@ fn follow(edit game: Game, route: [Vector], is_clamping: Bool = true) {
       if game.body.chain.head().distance_to(point) < 32.0 { break }
       game.tick(Input { target: point, is_clamping })
     }
-  }
-}
-
-fn wait_for_cart(edit game: Game, is_clamping: Bool = true) {
-  for _ in 0..12 * ticks_per_second {
-    if game.cart.stage is :across(_) | :fetching(_) { return }
-    game.tick(Input { is_clamping })
   }
 }
 
@@ -37,7 +31,7 @@ fn leave(edit game: Game) {
 fn played(hall: Hall, route: [Vector], is_clamping: Bool = true) -> Game {
   var game = Game(hall)
   follow(edit game, route, is_clamping: is_clamping)
-  wait_for_cart(edit game, is_clamping: is_clamping)
+  game = waited_out(game)
   leave(edit game)
   game
 }
@@ -158,7 +152,7 @@ test "all three marks can be earned at once in every hall" {
   }
 
   follow(edit game, game.chasm().route)
-  wait_for_cart(edit game)
+  game = waited_out(game)
   if not is_cell_first {
     follow(edit game, way_to_cell(index))
     for _ in 0..4 * ticks_per_second {
@@ -310,27 +304,16 @@ fn walk_to_chasm(edit game: Game) {
   for _ in 0..8 * ticks_per_second { game.tick(Input { target, is_clamping: true }) }
 }
 
-// Draws the route that the page shows in one sweep, and waits for the cart.
+// Draws the route that the page shows in one sweep.
 fn sweep_over(edit game: Game) {
-  var stroke = Stroke(game.body.chain.head())
-  for point in game.chasm().route { stroke.extend(point) }
-  for _ in 0..5 * ticks_per_second {
-    stroke.catch_up(game.body.chain, game.is_stalled())
-    game.tick(Input { target: stroke.target(), is_clamping: true })
-  }
-
-  wait_for_cart(edit game)
+  var stroke = drawn([game.body.chain.head()] + game.chasm().route)
+  pull(edit game, edit stroke, ticks: 5 * ticks_per_second)
 }
 
 fn cross_next(edit game: Game, is_swept: Bool = true) {
   crossings = game.cart.crossings()
-  if is_swept {
-    sweep_over(edit game)
-  } else {
-    follow(edit game, copy game.chasm().route)
-    wait_for_cart(edit game)
-  }
-
+  if is_swept { sweep_over(edit game) } else { follow(edit game, copy game.chasm().route) }
+  game = waited_out(game)
   expect game.cart.crossings() == crossings + 1
   if game.cart.stage is :across(_) { return leave(edit game) }
   walk_to_chasm(edit game)
@@ -393,8 +376,7 @@ fn wander(hall: Hall, seed: Int) -> Int {
 
     is_wild = rng.below(3) == 0
     near = game.chasm().near_edge
-    var stroke = Stroke(near + xy(-95.0, -radius))
-    for point in game.chasm().route { stroke.extend(point) }
+    var stroke = drawn([near + xy(-95.0, -radius)] + game.chasm().route)
     if is_wild {
       stroke = Stroke(near + xy(1400.0 * rng.float() - 900.0, 500.0 * rng.float() - 300.0))
     }
@@ -403,8 +385,7 @@ fn wander(hall: Hall, seed: Int) -> Int {
     for _ in 0..if is_wild { rng.below(900) } else { 2000 } {
       (was_whole, chasm) = (game.body.broken_joint() is none, game.cart.chasm)
       if game.outcome == :won { break }
-      stroke.catch_up(game.body.chain, game.is_stalled())
-      game.tick(Input { target: stroke.target(), is_clamping })
+      pull(edit game, edit stroke, is_clamping: is_clamping)
       breaks += Int(was_whole and game.body.broken_joint() is not none)
       lamps = game.checkpoint
       expect lamps == 0 or game.collapses == breaks

@@ -1,76 +1,40 @@
-import random
 import ./body { Cargo }
-import ./chain { Chain }
 import ./factory { halls }
 import ./hall { plate }
-import ./helpers/scenes { heavy_hall, level_chain, long_hall, test_hall, wide_hall }
+import ./helpers/playing { at_first_lamp, cross_gap, play, play_at_random, toward, waited_out }
+import ./helpers/scenes { heavy_hall, level_chain, long_hall, test_hall }
 import ./strength { is_balanced }
-import ./stroke { Stroke }
-
-fn Game.run(edit self, seconds: F64, input: Input = Input {}) {
-  for _ in 0..(seconds * F64(ticks_per_second)).to_int_clamped() { @tick(input) }
-}
-
-pub fn toward(x: F64, is_clamping: Bool = false) -> Input {
-  Input { target: xy(x, 485.0), is_clamping }
-}
-
-// Plays a short hall with a cart of any weight, first some way along its route and then at random.
-// `watch` sees the game before and after every tick that leaves the attempt undecided, or decides
-// it.
-pub fn play_at_random(seed: Int, watch: fn(Game, Game)) {
-  var rng = random.new(seed)
-  var game = Game(Hall { ..halls[seed % 7], cart_weight: u16(40 + rng.below(600)) })
-  var stroke = Stroke(game.chasm().route[0])
-  for point in game.chasm().route[1..] { stroke.extend(point) }
-  for _ in 0..rng.below(2) * rng.below(600) {
-    stroke.catch_up(game.body.chain, game.is_stalled())
-    game.tick(Input { target: stroke.target(), is_clamping: true })
-  }
-
-  for _ in 0..8 {
-    place = xy(500.0 + 800.0 * rng.float(), 760.0 * rng.float())
-    target = if rng.below(5) == 0 { none } else { some(place) }
-    input = Input { target, is_clamping: rng.below(5) < 2 }
-    for _ in 0..100 + rng.below(700) {
-      if game.outcome != :playing { return }
-      before = copy game
-      game.tick(input)
-      watch(before, game)
-    }
-  }
-}
 
 fn with_cart_aboard(hall: Hall, is_clamping: Bool = false) -> Game {
   var game = Game(hall)
-  game.run(2.5, input: toward(940.0, is_clamping: is_clamping))
+  play(edit game, 2.5, input: toward(940.0, is_clamping: is_clamping))
   while game.cart.cargo() is none { game.tick(Input { is_clamping }) }
   game
 }
 
 test "the chain bridges the chasm, the cart crosses, and the chain follows it out" {
   var game = with_cart_aboard(test_hall)
-  game.run(5.0)
+  play(edit game, 5.0)
   expect game.cart.stage is :across(_) and game.outcome == :playing
-  game.run(4.0, input: toward(1590.0))
+  play(edit game, 4.0, input: toward(1590.0))
   expect game.outcome == :won and game.collapses == 0
-  game.run(4.0)
+  play(edit game, 4.0)
   expect game.body.chain.robots.all(robot => robot.at.x > 1600.0)
 }
 
 test "the chain hesitates at its limit, and gives way if the player insists" {
   var game = Game(wide_hall)
-  game.run(1.2, input: toward(1200.0))
+  play(edit game, 1.2, input: toward(1200.0))
   expect game.danger() == :overload(5) and game.body.is_holding()
-  game.run(0.7, input: toward(1200.0))
+  play(edit game, 0.7, input: toward(1200.0))
   expect game.body.broken_joint() == 5 and game.collapses == 1
 }
 
 test "a player who lets go in time comes to no harm" {
   var game = Game(wide_hall)
   for _ in 0..5 {
-    game.run(if game.ticks == 0 { 1.2 } else { 0.5 }, input: toward(1200.0))
-    game.run(0.1)
+    play(edit game, if game.ticks == 0 { 1.2 } else { 0.5 }, input: toward(1200.0))
+    play(edit game, 0.1)
   }
 
   expect game.danger() is none and game.collapses == 0
@@ -78,33 +42,33 @@ test "a player who lets go in time comes to no harm" {
 
 test "a chain that's led down the chasm is lost" {
   var game = Game(wide_hall)
-  game.run(20.0, input: toward(1200.0))
+  play(edit game, 20.0, input: toward(1200.0))
   expect game.outcome == :lost(:chain_fell)
 }
 
 test "the chain won't leave the cart behind" {
   var game = Game(test_hall)
-  game.run(4.0, input: toward(1590.0))
+  play(edit game, 4.0, input: toward(1590.0))
   expect game.danger() == :stranding_cart
-  game.run(14.0, input: toward(1590.0))
+  play(edit game, 14.0, input: toward(1590.0))
   expect game.outcome == :won
 }
 
 test "a twitch is forgiven while the cart is aboard, but a move throws it off" {
   var game = with_cart_aboard(test_hall)
   before = game.body.chain
-  game.run(0.5, input: toward(1200.0))
+  play(edit game, 0.5, input: toward(1200.0))
   expect game.danger() == :throwing_cart and game.body.chain == before
-  game.run(0.5, input: toward(1200.0))
+  play(edit game, 0.5, input: toward(1200.0))
   expect game.outcome == :lost(:cart_thrown) and game.body.cargo is none
 }
 
 test "a heavy cart breaks a bridge that isn't clamped" {
   var game = with_cart_aboard(heavy_hall, is_clamping: true)
   var unclamped = copy game
-  game.run(5.0, input: Input { is_clamping: true })
+  play(edit game, 5.0, input: Input { is_clamping: true })
   expect game.cart.stage is :across(_) and game.collapses == 0
-  unclamped.run(5.0)
+  play(edit unclamped, 5.0)
   expect unclamped.outcome == :lost(:bridge_failed) and unclamped.collapses == 1
 }
 
@@ -112,33 +76,33 @@ test "the cart rides on over a bridge that has lost a foot, for as long as the c
   // The head is too far down the far bank's corner to stand there, but can clamp to it.
   (cart_weight, is_borne) = each((u16(5), true), (u16(60), false))
   var game = Game(Hall { ..halls[0], cart_weight })
-  game.run(1.0, input: Input { target: xy(840.0, 550.0), is_clamping: true })
+  play(edit game, 1.0, input: Input { target: xy(840.0, 550.0), is_clamping: true })
   while game.bridge() == :missing {
     game.tick(Input { target: xy(1000.0, 505.0), is_clamping: true })
   }
 
   while not game.cart.is_aboard() { game.tick(Input { is_clamping: true }) }
-  game.run(1.0)
+  play(edit game, 1.0)
   expect game.bridge() == :missing and game.cart.is_aboard()
-  game.run(5.0)
+  play(edit game, 5.0)
   expect (game.cart.stage is :across(_)) == is_borne
   expect game.outcome == if is_borne { :playing } else { :lost(:bridge_failed) }
 }
 
 test "the cart waits while the bridge is still moving" {
   var game = Game(test_hall)
-  game.run(2.0, input: toward(1200.0))
+  play(edit game, 2.0, input: toward(1200.0))
   expect game.bridge() is :ready(_) and game.cart.is_parked()
-  game.run(1.5)
+  play(edit game, 1.5)
   expect not game.cart.is_parked()
 }
 
 test "a joint that gives way costs a mark, even if the chain recovers" {
   var game = Game(test_hall)
   while game.collapses == 0 { game.tick(Input { target: xy(900.0, 300.0) }) }
-  game.run(4.0)
-  game.run(2.0, input: toward(500.0))
-  game.run(20.0, input: toward(1590.0))
+  play(edit game, 4.0)
+  play(edit game, 2.0, input: toward(500.0))
+  play(edit game, 20.0, input: toward(1590.0))
   expect game.marks() == Marks { is_crossed: true }
 }
 
@@ -146,15 +110,15 @@ test "time spent waiting for the cart doesn't use up the warning before a harmfu
   var game = Game(test_hall)
   while not game.cart.is_aboard() { game.tick(toward(1590.0)) }
   expect game.danger() == :stranding_cart
-  game.run(0.5, input: toward(500.0))
+  play(edit game, 0.5, input: toward(500.0))
   expect game.danger() == :throwing_cart and game.cart.is_aboard()
-  game.run(0.5, input: toward(500.0))
+  play(edit game, 0.5, input: toward(500.0))
   expect game.outcome == :lost(:cart_thrown)
 }
 
 test "a warning about a joint doesn't use up the warning about throwing the cart" {
   var game = Game(test_hall)
-  game.run(2.0, input: toward(900.0))
+  play(edit game, 2.0, input: toward(900.0))
   upward = Input { target: xy(1200.0, 380.0) }
   while game.danger() is none { game.tick(upward) }
   expect game.danger() is some(:overload(_))
@@ -162,9 +126,9 @@ test "a warning about a joint doesn't use up the warning about throwing the cart
   // The player lets go, and presses again 80 ticks before the cart boards.
   while game.cart.at.x < game.body.chain.robots[19].at.x - 160.0 { game.tick(Input {}) }
   while not game.cart.is_aboard() { game.tick(upward) }
-  game.run(0.5, input: upward)
+  play(edit game, 0.5, input: upward)
   expect game.danger() == :throwing_cart and game.cart.is_aboard()
-  game.run(0.5, input: upward)
+  play(edit game, 0.5, input: upward)
   expect game.outcome == :lost(:cart_thrown)
 }
 
@@ -190,9 +154,9 @@ test "a limp chain that's still swinging from its clamps when time is up isn't l
 
   var game = Game { ..Game(hall), body: Body(Chain(hall.solids(), places, is_clamping: true)) }
 
-  game.run(7.4, input: Input { is_clamping: true })
+  play(edit game, 7.4, input: Input { is_clamping: true })
   expect game.body.broken_joint() is not none
-  game.run(0.2, input: Input { is_clamping: true })
+  play(edit game, 0.2, input: Input { is_clamping: true })
   expect game.outcome == :playing and game.body.is_holding()
 }
 
@@ -214,15 +178,15 @@ test "however it's played, a joint that a step breaks was shown at its limit the
 
 test "a joint glows if the step that would throw the cart would also break it" {
   var game = Game(test_hall)
-  game.run(2.0, input: toward(900.0))
+  play(edit game, 2.0, input: toward(900.0))
   upward = Input { target: xy(1200.0, 380.0) }
   while game.danger() is none { game.tick(upward) }
   some(:overload(joint)) = game.danger() else panic("no joint is in danger")
   while not game.cart.is_aboard() { game.tick(Input {}) }
   expect game.shown_percent(joint) < 100
-  game.run(0.5, input: upward)
+  play(edit game, 0.5, input: upward)
   expect game.danger() == :throwing_cart and game.shown_percent(joint) == 100
-  game.run(0.5, input: upward)
+  play(edit game, 0.5, input: upward)
   expect game.body.broken_joint() == joint
 }
 
@@ -238,16 +202,6 @@ test "a chain that holds wholly below the picture is lost, but not with one robo
   game.tick(Input { is_clamping: true })
   expect game.body.is_holding()
   expect game.outcome == if is_below { :lost(:chain_fell) } else { :playing }
-}
-
-// Bridges the long hall's next gap, and waits until the cart is off the chain.
-pub fn cross_gap(edit game: Game) {
-  (crossings, landing) = (game.cart.crossings(), game.chasm().far_edge.x + 40.0)
-  for _ in 0..15 * ticks_per_second {
-    if game.cart.crossings() == crossings { game.tick(toward(landing)) }
-  }
-
-  expect game.cart.crossings() == crossings + 1
 }
 
 test "the cart crosses each chasm in turn, and the joints bear each crate once" {
@@ -268,17 +222,17 @@ test "the cart loads at the depot and waits there, while the chain passes it bot
   var game = Game(long_hall)
   cross_gap(edit game)
   expect game.cart.stage is :fetching(_) and game.cart.weight == 60
-  game.run(2.0)
+  play(edit game, 2.0)
   expect game.cart.stage is :waiting and game.cart.weight == 67 and game.cart.at.x == 1200.0
   waiting_at = game.cart.at
   for x in [1400.0, 1000.0] {
-    game.run(3.0, input: toward(x))
+    play(edit game, 3.0, input: toward(x))
     expect game.body.chain.head().x.is_near(x, 25.0) and game.cart.at == waiting_at
   }
 
   // The chain is over the first chasm again, which is nothing to the cart.
   expect bridge_of(long_hall, 0, game.body.chain) is :ready(_)
-  game.run(10.0)
+  play(edit game, 10.0)
   expect game.cart.at == waiting_at and game.cart.weight == 67 and game.cart_forecast() is none
 }
 
@@ -287,7 +241,7 @@ test "with the next bridge ready, the cart loads first, and the forecast counts 
   cross_gap(edit game)
   cross_gap(edit game)
   game.body = Body(level_chain(long_hall, 2480.0))
-  game.run(1.0)
+  play(edit game, 1.0)
   expect game.cart.stage is :fetching(_) and game.cart.weight == 67
   foretold = game.cart_forecast()
   var peak = 0
@@ -307,19 +261,10 @@ test "the tail waits on the cart's bank, and not on the one before" {
   expect game.danger() == :stranding_cart and game.body.chain.robots[19].at.x.is_near(1510.0, 5.0)
 }
 
-// Crosses the long hall's first gap, and brings the whole chain onto the second bank.
-pub fn at_first_lamp(hall: Hall) -> Game {
-  var game = Game(hall)
-  cross_gap(edit game)
-  game.run(3.0, input: toward(1450.0))
-  expect game.checkpoint == 1
-  game
-}
-
 test "a lamp waits for the tail, and stays lit if the chain then backs up" {
   var game = Game(long_hall)
   cross_gap(edit game)
-  game.run(3.0)
+  play(edit game, 3.0)
   expect game.cart.weight == 67 and game.gone_back() == Game(long_hall)
   while game.body.chain.robots[19].at.x <= 850.0 {
     expect game.checkpoint == 0
@@ -327,7 +272,7 @@ test "a lamp waits for the tail, and stays lit if the chain then backs up" {
   }
 
   expect game.checkpoint == 1
-  game.run(3.0, input: toward(600.0))
+  play(edit game, 3.0, input: toward(600.0))
   expect game.body.chain.head().x < 850.0 and game.gone_back().cart.chasm == 1
 }
 
@@ -346,7 +291,7 @@ test "a lamp waits for the crate, and going back before then takes the cart back
 test "a lamp waits for a falling chain to hold" {
   var game = Game(long_hall)
   cross_gap(edit game)
-  game.run(3.0)
+  play(edit game, 3.0)
   in_the_air = level_chain(long_hall, 1450.0).places().map(at => at - xy(0.0, 60.0))
   game.body = Body(Chain(long_hall.solids(), in_the_air))
   while not game.body.is_holding() {
@@ -360,7 +305,7 @@ test "a lamp waits for a falling chain to hold" {
 test "going back puts the chain and the loaded cart on the checkpoint's bank, however often" {
   var game = at_first_lamp(long_hall)
   waiting_at = game.cart.at
-  game.run(3.0, input: toward(1700.0, is_clamping: true))
+  play(edit game, 3.0, input: toward(1700.0, is_clamping: true))
   back = game.gone_back()
   expect back.body.chain.head() == xy(1405.0, 485.0) and not back.body.chain.is_clamping
   for i, at in long_hall.arriving_chain().places() {
@@ -378,13 +323,13 @@ test "a joint that gave way, before the lamp lit or after, still costs its mark"
   upward = Input { target: game.body.chain.head() + xy(255.0, -185.0) }
   while game.collapses == 0 { game.tick(upward) }
   if not is_lit {
-    game.run(4.0)
-    game.run(2.0, input: toward(500.0))
+    play(edit game, 4.0)
+    play(edit game, 2.0, input: toward(500.0))
     while game.checkpoint == 0 { game.tick(toward(3190.0)) }
   }
 
   game = game.gone_back()
-  game.run(45.0, input: toward(3190.0))
+  play(edit game, 45.0, input: toward(3190.0))
   expect game.marks() == Marks { is_crossed: true }
 }
 
@@ -397,7 +342,7 @@ test "a joint that gives way once the attempt is lost isn't forgiven either" {
   // The chain drops with eight robots out over an edge, and breaks as it lands.
   places = List.filled_by(robot_count, i => xy(1730.0 - 30.0 * F64(i), 470.0))
   game.body = Body(Chain(hall.solids(), places))
-  game.run(2.0)
+  play(edit game, 2.0)
   expect game.gone_back().collapses == 1
 }
 
@@ -408,7 +353,7 @@ test "going back keeps the cell only if it was fetched before the lamp lit" {
   while not game.has_cell or game.checkpoint < lamps { game.tick(toward(3190.0)) }
   for _ in 0..2 {
     game = game.gone_back()
-    game.run(1.0)
+    play(edit game, 1.0)
     expect game.has_cell == is_kept
   }
 }
@@ -434,16 +379,7 @@ test "a crossing can be skipped from the tick that the cart sets out until it's 
   expect game.cart.stage is :across(_)
 }
 
-// The slow way to skip: hands off, with the clamps as they are, until the cart is off the chain.
-fn waited_out(before: Game) -> Game {
-  var game = copy before
-  while game.outcome == :playing and game.cart.crossings() == before.cart.crossings() {
-    game.tick(Input { is_clamping: before.body.chain.is_clamping })
-  }
-
-  game
-}
-
+// Waiting is the slow way to skip.
 fn expect_skip_to_match_waiting(game: Game) {
   var skipped = copy game
   skipped.skip_crossing()
@@ -479,7 +415,7 @@ test "however it's played, a skip ends as waiting would, and is refused if waiti
 
 test "a bridge that won't bear the cart can't be skipped until it's clamped" {
   var game = Game(heavy_hall)
-  game.run(each(2.5, 3.5), input: toward(940.0))
+  play(edit game, each(2.5, 3.5), input: toward(940.0))
   expect not game.cart.is_parked() and game.cart_forecast() is some(:strain(101..=200))
   expect is_skip_refused(game)
   game.tick(Input { is_clamping: true })
@@ -512,14 +448,14 @@ test "a joint that gave way in an earlier fall doesn't make a tip a break" {
 
 test "a cart that has turned back or been thrown can't be skipped, nor one in a lost attempt" {
   var game = Game(test_hall)
-  game.run(2.5, input: toward(940.0))
+  play(edit game, 2.5, input: toward(940.0))
   var lost = copy game, thrown = with_cart_aboard(test_hall)
   expect game.can_skip() and thrown.can_skip()
-  game.run(0.1, input: toward(1200.0))
+  play(edit game, 0.1, input: toward(1200.0))
   expect game.bridge() is :ready(_) and not game.cart.is_parked() and is_skip_refused(game)
   lost.outcome = :lost(:chain_wedged)
   expect is_skip_refused(lost)
-  thrown.run(1.0, input: toward(1200.0))
+  play(edit thrown, 1.0, input: toward(1200.0))
   expect is_skip_refused(thrown)
 }
 
@@ -540,13 +476,13 @@ test "skipping passes no depot, even with the next bridge ready, and its crate i
 
 test "after a skip, a step that would break a joint still gets its whole warning" {
   var game = Game(test_hall)
-  game.run(2.0, input: toward(900.0))
+  play(edit game, 2.0, input: toward(900.0))
   upward = Input { target: xy(1200.0, 380.0) }
   while game.danger() is none { game.tick(upward) }
   while not game.cart.is_aboard() { game.tick(Input {}) }
-  game.run(0.8, input: upward)
+  play(edit game, 0.8, input: upward)
   game.skip_crossing()
-  game.run(0.8, input: upward)
+  play(edit game, 0.8, input: upward)
   expect game.cart.stage is :across(_) and game.danger() is some(:overload(_))
   expect game.collapses == 0
 }

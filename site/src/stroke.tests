@@ -1,23 +1,11 @@
 import ./factory { halls }
 import ./game { Game, Input }
+import ./helpers/playing { drawn, pull }
 import ./vector { xy }
-
-fn drawn(points: [Vector]) -> Stroke {
-  var stroke = Stroke(points[0])
-  for point in points[1..] { stroke.extend(point) }
-  stroke
-}
-
-fn pull(edit game: Game, edit stroke: Stroke, ticks: Int) {
-  for _ in 0..ticks {
-    stroke.catch_up(game.body.chain, game.is_stalled())
-    game.tick(Input { target: stroke.target(), is_clamping: true })
-  }
-}
 
 test "a route that's drawn in an instant still makes a bridge that bears the cart" {
   var game = Game(halls[each(0..7)]), stroke = drawn(game.chasm().route)
-  pull(edit game, edit stroke, 520)
+  pull(edit game, edit stroke, ticks: 520)
   for _ in 0..1000 { game.tick(Input { is_clamping: true }) }
   expect game.cart.stage is :across(_) and game.collapses == 0
 }
@@ -25,13 +13,13 @@ test "a route that's drawn in an instant still makes a bridge that bears the car
 test "a line that dips deep into the floor doesn't snag the head" {
   var game = Game(halls[0])
   var stroke = drawn([xy(660.0, 505.0), xy(665.0, 620.0), xy(680.0, 700.0), xy(780.0, 505.0)])
-  pull(edit game, edit stroke, 200)
+  pull(edit game, edit stroke, ticks: 200)
   expect game.body.chain.head().x > 760.0
 }
 
 test "bringing the pointer back to the chain cancels the line" {
   var game = Game(halls[2]), stroke = drawn(game.chasm().route + [xy(500.0, 505.0)])
-  pull(edit game, edit stroke, 10)
+  pull(edit game, edit stroke, ticks: 10)
   expect stroke.points.is_empty() and game.body.chain.head().x < 645.0
 }
 
@@ -41,7 +29,7 @@ test "a line that's drawn past the chasm is still followed after the wait for th
   hump = [xy(1430.0, 450.0), xy(1470.0, 450.0), xy(1500.0, 505.0)]
   var game = Game(halls[0]), stroke = drawn(line[..] + hump), highest = 505.0
   for _ in 0..1800 {
-    pull(edit game, edit stroke, 1)
+    pull(edit game, edit stroke)
     highest = min(highest, game.body.chain.head().y)
   }
 
@@ -55,13 +43,12 @@ test "in any hall, no part of the line is lost while the chain hangs back" {
   var stroke = drawn((game.chasm().route + way_out).map(at => at - xy(0.0, lift)))
   while ticks_warned < 50 and game.outcome == :playing {
     (is_warned, before) = (game.danger() is not none, copy stroke)
-    stroke.catch_up(game.body.chain, game.is_stalled())
+    pull(edit game, edit stroke, is_clamping: is_clamping)
     if is_warned {
       expect stroke == before
       ticks_warned += 1
     }
 
-    game.tick(Input { target: stroke.target(), is_clamping })
     expect game.ticks < 2000
   }
 
