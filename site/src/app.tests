@@ -1,6 +1,6 @@
 import test_tabs { BrowserTab, css, role, wait }
 import ./factory { halls }
-import ./helpers {
+import ./helpers/page {
   head_of, is_inside, lead, loop_back, open_game, open_in_window, point_at, reading, view_of,
   window_box, windows,
 }

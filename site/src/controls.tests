@@ -1,5 +1,5 @@
 import test_tabs { BrowserTab, css, wait }
-import ./helpers { head_of, open_game, open_hall, reading }
+import ./helpers/page { head_of, open_game, open_hall, reading }
 
 with test_tabs
 

@@ -1,18 +1,14 @@
 // Skipping the wait for the cart, as it's done on the page.
 import test_tabs { BrowserTab, becomes_true, css, role, wait }
-import ./helpers { draw, head_of, lead, open_game, open_hall, place_of, point_at, reading }
-import ./vector { Vector, xy }
+import ./helpers/page {
+  across_advice, bridge_the_first_hall, crossing_advice, draw, head_of, lead, open_game, open_hall,
+  place_of, point_at, reading, robots_of,
+}
+import ./vector { xy }
 
 with test_tabs
 
 const at_once = 200ms
-const across = "The cart is across. Follow it out of the door."
-const crossing = "Hold still. The cart is crossing."
-
-fn bridge_hall_1(tab: BrowserTab) {
-  lead(tab, 1000.0, 505.0, 3s)
-  expect reading(tab, ".forecast dd") == "76%" and tab.is_enabled("Skip")
-}
 
 // Holds Space, and follows the way that the page shows until Skip is offered.
 fn bridged_by_route(index: Int) -> BrowserTab {
@@ -24,18 +20,14 @@ fn bridged_by_route(index: Int) -> BrowserTab {
   tab
 }
 
-fn robots_of(tab: BrowserTab) -> List<Vector> {
-  List.filled_by(20, i => place_of(tab, ".robot:nth-of-type({i + 1})"))
-}
-
 test "S puts a cart that's driving up by the head, and it drives on at its usual speed" {
   tab = open_game()
-  bridge_hall_1(tab)
+  bridge_the_first_hall(tab)
   robots = robots_of(tab)
   expect place_of(tab, ".cart").x < robots[19].x
   tab.press("s")
   expect place_of(tab, ".cart").x.is_near(head_of(tab).x, 1.0)
-  expect reading(tab, ".advice") == across and reading(tab, ".forecast dd") == "–"
+  expect reading(tab, ".advice") == across_advice and reading(tab, ".forecast dd") == "–"
   expect tab.is_disabled("Skip") and tab.count(css(".door.open")) == 1
   wait(1s)
   expect place_of(tab, ".cart").x.is_near(head_of(tab).x + 240.0, 3.0) and robots_of(tab) == robots
@@ -44,12 +36,12 @@ test "S puts a cart that's driving up by the head, and it drives on at its usual
 test "after a click on Skip the keys still work, and the hall is won with both marks" {
   set_time_limit(2m)
   tab = open_game()
-  bridge_hall_1(tab)
+  bridge_the_first_hall(tab)
   wait(2s)
-  expect reading(tab, ".advice") == crossing
+  expect reading(tab, ".advice") == crossing_advice
   tab.click("Skip")
   wait(at_once)
-  expect reading(tab, ".advice") == across
+  expect reading(tab, ".advice") == across_advice
   tab.press("h")
   tab.key_down("space")
   expect tab.count(css(".route")) == 1 and tab.attribute("Clamp", "aria-pressed") == "true"
@@ -69,16 +61,16 @@ test "S isn't remembered for later, whether it's let go or held" {
   if is_held { tab.key_down("s") } else { tab.press("s") }
   wait(at_once)
   expect place_of(tab, ".cart").x == 48.0
-  bridge_hall_1(tab)
+  bridge_the_first_hall(tab)
   if is_held { tab.key_repeat("s") }
   wait(2s)
-  expect reading(tab, ".advice") == crossing
+  expect reading(tab, ".advice") == crossing_advice
 }
 
 test "a cart that has turned back can't be skipped" {
   set_time_limit(2m)
   tab = open_game()
-  bridge_hall_1(tab)
+  bridge_the_first_hall(tab)
   lead(tab, 600.0, 505.0, 3s)
   expect tab.is_disabled("Skip")
   tab.press("s")
@@ -119,7 +111,7 @@ test "in a long hall, S skips one crossing and no more, and leaves the clamps on
 test "the help lists S, which does nothing while it's open" {
   set_time_limit(2m)
   tab = open_game()
-  bridge_hall_1(tab)
+  bridge_the_first_hall(tab)
   cart = place_of(tab, ".cart")
   tab.click("How to play")
   expect tab.texts(css("dialog kbd kbd")) == ["S", "R", "H", "M", "?"]
@@ -143,11 +135,12 @@ test "on a phone, Skip fits beside Clamp, stays in its place, and can be tapped"
   expect skip.y == switch.y and skip.y + max(skip.height, switch.height) <= F64(height)
   expect not tab.overflows_horizontally(css("html")) and not tab.overflows_horizontally("Clamp")
 
-  bridge_hall_1(tab)
+  bridge_the_first_hall(tab)
   expect tab.bounding_box("Skip") == skip and tab.bounding_box("Clamp") == switch
   tab.tap("Skip")
   wait(at_once)
-  expect reading(tab, ".advice") == across and tab.attribute("Clamp", "aria-pressed") == "false"
+  expect reading(tab, ".advice") == across_advice
+    and tab.attribute("Clamp", "aria-pressed") == "false"
 }
 
 test "a bridge that won't bear the cart can't be skipped, and still gives way" {
@@ -192,7 +185,8 @@ test "a second finger can press Skip while the first leads, and the Clamp switch
   tab.finger_down("Skip", 20.0, 20.0, finger: 2)
   tab.finger_up(finger: 2)
   wait(at_once)
-  expect reading(tab, ".advice") == across and tab.attribute("Clamp", "aria-pressed") == "true"
+  expect reading(tab, ".advice") == across_advice
+    and tab.attribute("Clamp", "aria-pressed") == "true"
   expect becomes_true(2s, () => reading(tab, ".verdict h2") == "Loading Bay crossed")
 }
 

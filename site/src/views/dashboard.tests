@@ -1,6 +1,7 @@
 import test_tabs { BrowserTab, becomes_true, css, wait }
-import ../helpers {
-  head_of, lead, loop_back, open_game, open_hall, place_of, point_at, reading, wait_for_advice,
+import ../helpers/page {
+  crossing_advice, head_of, lead, loop_back, open_game, open_hall, place_of, point_at, reading,
+  wait_for_advice,
 }
 
 with test_tabs
@@ -137,8 +138,6 @@ test "a chain that has looped back to the near bank is told which way to face" {
     == "The cart can't cross. The head has to be toward the far bank, and the tail toward the near one."
 }
 
-const crossing = "Hold still. The cart is crossing."
-
 // The advice, "With the cart", and whether Skip is offered.
 fn outlook(tab: BrowserTab) -> (Text, Text, Bool) {
   (reading(tab, ".advice"), reading(tab, ".forecast dd"), tab.is_enabled("Skip"))
@@ -150,8 +149,8 @@ fn let_go_of_an_arch_under_the_cart() -> BrowserTab {
   tab.key_down("space")
   lead(tab, 790.0, 415.0, 2s)
   lead(tab, 903.0, 534.0, 2s)
-  wait_for_advice(tab, crossing)
-  expect outlook(tab) == (crossing, "14%", true)
+  wait_for_advice(tab, crossing_advice)
+  expect outlook(tab) == (crossing_advice, "14%", true)
   tab.key_up("space")
   wait(200ms)
   expect outlook(tab) == ("This bridge will tip under the cart. Clamp now!", "Tips", false)
@@ -174,7 +173,7 @@ test "clamping again saves a bridge that would tip" {
   wait(300ms)
   tab.key_down("space")
   wait(200ms)
-  expect outlook(tab) == (crossing, "14%", true)
+  expect outlook(tab) == (crossing_advice, "14%", true)
   wait_for_advice(tab, "The cart is across.")
 }
 

@@ -1,5 +1,5 @@
 import test_tabs { css, wait }
-import ../helpers { head_of, open_game, place_of, reading }
+import ../helpers/page { head_of, open_game, place_of, reading }
 
 with test_tabs
 

@@ -1,5 +1,5 @@
 import test_tabs { BrowserTab, css }
-import ../helpers { is_inside, open_game, open_in_window, window_box, windows }
+import ../helpers/page { is_inside, open_game, open_in_window, window_box, windows }
 
 with test_tabs
 

@@ -1,7 +1,8 @@
 import test_tabs { BrowserTab, css, role, wait }
-import ../helpers {
-  arch_by, draw, forecast_of, head_of, lead, open_game, open_hall, open_in_window, place_of,
-  point_at, reading, view_of, wait_for_crate, walk_to,
+import ../helpers/mill { arch_by, forecast_of }
+import ../helpers/page {
+  bridge_the_first_hall, draw, head_of, lead, open_game, open_hall, open_in_window, place_of,
+  point_at, reading, robots_of, view_of, wait_for_crate, walk_to,
 }
 import ../terrain { Solid }
 import ../vector { Vector, xy }
@@ -21,11 +22,20 @@ test "each hall is drawn with just the steel and the concrete that its chain can
   }
 }
 
-test "every robot is drawn at its own place in the chain" {
-  tab = open_game()
-  for i, at in halls[0].arriving_chain().places() {
+fn expect_robots_at(tab: BrowserTab, places: [Vector]) {
+  for i, at in places {
     expect place_of(tab, ".robot:nth-of-type({i + 1})").distance_to(at) < 0.1
   }
+}
+
+test "every robot is drawn at its own place in the chain, before it moves and after" {
+  tab = open_game()
+  expect_robots_at(tab, halls[0].arriving_chain().places())
+  bridge_the_first_hall(tab)
+  tab.press("s")
+  wait(1s)
+  expect robots_of(tab).size == 20
+  expect_robots_at(tab, robots_of(tab))
 }
 
 test "a clamp is drawn on the nearest point of the steel" {
@@ -170,15 +180,6 @@ test "a hall has a light of its own for each chasm" {
   }
 }
 
-// The robots' places, from the line that's drawn through them.
-fn spine_of(tab: BrowserTab) -> List<Vector> {
-  points = tab.attribute(css(".spine"), "points") else panic("there's no spine")
-  points.words().list().map(point => {
-    [x, y] = point.split(',').list().filter_map(part => part.to_float()) else panic("not a place")
-    xy(x, y)
-  })
-}
-
 test "after a few tips, every robot is still 12 to 40 from its neighbors, and the chain can move" {
   set_time_limit(3m)
   tab = open_hall("Casting Floor")
@@ -198,7 +199,7 @@ test "after a few tips, every robot is still 12 to 40 from its neighbors, and th
     tab.pointer_down()
     for _ in 0..10 * seconds {
       wait(100ms)
-      places = spine_of(tab)
+      places = robots_of(tab)
       for robot in 1..20 {
         expect 12.0 <= places[robot].distance_to(places[robot - 1]) <= 40.0
       }
@@ -208,7 +209,7 @@ test "after a few tips, every robot is still 12 to 40 from its neighbors, and th
   }
 
   wait(3s)
-  places = spine_of(tab)
+  places = robots_of(tab)
   lead(tab, places[0].x + 100.0, 505.0, 1s)
   expect head_of(tab).distance_to(places[0]) > 30.0 and tab.count(css(".verdict")) == 0
 }

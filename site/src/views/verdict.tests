@@ -1,19 +1,18 @@
 import json
 import test_tabs { BrowserTab, becomes_true, css, wait }
-import ../helpers {
-  arch_by, draw, forecast_of, walk_to, head_of, lead, open_game, open_hall, open_in_window,
-  place_of, point_at, reading, wait_for_advice, wait_for_crate,
-}
 import ../factory { leap }
+import ../helpers/mill {
+  cross_by, leave_the_mill, lose_the_last_bridge, reach_the_first_lamp, reach_the_second_lamp,
+  standing,
+}
+import ../helpers/page {
+  bridge_the_first_hall, crossing_advice, draw, head_of, lead, open_game, open_hall, open_in_window,
+  place_of, point_at, reading, wait_for_advice, wait_for_crate, walk_to,
+}
 import ../progress { Marks, Progress }
 import ../vector { Vector, xy }
 
 with test_tabs
-
-fn bridge_the_first_hall(tab: BrowserTab) {
-  lead(tab, 1000.0, 505.0, 2s)
-  expect reading(tab, ".advice") == "That's a bridge! Hold still for the cart."
-}
 
 test "a crossing earns marks, which are saved, and leads to the next hall" {
   set_time_limit(2m)
@@ -41,7 +40,7 @@ test "moving with the cart aboard loses it, and the hall can be tried again" {
   set_time_limit(2m)
   tab = open_game()
   bridge_the_first_hall(tab)
-  wait_for_advice(tab, "Hold still. The cart is crossing.")
+  wait_for_advice(tab, crossing_advice)
   lead(tab, 1200.0, 505.0, 300ms)
   expect reading(tab, ".advice") == "Keep still, or you'll throw the cart off!"
   lead(tab, 1200.0, 505.0, 1500ms)
@@ -136,50 +135,6 @@ test "the Furnace leads on to the long halls" {
   tab.key_up("space")
   tab.click("Next hall")
   expect reading(tab, "hgroup p") == "Hall 8 · Rolling Mill · Chasm 1 of 3"
-}
-
-// The head's place along the hall, the cart's label, the lit lamps, and the crates still at depots.
-fn standing(tab: BrowserTab) -> (F64, Text, Int, Int) {
-  lamps = tab.count(css(".depot.lit"))
-  (head_of(tab).x, reading(tab, ".cart text"), lamps, tab.count(css(".depot .crate")))
-}
-
-fn cross_by(tab: BrowserTab, chasm: Int, rise: F64, forecast: F64) {
-  arch_by(tab, chasm, rise)
-  expect forecast_of(tab).is_near(forecast, 3.0)
-  wait_for_crate(tab)
-}
-
-fn reach_the_first_lamp(tab: BrowserTab) {
-  cross_by(tab, 0, 30.0, 48.0)
-  walk_to(tab, 1685.0, 505.0)
-  expect tab.count(css(".depot.lit")) == 1
-}
-
-fn reach_the_second_lamp(tab: BrowserTab) {
-  cross_by(tab, 1, 100.0, 60.0)
-  expect place_of(tab, ".cart").x == 2490.0 and reading(tab, ".cart text") == "300 kg"
-  walk_to(tab, 2795.0, 505.0)
-  expect tab.count(css(".depot.lit")) == 2
-}
-
-fn lose_the_last_bridge(tab: BrowserTab) {
-  arch_by(tab, 2, 30.0)
-  expect forecast_of(tab).is_near(110.0, 3.0)
-  expect reading(tab, ".advice").starts_with("This bridge won't bear the cart.")
-  wait(6s)
-  expect reading(tab, ".verdict h2") == "The bridge gave way"
-  tab.key_up("space")
-}
-
-// From the second checkpoint, since the forecast depends on just where the head starts.
-fn leave_the_mill(tab: BrowserTab) {
-  expect tab.count(css(".door.open")) == 0
-  cross_by(tab, 2, 70.0, 68.0)
-  expect tab.count(css(".door.open")) == 1 and reading(tab, ".chasm") == "Chasm 3 of 3"
-  tab.key_down("right")
-  wait(4s)
-  tab.key_up("right")
 }
 
 test "before a lamp is lit, R goes back to the start, and after that only choosing the hall does" {

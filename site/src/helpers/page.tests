@@ -3,9 +3,10 @@ import random
 import test_tabs {
   BoundingBox, BrowserTab, becomes_true, css, open_blank_tab, open_tab, role, wait,
 }
-import ./factory { halls, leap }
-import ./hall { Chasm }
-import ./vector { Vector, xy }
+import ../vector { Vector, xy }
+
+pub const crossing_advice = "Hold still. The cart is crossing."
+pub const across_advice = "The cart is across. Follow it out of the door."
 
 pub fn open_game() -> BrowserTab {
   tab = open_tab("/")
@@ -64,6 +65,15 @@ pub fn place_of(tab: BrowserTab, selector: Str) -> Vector {
 
 pub fn head_of(tab: BrowserTab) -> Vector { place_of(tab, ".robot:has(.skull)") }
 
+// The robots' places, from the line that's drawn through them.
+pub fn robots_of(tab: BrowserTab) -> List<Vector> {
+  points = tab.attribute(css(".spine"), "points") else panic("there's no spine")
+  points.words().list().map(point => {
+    [x, y] = point.split(',').list().filter_map(part => part.to_float()) else panic("not a place")
+    xy(x, y)
+  })
+}
+
 pub fn reading(tab: BrowserTab, selector: Str) -> Text { tab.texts(css(selector)).join(" ") }
 
 // This allows for half a pixel of rounding.
@@ -83,6 +93,14 @@ pub fn view_of(tab: BrowserTab, hall_width: F64) -> (F64, F64) {
   (stage, hall) = (tab.bounding_box(css(".stage")), tab.bounding_box(role(:img, "The hall")))
   left = (stage.x - hall.x) * hall_width / hall.width
   (left, left + stage.width * hall_width / hall.width)
+}
+
+// Leaves the cart driving up to a straight bridge.
+pub fn bridge_the_first_hall(tab: BrowserTab) {
+  lead(tab, 1000.0, 505.0, 2s)
+  expect reading(tab, ".advice") == "That's a bridge! Hold still for the cart."
+  wait(1s)
+  expect reading(tab, ".forecast dd") == "76%" and tab.is_enabled("Skip")
 }
 
 // Loops the head back to the first hall's near bank, which gets the longest advice that there is.
@@ -116,21 +134,8 @@ pub fn walk_to(tab: BrowserTab, x: F64, y: F64) {
   expect head_of(tab).x.is_near(x, 25.0)
 }
 
-// Bridges one of the Rolling Mill's chasms with the clamps on, and leaves them on.
-pub fn arch_by(tab: BrowserTab, chasm: Int, rise: F64) {
-  Chasm { near_edge, far_edge, .. } = halls[7].chasms[chasm]
-  if tab.attribute("Clamp", "aria-pressed") == "false" { tab.key_down("space") }
-  draw(tab, leap(near_edge + xy(-30.0, -15.0), far_edge + xy(30.0, -15.0), rise))
-  wait(4s)
-  tab.pointer_up()
-}
-
 // Waits long enough for the cart to cross a bridge and to load, which is quicker than watching it.
 pub fn wait_for_crate(tab: BrowserTab) {
   wait(9s)
   expect reading(tab, ".forecast dd") == "–" and tab.count(css(".verdict")) == 0
-}
-
-pub fn forecast_of(tab: BrowserTab) -> F64 {
-  reading(tab, ".forecast dd").cut('%').0.to_float() else panic("there's no forecast")
 }
