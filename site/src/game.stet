@@ -10,7 +10,7 @@ import ./loads { load_on }
 import ./progress { Marks }
 import ./vector { Vector, xy }
 
-part game/leading, game/ride, game/outcome, game/checkpoints, game/promises
+part game/leading, game/ride, game/skipping, game/outcome, game/checkpoints, game/promises
 
 pub const ticks_per_second = 120
 

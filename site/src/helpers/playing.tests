@@ -82,3 +82,11 @@ pub fn play_at_random(seed: Int, watch: fn(Game, Game)) {
     }
   }
 }
+
+// Bridges the gap of a hall like the test hall, and waits until the cart has boarded.
+pub fn with_cart_aboard(hall: Hall, is_clamping: Bool = false) -> Game {
+  var game = Game(hall)
+  play(edit game, 2.5, input: toward(940.0, is_clamping: is_clamping))
+  while game.cart.cargo() is none { game.tick(Input { is_clamping }) }
+  game
+}
