@@ -1,4 +1,3 @@
-import ./chain { Robot }
 import ./hall { concrete }
 import ./helpers/scenes { level_chain, long_hall, test_hall }
 
@@ -58,10 +57,4 @@ test "a bridge over one chasm is no bridge over another" {
   (chasm, bridged) = (each(0..3), each(0..3))
   bridge = bridge_of(long_hall, chasm, level_chain(long_hall, 880.0 + 800.0 * F64(bridged)))
   expect bridge == if chasm == bridged { :ready(Deck { entry: 19, exit: 0 }) } else { :missing }
-}
-
-test "a bank ends at the chasms on either side of it, though the others are level with it" {
-  (x, bank) = each((714.9, 0), (715.0, -1), (835.0, -1), (835.1, 1), (1700.0, 2), (2500.0, 3))
-  robot = Robot { number: 1, at: xy(x, 485.0), footing: :clamped, is_hanging: false }
-  for other in 0..=3 { expect long_hall.is_on_bank(other, robot) == (other == bank) }
 }

@@ -1,4 +1,7 @@
 import ./chain { joint_count }
+import ./factory { halls }
+import ./game { Game, Input, ticks_per_second }
+import ./helpers/routes { follow }
 import ./helpers/scenes { ledge, overhanging }
 import ./terrain { clearance }
 
@@ -52,4 +55,13 @@ test "however it falls, the chain stays linked and out of the walls" {
     expect places.all(at => clearance(ledge, at) > radius - 1.0)
     for i in 0..joint_count { expect 24.0 < places[i].distance_to(places[i + 1]) < 36.0 }
   }
+}
+
+test "a chain that tips with nothing in its way lands, and doesn't hang there" {
+  var game = Game(halls[5])
+  follow(edit game, halls[5].chasms[0].route[..11], is_clamping: false)
+  while game.body.is_holding() { game.tick(Input { target: xy(800.0, 425.0) }) }
+  expect game.body.broken_joint() is none
+  for _ in 0..8 * ticks_per_second { game.tick(Input {}) }
+  expect game.outcome == :playing and game.body.is_holding()
 }

@@ -1,5 +1,7 @@
+import ../factory { halls }
 import ../hall { plate }
 import ../helpers/playing { cross_gap, play, play_at_random, toward, with_cart_aboard }
+import ../helpers/routes { follow }
 import ../helpers/scenes { long_hall, test_hall, wide_hall }
 
 test "clamps slow the crawl by a third, but only while they have hold of steel" {
@@ -111,4 +113,19 @@ test "a joint glows if the step that would throw the cart would also break it" {
   expect game.danger() == :throwing_cart and game.shown_percent(joint) == 100
   play(edit game, 0.5, input: upward)
   expect game.body.broken_joint() == joint
+}
+
+test "a chain that tips and lands at once is warned again before its next harmful step" {
+  var game = Game(halls[5]), falls = 0
+  follow(edit game, halls[5].chasms[0].route[..11], is_clamping: false)
+  for _ in 0..6 * ticks_per_second {
+    (was_holding, warning) = (game.body.is_holding(), game.danger())
+    game.tick(Input { target: xy(950.0, 400.0) })
+    if was_holding and not game.body.is_holding() {
+      expect warning is not none
+      falls += 1
+    }
+  }
+
+  expect falls > 0
 }

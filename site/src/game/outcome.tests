@@ -51,3 +51,21 @@ test "a joint that gives way costs a mark, even if the chain recovers" {
   play(edit game, 20.0, input: toward(1590.0))
   expect game.marks() == Marks { is_crossed: true }
 }
+
+test "a chain that tips and lodges against a wall is wedged, unless it has steel to clamp" {
+  has_steel = each(true, false)
+  var game = Game(if has_steel { halls[1] } else { Hall { ..halls[1], fixtures: [] } })
+  while game.body.is_holding() or game.body.broken_joint() is not none {
+    game.tick(Input { target: xy(1000.0, 700.0) })
+  }
+
+  while game.body.motion is :falling(fall) and fall.ticks < 900 { game.tick(Input {}) }
+  expect game.outcome == :playing and game.body.is_lodged()
+  expect game.body.chain.robots[19].footing == :standing
+  game.tick(Input {})
+  expect game.outcome == if has_steel { :playing } else { :lost(:chain_wedged) }
+
+  for _ in 0..30 * ticks_per_second { game.tick(Input {}) }
+  game.tick(Input { is_clamping: true })
+  expect (game.outcome == :playing and game.body.is_holding()) == has_steel
+}

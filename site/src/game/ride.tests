@@ -1,6 +1,7 @@
 import ../body { Cargo }
 import ../factory { halls }
 import ../helpers/playing { cross_gap, play, toward, waited_out, with_cart_aboard }
+import ../helpers/routes { follow }
 import ../helpers/scenes { heavy_hall, level_chain, long_hall, test_hall }
 import ../strength { is_balanced }
 
@@ -82,4 +83,25 @@ test "a bridge that would both break and tip keeps its figure, and the loss is w
 
   expect game.cart_forecast() is some(:strain(101..))
   expect waited_out(game).outcome == :lost(:bridge_tipped)
+}
+
+test "the cart is shown on the backs of the robots that bear it, all the way over" {
+  hall = halls[each(0..7)]
+  var game = Game(hall), ticks_aboard = 0
+  follow(edit game, hall.chasms[0].route)
+  for _ in 0..12 * ticks_per_second {
+    game.tick(Input { is_clamping: true })
+    if game.body.cargo is none { continue }
+    ticks_aboard += 1
+    var moment = Vector {}
+    for mass in weigh(game.body.chain, game.body.cargo) {
+      moment = moment + xy(F64(mass.x), F64(mass.y)) * F64(mass.weight - robot_weight)
+    }
+
+    // The cart's middle is 33 above a robot's, which may itself be 4 off the floor as it boards.
+    offset = game.cart.at - moment / F64(hall.cart_weight)
+    expect offset.length().is_near(33.0, 4.0) and offset.y < 0.0
+  }
+
+  expect ticks_aboard > 200 and game.cart.stage is :across(_)
 }

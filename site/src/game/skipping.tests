@@ -1,4 +1,6 @@
+import ../factory { halls }
 import ../helpers/playing { cross_gap, play, play_at_random, toward, waited_out, with_cart_aboard }
+import ../helpers/routes { cross_next, follow, is_clean_win, leave, walk_to_chasm }
 import ../helpers/scenes { heavy_hall, level_chain, long_hall, test_hall }
 
 fn is_skip_refused(game: Game) -> Bool {
@@ -113,4 +115,21 @@ test "after a skip, a step that would break a joint still gets its whole warning
   play(edit game, 0.8, input: upward)
   expect game.cart.stage is :across(_) and game.danger() is some(:overload(_))
   expect game.collapses == 0
+}
+
+test "every hall is won with each crossing skipped, for the marks and the strain that waiting gets" {
+  set_time_limit(3m)
+  var waited = Game(halls[each(0..10)])
+  var game = copy waited
+  while waited.outcome == :playing { cross_next(edit waited, is_swept: false) }
+  for crossings, chasm in waited.hall.chasms {
+    follow(edit game, chasm.route)
+    for _ in 0..ticks_per_second { game.tick(Input { is_clamping: true }) }
+    for _ in 0..3 { game.skip_crossing() }
+    expect game.cart.crossings() == crossings + 1
+    if game.cart.stage is :across(_) { leave(edit game) } else { walk_to_chasm(edit game) }
+  }
+
+  expect is_clean_win(game) and game.marks() == waited.marks()
+  expect game.peak_strain == waited.peak_strain and game.cart.weight == waited.cart.weight
 }
