@@ -1,10 +1,12 @@
 // However the chain crawls and falls, its robots keep their distance from each other and the walls.
 import random
+import test_tabs { css, wait }
 import ./body { Body }
 import ./chain { link_length, radius, robot_count }
 import ./factory { halls }
 import ./game { Game, Input, at_checkpoint }
 import ./hall { Chasm, Hall }
+import ./helpers/page { head_of, lead, open_hall, point_at, robots_of }
 import ./helpers/routes { follow, long_halls }
 import ./terrain { clearance }
 import ./trail { can_be_crawled }
@@ -115,4 +117,38 @@ test "in every hall, through any number of tips and breaks, the chain stays spac
   set_time_limit(4m)
   index = each(0..10)
   expect List.filled_by(4, i => tumble(halls[index], 10 * i + index)).sum() > 30
+}
+
+test "on the page, a few tips leave the robots 12 to 40 apart, and able to move" with test_tabs {
+  set_time_limit(3m)
+  tab = open_hall("Casting Floor")
+  moves = [
+    (560.0, 160.0, 4),
+    (450.0, 250.0, 2),
+    (1100.0, 400.0, 6),
+    (1130.0, 250.0, 4),
+    (490.0, 540.0, 7),
+    (670.0, 100.0, 5),
+    (740.0, 460.0, 2),
+  ]
+
+  for i, (x, y, seconds) in moves {
+    if i == 6 { tab.key_down("space") }
+    point_at(tab, x, y)
+    tab.pointer_down()
+    for _ in 0..10 * seconds {
+      wait(100ms)
+      places = robots_of(tab)
+      for robot in 1..20 {
+        expect 12.0 <= places[robot].distance_to(places[robot - 1]) <= 40.0
+      }
+    }
+
+    tab.pointer_up()
+  }
+
+  wait(3s)
+  places = robots_of(tab)
+  lead(tab, places[0].x + 100.0, 505.0, 1s)
+  expect head_of(tab).distance_to(places[0]) > 30.0 and tab.count(css(".verdict")) == 0
 }

@@ -1,3 +1,4 @@
+// The advice and the gauges. Skip's tests are in skip.tests, and Clamp's in controls.tests.
 import test_tabs { BrowserTab, becomes_true, css, wait }
 import ../helpers/page {
   crossing_advice, head_of, lead, loop_back, open_game, open_hall, place_of, point_at, reading,
@@ -38,33 +39,6 @@ test "the page warns of the joint that will break, and that's the one that does"
   expect place_of(tab, ".joint.broken").distance_to(ringed) < 12.0
   expect reading(tab, ".advice").starts_with("The joint behind robot {rest.cut('.').0} gave way!")
   expect tab.count(css(".joint.broken")) == 1 and tab.count(css(".bar.broken")) == 1
-}
-
-test "the clamp switch stays on until it's pressed again, by pointer or by keyboard" {
-  tab = open_game()
-  tab.click("Clamp")
-  wait(300ms)
-  expect tab.attribute("Clamp", "aria-pressed") == "true" and tab.count(css(".clamp")) == 2
-  tab.press_in("Clamp", "enter")
-  wait(300ms)
-  expect tab.attribute("Clamp", "aria-pressed") == "false" and tab.count(css(".clamp")) == 0
-}
-
-test "a right click on the clamp switch doesn't drop the clamps" {
-  tab = open_game()
-  tab.click("Clamp")
-  tab.right_click("Clamp")
-  expect tab.attribute("Clamp", "aria-pressed") == "true"
-}
-
-test "holding Space doesn't also press the button that has the focus" {
-  tab = open_game()
-  tab.focus("Clamp")
-  tab.key_down("space")
-  wait(300ms)
-  tab.key_up("space")
-  wait(300ms)
-  expect tab.attribute("Clamp", "aria-pressed") == "false"
 }
 
 test "the forecast is the strain that the cart then causes" {

@@ -1,5 +1,5 @@
-import test_tabs { BrowserTab, css }
-import ../helpers/page { is_inside, open_game, open_in_window, window_box, windows }
+import test_tabs { BrowserTab, css, wait }
+import ../helpers/page { head_of, is_inside, open_game, open_in_window, window_box, windows }
 
 with test_tabs
 
@@ -42,4 +42,42 @@ test "in every window, the help opens with both its title and the button that En
     tab.press("enter")
     expect tab.count(css("dialog")) == 0
   }
+}
+
+test "the help explains depots and checkpoints, and can be closed on a phone" {
+  tab = open_game()
+  tab.resize(375, 667)
+  tab.click("How to play")
+  expect tab.texts(css("dialog li strong"))[4..] == ["Depots.", "Checkpoints."]
+  tab.click("Back to the factory")
+  expect tab.count(css("dialog")) == 0
+}
+
+test "the help pauses the game, and the clamps stay on until Space is next let go" {
+  tab = open_game()
+  tab.key_down("space")
+  tab.key_down("right")
+  wait(300ms)
+  tab.click("How to play")
+  paused_at = head_of(tab)
+  tab.key_up("space")
+  tab.key_up("right")
+  wait(1s)
+  tab.click("Back to the factory")
+  wait(500ms)
+  expect head_of(tab) == paused_at and tab.count(css(".clamp")) > 0
+  tab.press("space")
+  wait(300ms)
+  expect tab.count(css(".clamp")) == 0
+}
+
+test "letting go of Space doesn't close the help that was opened while it was held" {
+  tab = open_game()
+  tab.key_down("space")
+  tab.click("How to play")
+  tab.key_repeat("space")
+  tab.key_up("space")
+  expect tab.is_visible("Back to the factory")
+  tab.press("space")
+  expect not tab.is_visible("Back to the factory")
 }

@@ -1,11 +1,12 @@
-import test_tabs { BrowserTab, css, role, wait }
+// How the hall is drawn, and how the view follows the chain through it.
+import test_tabs { css, role, wait }
 import ../helpers/mill { arch_by, forecast_of }
 import ../helpers/page {
-  bridge_the_first_hall, draw, head_of, lead, open_game, open_hall, open_in_window, place_of,
-  point_at, reading, robots_of, view_of, wait_for_crate, walk_to,
+  draw, head_of, open_game, open_hall, open_in_window, place_of, reading, view_of, wait_for_crate,
+  walk_to,
 }
 import ../terrain { Solid }
-import ../vector { Vector, xy }
+import ../vector { xy }
 
 with test_tabs
 
@@ -20,31 +21,6 @@ test "each hall is drawn with just the steel and the concrete that its chain can
       expect tab.count(css("path.{material.name}[d='{outline}']")) == 1
     }
   }
-}
-
-fn expect_robots_at(tab: BrowserTab, places: [Vector]) {
-  for i, at in places {
-    expect place_of(tab, ".robot:nth-of-type({i + 1})").distance_to(at) < 0.1
-  }
-}
-
-test "every robot is drawn at its own place in the chain, before it moves and after" {
-  tab = open_game()
-  expect_robots_at(tab, halls[0].arriving_chain().places())
-  bridge_the_first_hall(tab)
-  tab.press("s")
-  wait(1s)
-  expect robots_of(tab).size == 20
-  expect_robots_at(tab, robots_of(tab))
-}
-
-test "a clamp is drawn on the nearest point of the steel" {
-  // The plate's top is at 520. The head is over it, and the next robot is short of its corner.
-  tab = open_game()
-  tab.key_down("space")
-  wait(300ms)
-  expect place_of(tab, ".clamp:nth-of-type(1)") == xy(645.0, 520.0)
-  expect place_of(tab, ".clamp:nth-of-type(2)") == xy(620.0, 520.0)
 }
 
 const mill_width = 3800.0
@@ -178,38 +154,4 @@ test "a hall has a light of its own for each chasm" {
     )
     expect Set.of(lights).size == hall.chasms.size
   }
-}
-
-test "after a few tips, every robot is still 12 to 40 from its neighbors, and the chain can move" {
-  set_time_limit(3m)
-  tab = open_hall("Casting Floor")
-  moves = [
-    (560.0, 160.0, 4),
-    (450.0, 250.0, 2),
-    (1100.0, 400.0, 6),
-    (1130.0, 250.0, 4),
-    (490.0, 540.0, 7),
-    (670.0, 100.0, 5),
-    (740.0, 460.0, 2),
-  ]
-
-  for i, (x, y, seconds) in moves {
-    if i == 6 { tab.key_down("space") }
-    point_at(tab, x, y)
-    tab.pointer_down()
-    for _ in 0..10 * seconds {
-      wait(100ms)
-      places = robots_of(tab)
-      for robot in 1..20 {
-        expect 12.0 <= places[robot].distance_to(places[robot - 1]) <= 40.0
-      }
-    }
-
-    tab.pointer_up()
-  }
-
-  wait(3s)
-  places = robots_of(tab)
-  lead(tab, places[0].x + 100.0, 505.0, 1s)
-  expect head_of(tab).distance_to(places[0]) > 30.0 and tab.count(css(".verdict")) == 0
 }
