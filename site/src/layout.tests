@@ -7,62 +7,54 @@ import ./helpers/page {
 
 with test_tabs
 
-test "on a phone, either way up, the page fits and the head stays in view" {
-  set_time_limit(2m)
-  (across, down) = each((390, 800), (375, 667), (844, 390))
-  tab = open_game()
-  tab.resize(across, down)
-  tab.key_down("right")
-  wait(2s)
-  head = tab.bounding_box(css(".skull"))
-  switch = tab.bounding_box("Clamp")
-  expect not tab.overflows_horizontally(css("html"))
-  expect 0.0 < head.x < F64(across) and switch.y + switch.height <= F64(down)
+// The page's parts are wholly in the window, none covers another, and it scrolls neither way.
+fn expect_page_to_fit(tab: BrowserTab, width: Int, height: Int) {
+  window = window_box(width, height)
+  expect is_inside(tab.bounding_box(css("html")), window)
+  expect not tab.overflows_horizontally(css("html, hgroup, nav, nav button, footer, footer dl"))
+
+  bars = ["hgroup", "nav", ".tools", ".advice", "footer dl", ".skip", ".switch"]
+  for parts in [bars[..] + [".stage"], ["header", ".stage", "footer"]] {
+    boxes = tab.bounding_boxes(css(parts.join(", ")))
+    expect boxes.size == parts.size
+    for i, box in boxes {
+      expect is_inside(box, window) and not boxes[..i].any(other => other.overlaps(box))
+    }
+  }
+
+  expect is_inside(tab.bounding_box("How to play"), window)
 }
 
-test "in any window, all ten halls can be chosen, and the page fits" {
-  set_time_limit(3m)
-  (across, down) = each((390, 800), (375, 667), (844, 390), (667, 375), (1024, 640), (1200, 760))
-  tab = open_game()
-  tab.resize(across, down)
+test "on phones and small laptops, the page fits as the chain crawls, and in all ten halls" {
+  set_time_limit(5m)
+  (width, height, is_touch) = each(
+    (320, 480, true),
+    (320, 568, true),
+    (375, 553, true),
+    (568, 320, true),
+    (667, 331, true),
+    (375, 667, false),
+    (390, 800, false),
+    (667, 375, false),
+    (844, 390, false),
+    (720, 540, false),
+    (1024, 640, false),
+    (1200, 760, false),
+    (1280, 560, false),
+  )
+
+  tab = open_in_window(width, height, is_touch)
+  tab.key_down("right")
+  wait(2s)
+  tab.key_up("right")
+  expect_page_to_fit(tab, width, height)
+  expect 0.0 < tab.bounding_box(css(".skull")).x < F64(width)
+
   expect halls.size == 10
   for i, hall in halls {
     tab.click("{hall.name}, 0 of 3 marks")
     expect reading(tab, "hgroup p").starts_with("Hall {i + 1} · ")
-    (switch, help) = (tab.bounding_box("Clamp"), tab.bounding_box("How to play"))
-    expect not tab.overflows_horizontally(css("html")) and help.x + help.width <= F64(across)
-    expect switch.y + switch.height <= F64(down)
-  }
-}
-
-// These are all wholly in the window, none covers another, and the page scrolls neither way.
-fn expect_in_view(tab: BrowserTab, width: Int, height: Int, parts: [Str]) {
-  window = window_box(width, height)
-  expect is_inside(tab.bounding_box(css("html")), window)
-  expect not tab.overflows_horizontally(css("html"))
-  boxes = tab.bounding_boxes(css(parts.join(", ")))
-  expect boxes.size == parts.size
-  for i, box in boxes {
-    expect is_inside(box, window) and not boxes[..i].any(other => other.overlaps(box))
-  }
-}
-
-test "on a small phone or a short laptop, everything is in view and Clamp can be pressed" {
-  set_time_limit(3m)
-  (width, height, is_touch) = each(
-    (375, 553, true),
-    (320, 568, true),
-    (320, 480, true),
-    (667, 331, true),
-    (568, 320, true),
-    (1280, 560, false),
-    (720, 540, false),
-  )
-
-  tab = open_in_window(width, height, is_touch)
-  for hall in [0, 6, 9] {
-    tab.click("{halls[hall].name}, 0 of 3 marks")
-    expect_in_view(tab, width, height, ["header", ".stage", ".advice", ".skip", ".switch"])
+    expect_page_to_fit(tab, width, height)
     if is_touch { tab.tap("Clamp") } else { tab.click("Clamp") }
     expect tab.attribute("Clamp", "aria-pressed") == "true"
   }
@@ -77,12 +69,10 @@ test "in every window from the smallest up, all of the page is in view, and so i
   if index == 0 { loop_back(tab) } else { tab.click("{halls[index].name}, 0 of 3 marks") }
   for (width, height) in windows() {
     tab.resize(width, height)
-    parts = ["hgroup", "nav", ".tools", ".stage", ".advice", "footer dl", ".skip", ".switch"]
-    expect_in_view(tab, width, height, parts)
-    expect not tab.overflows_horizontally(
-      css("hgroup, nav, nav button, footer, footer dl, .switch")
-    )
+    expect_page_to_fit(tab, width, height)
 
+    // This is only so with a mouse. A touch screen's larger type runs onto the switch's border.
+    expect not tab.overflows_horizontally(css(".switch"))
     (left, right) = view_of(tab, halls[index].width)
     expect (right - left).is_near(if width < 700 and width <= height { 672.0 } else { 1600.0 }, 2.0)
     (stage, hall) = (tab.bounding_box(css(".stage")), tab.bounding_box(role(:img, "The hall")))
