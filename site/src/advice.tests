@@ -168,7 +168,7 @@ test "the warning of a tip says what's left to do, and isn't hidden by the one t
   expect advice_for(game) == urgent("This bridge will tip under the cart. {rest}")
 }
 
-test "however it's played, no warning speaks of clamping while the clamps are on" {
+test "however a short hall is played, no warning speaks of clamping while the clamps are on" {
   set_time_limit(2m)
   var heard = Set<Text>()
   for seed in 0..70 {

@@ -39,8 +39,11 @@ test "in every hall, a robot only stands on a surface that's open to the air" {
   }
 }
 
-test "the long halls have three, four and five chasms, and no two in a new design are alike" {
+test "the long halls have three, four and five chasms" {
   expect long_halls.map(hall => hall.chasms.size) == [3, 4, 5]
+}
+
+test "no two chasms of the last two halls are the same shape, and no two anywhere share a brief" {
   shapes = halls[8..].flat_map(hall => hall.chasms.map(chasm => chasm.far_edge - chasm.near_edge))
   expect shapes.all(shape => shapes.count(other => other == shape) == 1)
   briefs = halls.flat_map(hall => hall.chasms.map(chasm => chasm.brief))
@@ -73,7 +76,7 @@ fn played(hall: Hall, route: [Vector], is_clamping: Bool = true) -> Game {
   game
 }
 
-test "every hall is won by following its route" {
+test "every short hall is won by following its route" {
   hall = halls[each(0..7)]
   expect is_clean_win(played(hall, hall.chasms[0].route))
 }
@@ -91,13 +94,13 @@ test "the first hall needs no clamps, and the second does" {
   expect game.collapses > 0
 }
 
-test "a straight line breaks over the wide chasms, even when it's clamped" {
+test "a straight line breaks in halls 3 to 7, even when it's clamped" {
   var game = Game(halls[each(2..7)])
   follow(edit game, across(game.hall, 0.0)[..10], is_clamping: each(false, true))
   expect game.collapses > 0
 }
 
-test "the first arch is forgiving" {
+test "the Casting Floor is won by a low arch or a tall one" {
   expect is_clean_win(played(halls[2], across(halls[2], each(60.0, 120.0, 180.0))))
 }
 
@@ -124,7 +127,7 @@ fn back_to(edit game: Game, x: F64) {
   }
 }
 
-test "all three marks can be earned at once in every hall" {
+test "all three marks can be earned at once in every short hall" {
   index = each(0..7)
   var game = Game(halls[index])
   is_cell_first = index >= 2
@@ -147,7 +150,7 @@ test "all three marks can be earned at once in every hall" {
   expect game.marks().all() == [true, true, true]
 }
 
-test "no hall's cell is on its plain route" {
+test "no short hall's cell is on its plain route" {
   hall = halls[each(0..7)]
   expect played(hall, hall.chasms[0].route).marks().all() == [true, true, false]
 }

@@ -18,7 +18,7 @@ test "at first only the joint that gave way bends" {
   expect chain.head().distance_to(chain.robots[5].at).is_near(150.0, 0.5)
 }
 
-test "then its neighbors go limp, one after another on each side" {
+test "the neighbors of a joint that gave way go limp, one after another on each side" {
   (ticks, first, last) = each((39, 5, 5), (40, 4, 6), (43, 4, 6), (44, 3, 7), (88, 0, 18))
   (_, fall) = after(ticks, overhanging(6), 5)
   for joint in 0..joint_count { expect fall.is_limp(joint) == (first <= joint <= last) }

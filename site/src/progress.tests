@@ -67,7 +67,7 @@ test "the Furnace leads on to the long halls" {
   expect reading(tab, "hgroup p") == "Hall 8 · Rolling Mill · Chasm 1 of 3"
 }
 
-test "a player with all the old marks opens at hall 8, and can start it over with a clean slate" {
+test "a player with every mark of halls 1 to 7 opens at hall 8, and can start it over cleanly" {
   set_time_limit(5m)
   tab = open_game()
   earned = `{"is_crossed":true,"is_unbroken":true,"has_cell":true}`

@@ -44,7 +44,7 @@ fn Gesture.input(self) -> Input {
 
 type HallIndex = Int where 0 <= it < 7
 
-test "however it's played, the chain stays in one piece and out of the walls" (
+test "however a short hall is played, the chain stays in one piece and out of the walls" (
   index: HallIndex,
   gestures: [Gesture; 5],
 ) {
@@ -59,7 +59,7 @@ test "however it's played, the chain stays in one piece and out of the walls" (
 
 // Generated gestures are often idle, or lose at once. These keep clamping and leading, so the chain
 // falls and recovers again and again.
-test "through minutes of falls and recoveries, the chain stays in one piece and out of the walls" {
+test "through many falls in a short hall, the chain stays in one piece and out of the walls" {
   set_time_limit(2m)
   hall = halls[each(0..7)]
   var rng = random.new(each(0..4)), game = Game(hall)

@@ -3,7 +3,7 @@ import ./game { Game, Input }
 import ./helpers/playing { drawn, pull }
 import ./vector { xy }
 
-test "a route that's drawn in an instant still makes a bridge that bears the cart" {
+test "a short hall's route that's drawn in an instant still makes a bridge that bears the cart" {
   var game = Game(halls[each(0..7)]), stroke = drawn(game.chasm().route)
   pull(edit game, edit stroke, ticks: 520)
   for _ in 0..1000 { game.tick(Input { is_clamping: true }) }
@@ -36,7 +36,7 @@ test "a line that's drawn past the chasm is still followed after the wait for th
   expect game.cart.stage is :across(_) and highest < 470.0
 }
 
-test "in any hall, no part of the line is lost while the chain hangs back" {
+test "in any short hall, no part of the line is lost while the chain hangs back" {
   var game = Game(halls[each(0..7)]), ticks_warned = 0
   (is_clamping, lift) = (each(true, false), each(0.0, 60.0))
   way_out = List.filled_by(8, i => xy(1290.0 + 30.0 * F64(i), game.chasm().far_edge.y))

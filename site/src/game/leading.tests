@@ -85,7 +85,7 @@ test "a warning about a joint doesn't use up the warning about throwing the cart
   expect game.outcome == :lost(:cart_thrown)
 }
 
-test "however it's played, a joint that a step breaks was shown at its limit the tick before" {
+test "however a short hall is played, a joint that a step breaks was shown at its limit first" {
   set_time_limit(2m)
   var breaks = 0
   for seed in 0..140 {

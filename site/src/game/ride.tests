@@ -85,7 +85,7 @@ test "a bridge that would both break and tip keeps its figure, and the loss is w
   expect waited_out(game).outcome == :lost(:bridge_tipped)
 }
 
-test "the cart is shown on the backs of the robots that bear it, all the way over" {
+test "in every short hall, the cart is on the backs of the robots that bear it, all the way over" {
   hall = halls[each(0..7)]
   var game = Game(hall), ticks_aboard = 0
   follow(edit game, hall.chasms[0].route)

@@ -37,7 +37,7 @@ fn expect_skip_to_match_waiting(game: Game) {
   expect is_skip_refused(skipped)
 }
 
-test "however it's played, a skip ends as waiting would, and is refused if waiting would lose" {
+test "however a short hall is played, a skip ends as waiting would, or is refused if that loses" {
   set_time_limit(3m)
   var skips = 0, refusals = 0
   for seed in 0..140 {

@@ -34,7 +34,7 @@ test "S puts a cart that's driving up by the head, and it drives on at its usual
   expect place_of(tab, ".cart").x.is_near(head_of(tab).x + 240.0, 3.0) and robots_of(tab) == robots
 }
 
-test "after a click on Skip the keys still work, and the hall is won with both marks" {
+test "after a click on Skip the keys still work, and the hall is won with two marks" {
   set_time_limit(2m)
   tab = open_game()
   bridge_the_first_hall(tab)
