@@ -4,10 +4,11 @@
 
 body { background: #0b0e13 }
 
+/* app.stet sets --hall-height, --screen-width and --view-width here, in the hall's units. */
 main {
   /* The page is as wide as the hall can be, if the bars above and below it are their usual height. */
   --bars: 178px;
-  width: min(100%, max((100dvh - var(--bars)) * 1600 / 760, 560px));
+  width: min(100%, max((100dvh - var(--bars)) * var(--screen-width) / var(--hall-height), 560px));
   height: 100dvh;
   margin: 0 auto;
   padding: 0;
@@ -29,7 +30,13 @@ main {
 }
 
 /* The bars take the height that they need, and the hall shrinks to fit the room that's left. */
-.room { --shape: 1600 / 760; position: relative; aspect-ratio: var(--shape); min-height: 160px; container-type: size }
+.room {
+  --shape: var(--view-width) / var(--hall-height);
+  position: relative;
+  aspect-ratio: var(--shape);
+  min-height: 160px;
+  container-type: size;
+}
 
 .stage {
   position: relative;
@@ -37,9 +44,4 @@ main {
   margin: 0 auto;
   overflow: clip;
   background: #141b24;
-}
-
-/* An upright phone shows a share of the hall's width, as in stage.css. */
-@media (orientation: portrait) and (width < 700px) {
-  .room { --shape: 672 / 760 }
 }

@@ -3,6 +3,8 @@ import icons { Icon }
 import widgets/shortcuts { Command }
 import widgets/tooltips
 import ./controls
+import ./hall { height, screen_width }
+import ./layout
 import ./session
 import ./sound
 import ./views/dashboard { Dashboard }
@@ -45,6 +47,9 @@ fn key_down(event: KeyEvent) {
 view Page() {
   <main
     class="dark"
+    style.--hall-height={height}
+    style.--screen-width={screen_width}
+    style.--view-width={layout.view_width}
     on.pointerdown={sound.wake()}
     on.keydown={key_down(event)}
     on.keyup={controls.key_up(event)}

@@ -75,8 +75,8 @@ test "in every window from the smallest up, all of the page is in view, and so i
     expect not tab.overflows_horizontally(css(".switch"))
     (left, right) = view_of(tab, halls[index].width)
     expect (right - left).is_near(if width < 700 and width <= height { 672.0 } else { 1600.0 }, 2.0)
-    (stage, hall) = (tab.bounding_box(css(".stage")), tab.bounding_box(role(:img, "The hall")))
-    expect hall.y.is_near(stage.y, 0.5) and hall.height.is_near(stage.height, 0.5)
+    (stage, drawn) = (tab.bounding_box(css(".stage")), tab.bounding_box(role(:img, "The hall")))
+    expect drawn.y.is_near(stage.y, 0.5) and drawn.height.is_near(stage.height, 0.5)
     expect stage.height > 200.0
   }
 }

@@ -5,7 +5,7 @@ import ./controls
 import ./cues { cues_since, levels }
 import ./factory { halls }
 import ./game { Game, ticks_per_second }
-import ./hall { screen_width }
+import ./layout
 import ./progress { Progress }
 import ./sound
 
@@ -13,10 +13,6 @@ const tick_ms: F64 = 1000.0 / F64(ticks_per_second)
 
 // A hidden tab gets no frames, so a longer gap than this isn't made up.
 const longest_frame_ms = 100.0
-
-// A phone that's held upright shows this share of a screen's width, as in stage.css.
-const upright_phone = "(orientation: portrait) and (width < 700px)"
-const phone_share = 0.42
 
 live saved = storage.slot("progress", Progress {})
 pub live progress = @saved.value
@@ -42,19 +38,14 @@ fn first_uncrossed_hall() -> Int {
   halls.find_where(hall => not @progress.marks(hall.name).is_crossed) else 0
 }
 
-fn view_width() -> F64 {
-  if Window.matches_media(upright_phone) { screen_width * phone_share } else { screen_width }
-}
-
 fn camera_for(game: Game) -> Camera? {
-  if game.hall.is_long() { Camera(game, view_width()) } else { none }
+  if game.hall.is_long() { Camera(game, layout.view_width) } else { none }
 }
 
 task fit_camera_to_window {
-  loop {
-    await Window.wait_for(["resize"])
-    if @camera?.width != view_width() { @camera = camera_for(@game) }
-  }
+  restart on layout.view_width
+
+  @camera = camera_for(@game)
 }
 
 pub fn enter(index: Int) {

@@ -3,6 +3,7 @@ import ../controls
 import ../factory { halls }
 import ../game { Game }
 import ../hall { height }
+import ../layout
 import ../session
 import ./backdrop { Backdrop, Embers }
 import ./ground { Ground }
@@ -11,7 +12,7 @@ import ./props { Cell, Dock, Door }
 import ./robots { Lights, Robots }
 import ./wagon { CartMarker, Wagon }
 
-// A long hall is drawn whole, and slides behind the stage. A narrow screen shows only part of a
+// A long hall is drawn whole, and slides behind the stage. An upright phone shows only part of a
 // short hall too, and pans by --focus to keep the head in view.
 pub view Stage() {
   live width = session.game.hall.width
@@ -29,7 +30,9 @@ pub view Stage() {
       <CartMarker cart={session.game.cart} side={side}/>
     }
   } else {
-    <div class="world" style.--focus={@focus}><Layers/></div>
+    <div class="world" class.panning={layout.is_upright_phone} style.--focus={@focus}>
+      <Layers/>
+    </div>
   }
 }
 
