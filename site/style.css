@@ -19,6 +19,14 @@ main {
   container-type: inline-size;
 }
 
+/* The bars have a usual layout, and three more, which topbar.css and dashboard.css call by these
+   names. A media query can't use a variable, so a change to one has to be made in both sheets.
+
+     narrow   under 700 wide, and not low               a phone that's upright
+     tiny     under 370 wide, and so narrow as well     the smallest of those
+     low      under 520 high, and at least 568 wide     a phone on its side
+
+   The bars are thinner in a low window, which leaves room for a wider hall. */
 @media (height < 520px) {
   main { --bars: 94px }
 }

@@ -23,8 +23,8 @@ pub fn open_in_window(width: Int, height: Int, is_touch: Bool) -> BrowserTab {
   tab
 }
 
-// The smallest windows that README.md gives, those on each side of where the layout changes, and
-// some others at random.
+// The smallest windows that README.md gives, those on each side of where style.css says that the
+// layout changes, and some others at random.
 pub fn windows() -> List<(Int, Int)> {
   var sizes = List<(Int, Int)>(), rng = random.new(1)
   for width in [320, 369, 370, 567, 568, 699, 700, 900, 1400] {

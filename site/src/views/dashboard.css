@@ -55,6 +55,7 @@ dd { margin: 0; font-size: 1.5rem; line-height: 34px; font-weight: 700; font-var
   .advice { min-height: 2lh }
 }
 
+/* A narrow window: only the two gauges that matter most are kept. */
 @media (width < 568px) or ((width < 700px) and (height >= 520px)) {
   footer { gap: 6px 12px; padding: 8px 12px }
   .advice { font-size: 0.95rem; line-height: 1.25 }
@@ -62,16 +63,19 @@ dd { margin: 0; font-size: 1.5rem; line-height: 34px; font-weight: 700; font-var
   .joints, .bracing { display: none }
 }
 
+/* Most upright phones, where the longest advice takes three lines. */
 @media (width < 440px) {
   .advice { min-height: 3lh }
 }
 
+/* A tiny window: one gauge goes over the other. */
 @media (width < 370px) {
   dl { display: grid; justify-content: start; align-content: center; gap: 0 }
   .strain, .forecast { display: grid; grid-template-columns: 76px auto; align-items: baseline }
   dd { font-size: 1rem; line-height: 1.5 }
 }
 
+/* A low window: the advice, two gauges and the buttons share one row. */
 @media (width >= 568px) and (height < 520px) {
   footer { grid-template-columns: 1fr auto auto; align-items: center; gap: 8px; padding: 4px 8px }
   .advice { grid-column: auto; align-content: center; min-height: 3lh; font-size: 0.85rem; line-height: 1.2; text-align: start }
@@ -80,6 +84,7 @@ dd { margin: 0; font-size: 1.5rem; line-height: 34px; font-weight: 700; font-var
   .joints, .bracing { display: none }
   .skip, .switch { height: 44px }
 
+  /* On the smallest phones, the longest advice then takes four lines. */
   @container (width < 620px) {
     .advice { min-height: 4lh }
   }

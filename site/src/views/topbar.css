@@ -34,11 +34,13 @@ nav button[aria-current] { border-color: #ffb238; color: #ffb238 }
 .pips span { width: 6px; height: 6px; border-radius: 50%; background: #354153 }
 .pips .earned { background: #ffb238 }
 
+/* A page that's too narrow for square hall buttons, as on most laptops. */
 @container (width < 1400px) {
   nav { gap: 3px }
   nav button { width: 34px }
 }
 
+/* A narrow window: the halls get a row of their own. */
 @media (width < 568px) or ((width < 700px) and (height >= 520px)) {
   header { gap: 8px 0 }
   h1 { font-size: 0.85rem; letter-spacing: 0 }
@@ -49,6 +51,7 @@ nav button[aria-current] { border-color: #ffb238; color: #ffb238 }
   .tools { gap: 0 }
 }
 
+/* A tiny window: smaller type, and less room around it. */
 @media (width < 370px) {
   header { gap: 4px 0; padding: 4px 8px }
   h1, p { font-size: 0.7rem }
@@ -56,6 +59,7 @@ nav button[aria-current] { border-color: #ffb238; color: #ffb238 }
   nav button { height: 36px }
 }
 
+/* A low window: everything goes in one thin row. */
 @media (width >= 568px) and (height < 520px) {
   /* The bar needs more width than the hall has, and the window has it to spare. */
   header { flex-wrap: nowrap; align-self: center; gap: 8px; width: min(100dvw, 760px); min-width: 100%; padding: 2px 8px }
@@ -68,6 +72,7 @@ nav button[aria-current] { border-color: #ffb238; color: #ffb238 }
   nav button { flex: 1; width: 0; height: 32px }
 }
 
+/* A low window on the smallest phones, where that row only just fits. */
 @media (568px <= width < 640px) and (height < 520px) {
   header { gap: 4px; padding-inline: 4px }
   h1, p { font-size: 0.7rem; letter-spacing: 0 }

@@ -44,12 +44,14 @@ li :global(svg) { width: 24px; height: 24px }
 .earned { border: 1px solid #ffb23888; background: #ffb2381c; color: #ffd27a }
 .choices { display: flex; flex-wrap: wrap; justify-content: center; gap: 10px }
 
+/* A small hall, as on a phone: the card is tighter. */
 @container (height < 380px) {
   .verdict { top: 3%; gap: 6px; max-height: 94%; padding: 8px 14px; font-size: 0.85rem }
   h2 { font-size: 1.15rem }
   li { padding: 4px }
 }
 
+/* A small hall that's wide, as on a phone on its side: each mark's icon goes beside its words. */
 @container (height < 380px) and (width >= 500px) {
   li { display: flex; justify-content: center; align-items: center }
 }
