@@ -3,7 +3,7 @@
 import ./chain { Chain, Robot, joint_count, robot_count }
 import ./fall { Fall }
 import ./loads { Mass }
-import ./spacing { allowed }
+import ./spacing { promised_gaps }
 import ./strength {
   Joint, clamps_lower_no_limit, first_to_give, is_balanced, most_strained, survey,
 }
@@ -94,7 +94,7 @@ fn mass_of(robot: Robot) -> Mass {
 }
 
 pub fn Body.new(chain: Chain) -> Body {
-  require allowed.are_kept_by(chain.places())
+  require promised_gaps.are_kept_by(chain.places())
   claim identical(result.chain, chain) and result.cargo is none
   claim breaks_worst_first(result)
 
@@ -163,7 +163,7 @@ pub fn Body.led_toward(self, target: Vector) -> Body? {
   :holding(trail) = @motion else return none
   next = try trail.led_toward(@chain.solids, target)
   places = next.places()
-  if not allowed.are_kept_by(places) { return none }
+  if not promised_gaps.are_kept_by(places) { return none }
   judged(@chain.moved_to(places), next, @cargo)
 }
 

@@ -1,7 +1,7 @@
 // How the chain moves once it can't hold its shape. It's a string of weights, each of which keeps
 // its speed and is then nudged until the links, the stiff joints and the walls are all satisfied.
-import ./chain { Chain, link_length, radius, robot_count }
-import ./spacing { Gaps, allowed, easy, most_passes, open_bends, safe }
+import ./chain { Chain, radius, robot_count }
+import ./spacing { ease_limp_chain, ease_stiff_chain, mend, promised_gaps }
 import ./terrain { Solid }
 import ./vector { Vector, xy }
 
@@ -15,13 +15,6 @@ const passes = 14
 // A joint that gives way hinges alone at first, and then its neighbors let go one after another.
 const ticks_alone = 36
 const ticks_per_neighbor = 4
-
-// A limp chain still can't fold tighter than this across two links.
-const tightest_bend = 46.0
-const limp_gaps = Gaps { least: link_length, most: link_length }
-
-// A stiff piece can't keep a bend that's tighter than this.
-const tightest_stiff_bend = 34.0
 
 // After this many ticks, a chain holds the shape that it's in, waits for its clamps, or is wedged.
 const longest_fall = 900
@@ -41,11 +34,7 @@ pub fn Fall.new(chain: Chain, broken: Size?) -> Fall {
   // Crawling on from a fall cuts the corners of the shape that it left, which shortens the links.
   // So each fall eases what has got too tight or too slack, or that would add up.
   var shape = chain.places()
-  for _ in 0..passes {
-    open_bends(edit shape, tightest_stiff_bend)
-    easy.nudge(edit shape)
-  }
-
+  for _ in 0..passes { ease_stiff_chain(edit shape) }
   Fall { broken, shape, previous: chain.places() }
 }
 
@@ -79,9 +68,32 @@ pub fn Fall.advance(edit self, chain: Chain) -> Chain {
   claim if chain.is_spaced() { result.is_spaced() }
 
   start = chain.places()
-  var places = List.filled_by(robot_count, i => {
+  var places = @coasted(start)
+  @constrain(chain, edit places)
+
+  // A hard landing or a sudden clamp can be too much for that. If mending doesn't make up for it,
+  // the links stop the chain short.
+  mend(edit places, (i, place) => held_back(chain, i, place))
+  prove keeps_pins(chain, places)
+  if not promised_gaps.are_kept_by(places) { places = start }
+  prove if chain.is_spaced() {
+    every i in 0..robot_count - 1 { 12.0 <= places[i].distance_to(places[i + 1]) <= 40.0 }
+  }
+
+  @count_tick(start, places)
+  chain.moved_to(places)
+}
+
+// Where the robots would go by their speed and gravity alone.
+fn Fall.coasted(self, start: [Vector]) -> List<Vector> {
+  List.filled_by(robot_count, i => {
     start[i] + (start[i] - @previous[i]) * speed_kept + xy(0.0, gravity)
   })
+}
+
+// Nudges the robots to suit the stiff pieces, the limp links, the clamps and the walls.
+fn Fall.constrain(self, chain: Chain, edit places: [Vector]) {
+  claim keeps_pins(chain, places)
 
   for pass in 0..passes {
     invariant pass == 0 or keeps_pins(chain, places)
@@ -90,32 +102,17 @@ pub fn Fall.advance(edit self, chain: Chain) -> Chain {
 
     // A tipping chain is all one stiff piece. Pulling its links to another length would fight with
     // its shape, hard enough to hold it up.
-    if @broken is not none {
-      open_bends(edit places, tightest_bend)
-      limp_gaps.nudge(edit places)
-    }
-
-    hold_back(chain, edit places)
+    if @broken is not none { ease_limp_chain(edit places) }
+    for i in 0..robot_count { places[i] = held_back(chain, i, places[i]) }
   }
+}
 
-  // A hard landing or a sudden clamp can be too much for those passes. If even more of them don't
-  // mend it, the links stop the chain short.
-  for _ in 0..most_passes {
-    invariant keeps_pins(chain, places)
-
-    if safe.are_kept_by(places) { break }
-    easy.nudge(edit places)
-    hold_back(chain, edit places)
-  }
-
-  if not allowed.are_kept_by(places) { places = start }
-
-  speeds = List.filled_by(robot_count, i => places[i].distance_to(start[i]))
-  is_calm = speeds.all(speed => speed < resting_speed)
+// Remembers a tick's move, which gives the next its speed and tells when the chain is at rest.
+fn Fall.count_tick(edit self, take start: List<Vector>, end: [Vector]) {
+  is_calm = every i in 0..robot_count { end[i].distance_to(start[i]) < resting_speed }
   @calm_ticks = if is_calm { @calm_ticks + 1 } else { 0 }
   @previous = start
   @ticks += 1
-  chain.moved_to(places)
 }
 
 // Moves the places to the copy of `shape`, turned and shifted, that fits them best.
@@ -136,18 +133,10 @@ fn center_of(places: [Vector]) -> Vector {
   xy(places.sum(at => at.x), places.sum(at => at.y)) / F64(places.size)
 }
 
-spec fn keeps_pins(chain: Chain, places: [Vector]) -> Bool {
-  every i, robot in chain.robots { robot.footing != :clamped or identical(places[i], robot.at) }
-}
-
 // A clamped robot stays put, and any other is stopped by the solids.
-fn hold_back(chain: Chain, edit places: [Vector]) {
-  claim keeps_pins(chain, places)
-
-  for i, robot in chain.robots {
-    is_pinned = robot.footing == :clamped
-    places[i] = if is_pinned { robot.at } else { slid(chain.solids, robot.at, places[i]) }
-  }
+fn held_back(chain: Chain, index: Int, place: Vector) -> Vector {
+  robot = chain.robots[index]
+  if robot.footing == :clamped { robot.at } else { slid(chain.solids, robot.at, place) }
 }
 
 // Where a robot ends up if it tries to move. The harder it presses on a solid, the less it slides.
@@ -163,4 +152,8 @@ fn slid(solids: [Solid], from: Vector, to: Vector) -> Vector {
   }
 
   place
+}
+
+spec fn keeps_pins(chain: Chain, places: [Vector]) -> Bool {
+  every i, robot in chain.robots { robot.footing != :clamped or identical(places[i], robot.at) }
 }

@@ -1,5 +1,6 @@
 // How an end of the chain finds its next step toward a target.
 import ./chain { link_length, radius }
+import ./spacing { tightest_link }
 import ./terrain { Contact, Solid, clearance, nearest }
 import ./vector { Vector, along, turn_between }
 
@@ -15,10 +16,6 @@ const most_swerves = 17
 // A crawling robot keeps this far from any solid. It's a shade under the radius, so that one that's
 // lying on a floor has room to move.
 pub const least_room: F64 = radius - 0.3
-
-// A tip never steers nearer to its neighbor than this, which stops the chain from folding on
-// itself.
-pub const tightest_link = 20.0
 
 // A target this near to a floor or to steel is taken to mean "crawl along it".
 const cling_distance = 42.0

@@ -1,7 +1,7 @@
 // The path that the head has taken. Every robot follows it, so a curve that the head draws stays
 // where it is while the body flows through it.
 import ./chain { joint_count, link_length, robot_count }
-import ./spacing { easy, most_passes, safe }
+import ./spacing { mend }
 import ./steering { Course, Tip, least_room }
 import ./terrain { Solid, pushed_out }
 import ./vector { Vector, along, xy }
@@ -54,12 +54,7 @@ fn crawled_along(solids: [Solid], places: [Vector], steps: Int) -> List<Vector> 
     pushed_out(solids, places[i + 1].mix(places[i], share), least_room)
   })
 
-  for _ in 0..most_passes {
-    if safe.are_kept_by(followers) { break }
-    easy.nudge(edit followers)
-    for edit place in followers { place = pushed_out(solids, place, least_room) }
-  }
-
+  mend(edit followers, (_, place) => pushed_out(solids, place, least_room))
   followers
 }
 

@@ -1,5 +1,5 @@
 import ./chain { radius }
-import ./steering { tightest_link }
+import ./spacing { tightest_link }
 import ./terrain { clearance }
 
 // A floor at 500, a steel wall at 1000, and a block in the air.
