@@ -3,7 +3,9 @@ import ./body { Body }
 import ./chain { Chain, Footing, link_length, reach, robot_count }
 import ./game { Game, Input, at_checkpoint, ticks_per_second }
 import ./helpers/playing { waited_out }
-import ./helpers/routes { cross_next, follow, is_clean_win, leave, long_halls, walk_to_chasm }
+import ./helpers/routes {
+  cross_next, follow, is_clean_win, leave, long_halls, played, walk_to_chasm,
+}
 import ./steering { least_room }
 import ./terrain { clearance }
 
@@ -66,14 +68,6 @@ test "every bank between chasms is level, and has room for the chain and a clear
       expect start.x < at.x < end.x and clearance(chain.solids, at) > least_room
     }
   }
-}
-
-fn played(hall: Hall, route: [Vector], is_clamping: Bool = true) -> Game {
-  var game = Game(hall)
-  follow(edit game, route, is_clamping: is_clamping)
-  game = waited_out(game)
-  leave(edit game)
-  game
 }
 
 test "every short hall is won by following its route" {

@@ -2,6 +2,7 @@
 import ../chain { radius }
 import ../factory { halls }
 import ../game { Game, Input, ticks_per_second }
+import ../hall { Hall }
 import ../vector { Vector, xy }
 import ./playing { drawn, pull, waited_out }
 
@@ -51,3 +52,12 @@ pub fn cross_next(edit game: Game, is_swept: Bool = true) {
 }
 
 pub fn is_clean_win(game: Game) -> Bool { game.outcome == :won and game.collapses == 0 }
+
+// Plays a short hall from its start to its door, by any route.
+pub fn played(hall: Hall, route: [Vector], is_clamping: Bool = true) -> Game {
+  var game = Game(hall)
+  follow(edit game, route, is_clamping: is_clamping)
+  game = waited_out(game)
+  leave(edit game)
+  game
+}
