@@ -1,8 +1,32 @@
-// The shortcuts, and presses anywhere on the page.
+// The page as a whole: a first game, the shortcuts, and presses anywhere on it.
 import test_tabs { BrowserTab, css, role, wait }
-import ./helpers/page { head_of, lead, open_game }
+import ./helpers/page {
+  across_advice, crossing_advice, head_of, lead, open_game, reading, wait_for_advice,
+}
 
 with test_tabs
+
+test "hall 1 is won as README.md's example says" {
+  set_time_limit(2m)
+  tab = open_game()
+  expect reading(tab, "hgroup p") == "Hall 1 · Loading Bay"
+  expect reading(tab, ".advice")
+    == "Press and drag to lead the head across the gap, and make a bridge for the cart."
+
+  tab.key_down("right")
+  wait_for_advice(tab, "That's a bridge! Hold still for the cart.")
+  wait_for_advice(tab, "The tail won't leave without the cart. Let go, and keep still.")
+  tab.key_up("right")
+  wait_for_advice(tab, crossing_advice)
+  wait_for_advice(tab, across_advice)
+  tab.key_down("right")
+  wait(3s)
+  expect reading(tab, ".verdict h2") == "Loading Bay crossed"
+  expect tab.texts(css(".verdict li"))
+    == ["Cart delivered", "No joint gave way", "Cell left behind"]
+  expect reading(tab, ".verdict p")
+    == "The joints held up to 68% of their limit. You have 2 of 30 marks."
+}
 
 // What each shortcut changes: the head's place, the route, the sound and the help.
 fn shortcut_effects(tab: BrowserTab) -> List<Bool> {

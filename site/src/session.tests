@@ -1,10 +1,12 @@
 // Going back to a checkpoint and starting a hall over, on the page.
+import json
 import test_tabs { css }
 import ./helpers/mill {
   cross_by, leave_the_mill, lose_the_last_bridge, reach_the_first_lamp, reach_the_second_lamp,
   standing,
 }
-import ./helpers/page { head_of, open_hall, place_of, reading }
+import ./helpers/page { head_of, open_game, open_hall, place_of, reading }
+import ./progress { Marks }
 import ./vector { xy }
 
 with test_tabs
@@ -37,5 +39,19 @@ test "a bridge that bore the empty cart fails under two crates, and trying again
   leave_the_mill(tab)
   expect tab.texts(css(".verdict li")) == ["Cart delivered", "A joint gave way", "Cell left behind"]
   tab.click("Cross it again")
+  expect standing(tab) == (645.0, "100 kg", 0, 2)
+}
+
+test "a reload forgets the checkpoints" {
+  set_time_limit(3m)
+  tab = open_game()
+
+  // With the short halls crossed, the page opens at the Rolling Mill without its being chosen.
+  var earned = Progress {}
+  for hall in halls[..7] { earned.record(hall.name, Marks { is_crossed: true }) }
+  tab.store(:local, "progress", json.encode(earned))
+  tab.reload()
+  reach_the_first_lamp(tab)
+  tab.reload()
   expect standing(tab) == (645.0, "100 kg", 0, 2)
 }

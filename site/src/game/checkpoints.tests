@@ -98,3 +98,8 @@ test "going back keeps the cell only if it was fetched before the lamp lit" {
     expect game.has_cell == is_kept
   }
 }
+
+test "going back to a lamp keeps the highest strain" {
+  game = at_first_lamp(long_hall)
+  expect game.peak_strain > 50 and game.gone_back().peak_strain == game.peak_strain
+}
