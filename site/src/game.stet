@@ -105,12 +105,7 @@ pub fn Game.tick(edit self, input: Input) {
   if was_playing { @obey(input) }
   if @outcome == :won { @file_out() }
   if @body.is_holding() { @lose_if_below_picture() } else { @fall() }
-  spec fallen = self
   @move_cart()
-  prove if was_playing and @outcome is :lost(loss) {
-    deserves(fallen, loss) and deserves(self, loss)
-  }
-
   if can_go_on and not was_broken and @body.broken_joint() is not none { @collapses += 1 }
   if was_playing { @keep_score() }
 }

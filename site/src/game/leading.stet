@@ -4,6 +4,9 @@ part of game
 fn Game.obey(edit self, input: Input) {
   claim keeps_still_or_throws(old self, self)
   claim is_unmoved(old @body, @body) or @body.has_crawled_from(old @body)
+  claim if not old @body.is_holding() and input.is_clamping {
+    @body.chain.keeps_clamps_of(old @body.chain) and not @body.is_holding()
+  }
 
   // A step breaks the chain, tips it or throws the cart only after 100 ticks of warning of that
   // very harm.

@@ -11,6 +11,7 @@ const door_depth = 70.0
 const door_reach = 20.0
 
 fn Game.fall(edit self) {
+  claim @body.chain.keeps_clamps_of(old @body.chain)
   claim keeps_still_or_throws(old self, self)
   claim if old @outcome == :playing and @outcome is :lost(loss) { deserves(self, loss) }
 
@@ -39,6 +40,7 @@ fn Game.lose(edit self, loss: Loss) {
 fn Game.keep_score(edit self) {
   claim identical(@body, old @body) and identical(@cart, old @cart) and identical(@hall, old @hall)
   claim @outcome == if old @outcome == :playing and is_out(self) { :won } else { old @outcome }
+  claim lights_lamps_on_arrival(old self, self)
 
   if @body.is_holding() {
     @peak_strain = max(@peak_strain, @body.worst_joint().percent())

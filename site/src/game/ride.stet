@@ -5,9 +5,14 @@ part of game
 const settling_ticks = 60
 
 fn Game.move_cart(edit self) {
-  claim is_unmoved(old @body, @body)
+  claim identical(@body.chain, old @body.chain)
   claim if not old @body.is_holding() and not old @cart.is_aboard() { identical(@body, old @body) }
   claim if old @cart.stage is :thrown(_) { @cart.stage is :thrown(_) }
+
+  // A loss earlier in the tick still has its cause afterward.
+  claim if @outcome is :lost(loss) and (old @body.is_holding() or not old @cart.is_aboard()) {
+    if deserves(old self, loss) { deserves(self, loss) }
+  }
 
   deck = @still_deck()
   @cart.advance(@hall, @body.chain, deck)
