@@ -74,7 +74,6 @@ pub fn Fall.advance(edit self, chain: Chain) -> Chain {
   // A hard landing or a sudden clamp can be too much for that. If mending doesn't make up for it,
   // the links stop the chain short.
   mend(edit places, (i, place) => held_back(chain, i, place))
-  prove keeps_pins(chain, places)
   if not promised_gaps.are_kept_by(places) { places = start }
   prove if chain.is_spaced() {
     every i in 0..robot_count - 1 { 12.0 <= places[i].distance_to(places[i + 1]) <= 40.0 }

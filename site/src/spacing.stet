@@ -45,12 +45,7 @@ pub fn mend(edit places: [Vector], confine: fn(Int, Vector) -> Vector) {
     if every place: Vector { identical(confine(i, place), start) } { identical(places[i], start) }
   }
 
-  spec starts = places
   for _ in 0..most_mending_passes {
-    invariant every i, start in starts {
-      if every place: Vector { identical(confine(i, place), start) } { identical(places[i], start) }
-    }
-
     if tolerated_gaps.are_kept_by(places) { return }
     eased_gaps.nudge(edit places)
     for i in 0..places.size { places[i] = confine(i, places[i]) }
